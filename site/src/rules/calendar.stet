@@ -1,0 +1,29 @@
+// The records cover eight years. Months and quarters are counted from the start of the first.
+
+pub const first_year = 2019
+pub const quarter_count = 32
+pub const month_count = quarter_count * 3
+
+pub type Month = Int where 0 <= it < month_count
+pub type Quarter = Int where 0 <= it < quarter_count
+
+pub const last_quarter: Quarter = quarter_count - 1
+
+const month_names = [
+  "Jan", "Feb", "Mar", "Apr", "May", "Jun", "Jul", "Aug", "Sep", "Oct", "Nov", "Dec",
+]
+
+pub fn quarter_of(month: Month) -> Quarter {
+  claim result * 3 <= month < result * 3 + 3
+
+  month / 3
+}
+
+pub fn year_of(quarter: Quarter) -> Int { first_year + quarter / 4 }
+
+pub fn quarter_name(quarter: Quarter) -> Text { "{year_of(quarter)} Q{quarter % 4 + 1}" }
+
+pub fn month_name(month: Month) -> Text { "{month_names[month % 12]} {year_of(quarter_of(month))}" }
+
+expect quarter_name(0) == "2019 Q1" and quarter_name(last_quarter) == "2026 Q4"
+expect month_name(11) == "Dec 2019" and month_name(12) == "Jan 2020"

@@ -1,0 +1,56 @@
+// Pairs each sale of a home with that home's next sale.
+import ./calendar { Month, Quarter }
+import ./homes { Home, Sale }
+
+// Only this file can make a Pair, so there's no other way for two sales to reach the index.
+pub type Pair {
+  pub readonly home_id: Size,
+  pub readonly bought: Sale,
+  pub readonly sold: Sale,
+  pub readonly is_renovated: Bool,
+}
+  claim @bought.month <= @sold.month
+
+pub fn Pair.from(self) -> Quarter { @bought.quarter() }
+
+pub fn Pair.to(self) -> Quarter { @sold.quarter() }
+
+// The second price as a multiple of the first.
+pub fn Pair.growth(self) -> F64 { F64(@sold.price) / F64(@bought.price) }
+
+// A renovation in the very month of a sale may have come before it or after it. So it counts
+// against the pairs on both sides.
+fn is_renovated_between(renovations: [Month], bought: Sale, sold: Sale) -> Bool {
+  renovations.any(month => bought.month <= month <= sold.month)
+}
+
+pub fn pairs_of(home: Home) -> List<Pair> {
+  spec sales = home.history.sales
+
+  // There's one pair for each sale but the last, and it ends at the sale that came next.
+  claim result.size == max(sales.size - 1, 0)
+  claim every i, pair in result {
+    pair.home_id == home.id and pair.bought == sales[i] and pair.sold == sales[i + 1]
+  }
+
+  // No pair skips over a sale.
+  claim every pair in result {
+    every sale in sales { not (pair.bought.month < sale.month < pair.sold.month) }
+  }
+
+  // A pair is marked if a renovation falls within it, and never otherwise.
+  claim every pair in result {
+    pair.is_renovated == any month in home.history.renovations {
+      pair.bought.month <= month and month <= pair.sold.month
+    }
+  }
+
+  var pairs = List<Pair>()
+  for i in 1..home.history.sales.size {
+    (bought, sold) = (home.history.sales[i - 1], home.history.sales[i])
+    is_renovated = is_renovated_between(home.history.renovations, bought, sold)
+    pairs.push(Pair { home_id: home.id, bought, sold, is_renovated })
+  }
+
+  pairs
+}

@@ -1,0 +1,16 @@
+// Small homes and pairs for the other tests to work by hand.
+import ./calendar { Month, Quarter }
+import ./homes { History, Home, Price, Sale }
+import ./pairs { Pair, pairs_of }
+
+// Each sale is a month and a price.
+pub fn home_with(sales: [(Month, Price)], renovations: [Month] = []) -> Home {
+  Home {
+    id: 0,
+    address: "1 Test Street",
+    neighborhood: :millside,
+    size: :medium,
+    home_type: :detached,
+    history: History(sales.map(((month, price)) => Sale { month, price }), renovations),
+  }
+}
