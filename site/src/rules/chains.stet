@@ -1,0 +1,92 @@
+// Finds the quarters that a chain of pairs connects to the starting quarter.
+import ./calendar { Quarter, quarter_count }
+import ./pairs { Pair }
+
+// A pair links the quarters of its two sales, in both directions, unless it spans a renovation.
+// This says whether a chain of at most `links` such pairs leads from `start` to `quarter`.
+pub spec fn is_within(pairs: [Pair], start: Quarter, quarter: Quarter, links: Int) -> Bool {
+  decreases links
+
+  if quarter == start { return true }
+  if links <= 0 { return false }
+  any pair in pairs {
+    not pair.is_renovated
+      and ((pair.to() == quarter and is_within(pairs, start, pair.from(), links - 1))
+        or (pair.from() == quarter and is_within(pairs, start, pair.to(), links - 1)))
+  }
+}
+
+pub spec data Length { links: Int }
+
+pub spec fn is_chained(pairs: [Pair], start: Quarter, quarter: Quarter) -> Bool {
+  any length: Length { is_within(pairs, start, quarter, length.links) }
+}
+
+pub type Marks = [Bool; quarter_count]
+
+pub fn chained_quarters(pairs: [Pair], start: Quarter) -> Marks {
+  claim every quarter: Quarter { result[quarter] == is_chained(pairs, start, quarter) }
+
+  var marks = [false; quarter_count]
+  marks[start] = true
+  prove is_within(pairs, start, start, Length { links: 0 }.links)
+  loop {
+    invariant marks[start]
+    invariant every quarter: Quarter {
+      if marks[quarter] { is_chained(pairs, start, quarter) }
+    }
+
+    pair = pairs.first_where(pair => leads_out(pair, marks)) else break
+    proof chain_grows(pairs, start, pair)
+    marks[pair.from()] = true
+    marks[pair.to()] = true
+  }
+
+  prove every quarter: Quarter {
+    every length: Length {
+      if is_within(pairs, start, quarter, length.links) { marks[quarter] }
+    }
+  } by {
+    none_is_missed(pairs, start, marks, quarter, length.links)
+  }
+
+  marks
+}
+
+// Whether the pair links a marked quarter to one that isn't marked yet.
+fn leads_out(pair: Pair, marks: Marks) -> Bool {
+  not pair.is_renovated and marks[pair.from()] != marks[pair.to()]
+}
+
+// A chain that reaches either end of a pair can go on to the other.
+proof fn chain_grows(pairs: [Pair], start: Quarter, pair: Pair) {
+  require pairs.has(pair) and not pair.is_renovated
+  claim is_chained(pairs, start, pair.from()) == is_chained(pairs, start, pair.to())
+
+  prove every length: Length {
+    if is_within(pairs, start, pair.from(), length.links) {
+      is_within(pairs, start, pair.to(), Length { links: max(length.links, 0) + 1 }.links)
+    }
+  }
+
+  prove every length: Length {
+    if is_within(pairs, start, pair.to(), length.links) {
+      is_within(pairs, start, pair.from(), Length { links: max(length.links, 0) + 1 }.links)
+    }
+  }
+}
+
+// Once no pair leads out of the marked quarters, no chain of any length does.
+proof fn none_is_missed(pairs: [Pair], start: Quarter, marks: Marks, quarter: Quarter, links: Int) {
+  require marks[start] and every pair in pairs { not leads_out(pair, marks) }
+  decreases links
+  claim if is_within(pairs, start, quarter, links) { marks[quarter] }
+
+  if links > 0 {
+    prove every other: Quarter {
+      if is_within(pairs, start, other, links - 1) { marks[other] }
+    } by {
+      none_is_missed(pairs, start, marks, other, links - 1)
+    }
+  }
+}
