@@ -8,6 +8,7 @@ pub type Month = Int where 0 <= it < month_count
 pub type Quarter = Int where 0 <= it < quarter_count
 
 pub const last_quarter: Quarter = quarter_count - 1
+pub const all_quarters: List<Quarter> = List.filled_by(quarter_count, i => Quarter(i))
 
 const month_names = [
   "Jan", "Feb", "Mar", "Apr", "May", "Jun", "Jul", "Aug", "Sep", "Oct", "Nov", "Dec",

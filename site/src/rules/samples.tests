@@ -23,3 +23,15 @@ pub fn resale(from: Quarter, to: Quarter, first: Price = 100, second: Price = 10
 pub fn renovated(from: Quarter, to: Quarter, first: Price = 100, second: Price = 100) -> Pair {
   pairs_of(home_with([(from * 3, first), (to * 3, second)], renovations: [from * 3]))[0]
 }
+
+// From the first quarter to the second, the cottage gains a tenth and so does the villa. But two
+// flats sell only in the first, and a mansion only in the second, so the median leaps.
+pub fn hamlet() -> List<Home> {
+  [
+    Home { ..home_with([(0, 200), (3, 220)]), id: 0, address: "1 Cottage Row" },
+    Home { ..home_with([(1, 600), (4, 660)]), id: 1, neighborhood: :heights, size: :large },
+    Home { ..home_with([(1, 100)]), id: 2, size: :small, home_type: :condo },
+    Home { ..home_with([(2, 120), (6, 300)], [4]), id: 3, size: :small, home_type: :condo },
+    Home { ..home_with([(5, 900)]), id: 4, neighborhood: :heights, size: :large },
+  ]
+}

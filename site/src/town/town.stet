@@ -5,7 +5,7 @@ import ../rules/homes { History, Home, HomeSize, HomeType, Neighborhood, Price, 
 import ./districts { District, district_of, size_odds, size_premium, type_premium, typical_worth }
 import ./trends { chance_of_sale, true_level, wharf_opens }
 
-const seed = 1
+const seed = 4
 
 // What's true of a home but isn't on record. `worth` is in the first quarter, before renovation.
 data Facts { neighborhood: Neighborhood, worth: F64, renovation: Month?, renovation_gain: F64 }

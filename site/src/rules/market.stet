@@ -1,0 +1,80 @@
+// All that the dashboard knows about the selected homes: their sales, their medians and their
+// index.
+import ./calendar { Quarter, quarter_count }
+import ./chains { is_chained }
+import ./homes { Home, Price }
+import ./median { median }
+import ./pairs { Pair, pairs_of }
+import ./price_index { PriceIndex, Role }
+import ./selection { Selection }
+
+// A sale, as it's filed under its quarter.
+pub data Deal { home_id: Size, price: Price }
+
+// `deals` and `medians` have an item for each quarter.
+pub type Market {
+  pub readonly home_count: Size,
+  pub readonly deals: List<List<Deal>>,
+  pub readonly medians: List<Price?>,
+  pub readonly pairs: List<Pair>,
+  pub readonly index: PriceIndex,
+}
+
+pub fn Market.new(homes: [Home], selection: Selection, start: Quarter) -> Market {
+  claim result.pairs == homes.filter(home => selection.admits(home)).flat_map(pairs_of)
+  claim every quarter: Quarter {
+    result.index.covers(quarter) == is_chained(result.pairs, start, quarter)
+  }
+
+  selected = homes.filter(home => selection.admits(home))
+  deals = deals_by_quarter(selected)
+  pairs = selected.flat_map(pairs_of)
+  Market {
+    home_count: selected.size,
+    medians: deals.map(in_quarter => median(in_quarter.map(deal => deal.price))),
+    deals,
+    index: PriceIndex(pairs, start),
+    pairs,
+  }
+}
+
+// The median is the ordinary one, so it has every sale, paired or not and renovated or not.
+fn deals_by_quarter(homes: [Home]) -> List<List<Deal>> {
+  var deals = List.filled(quarter_count, List<Deal>())
+  for home in homes {
+    for sale in home.history.sales {
+      deals[sale.quarter()].push(Deal { home_id: home.id, price: sale.price })
+    }
+  }
+
+  deals
+}
+
+pub fn Market.sale_count(self) -> Int { @deals.sum(in_quarter => in_quarter.size) }
+
+pub fn Market.pair_count(self, role: Role) -> Size {
+  claim if role is :renovated { result == @pairs.count(pair => pair.is_renovated) }
+
+  @pairs.count(pair => @index.role_of(pair) == role)
+}
+
+// No pair is dropped without being counted, and none is counted twice.
+pub proof fn every_pair_is_counted(market: Market) {
+  claim market.pairs.size
+    == market.pair_count(:used)
+      + market.pair_count(:renovated)
+      + market.pair_count(:same_quarter)
+      + market.pair_count(:unchained)
+}
+
+// The median's growth from one quarter to another, if both had a sale.
+pub fn Market.median_growth(self, from: Quarter, to: Quarter) -> F64? {
+  F64(try @medians[to]) / F64(try @medians[from])
+}
+
+// The price that stands for 100 when the median is drawn beside the index. That's the median of
+// the starting quarter, or of the first quarter with a sale if the starting one had none.
+pub fn Market.base_price(self) -> Price? {
+  if @medians[@index.start] is some(price) { return price }
+  @medians.filter_map(price => price).first()
+}

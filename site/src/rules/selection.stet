@@ -1,0 +1,64 @@
+// The ways to sort homes into groups, and the groups that someone has clicked.
+import ./homes { Home, HomeSize, HomeType, Neighborhood }
+
+pub table Facet | label: Str {
+  neighborhood  | "Neighborhood"
+  size          | "Size"
+  home_type     | "Property type"
+}
+
+pub type Group = neighborhood(Neighborhood) | size(HomeSize) | home_type(HomeType)
+
+pub fn Facet.groups(self) -> List<Group> {
+  match self {
+    :neighborhood => Neighborhood.all.map(it => Group.neighborhood(it))
+    :size => HomeSize.all.map(it => Group.size(it))
+    :home_type => HomeType.all.map(it => Group.home_type(it))
+  }
+}
+
+pub fn Facet.group_of(self, home: Home) -> Group {
+  match self {
+    :neighborhood => :neighborhood(home.neighborhood)
+    :size => :size(home.size)
+    :home_type => :home_type(home.home_type)
+  }
+}
+
+pub fn Group.facet(self) -> Facet {
+  match self {
+    :neighborhood(_) => :neighborhood
+    :size(_) => :size
+    :home_type(_) => :home_type
+  }
+}
+
+pub fn Group.label(self) -> Text {
+  match self {
+    :neighborhood(it) => it.label
+    :size(it) => it.label
+    :home_type(it) => it.label
+  }
+}
+
+pub data Selection { groups: List<Group> = [] }
+
+pub fn Selection.toggle(edit self, group: Group) {
+  claim @groups.has(group) != (old @groups).has(group)
+  claim every other: Group {
+    other == group or @groups.has(other) == (old @groups).has(other)
+  }
+
+  if @groups.has(group) { @groups.retain(other => other != group) } else { @groups.push(group) }
+}
+
+// A facet in which nothing is chosen lets all of its groups in.
+pub fn Selection.includes(self, group: Group) -> Bool {
+  @groups.has(group) or @groups.all(chosen => chosen.facet() != group.facet())
+}
+
+pub fn Selection.admits(self, home: Home) -> Bool {
+  @includes(:neighborhood(home.neighborhood))
+    and @includes(:size(home.size))
+    and @includes(:home_type(home.home_type))
+}

@@ -1,0 +1,73 @@
+// The geometry of the charts. Every position is a percentage of its chart's width or height.
+import ../rules/calendar { Quarter, quarter_count }
+
+// Each quarter has a column, and its points are drawn in the middle of that.
+pub const column_width = 100.0 / F64(quarter_count)
+
+pub fn x_of(quarter: Quarter) -> F64 { (F64(quarter) + 0.5) * column_width }
+
+// An axis that begins and ends on a tick.
+pub data Scale { low: F64, high: F64, step: F64 }
+
+// `finest` is the smallest step that the axis may have.
+pub fn Scale.around(values: [F64], finest: F64) -> Scale {
+  (least, most) = (values.min() else 0.0, values.max() else 0.0)
+  step = round_step(max((most - least) / 6.0, finest))
+  Scale {
+    low: ((least / step).ceil() - 1.0) * step,
+    high: ((most / step).floor() + 1.0) * step,
+    step,
+  }
+}
+
+// Returns the first of 1, 2, 5, 10, 20 and so on that's at least `rough`.
+fn round_step(rough: F64) -> F64 {
+  power = F64(10).pow(rough.log10().floor())
+  power * ([1.0, 2.0, 5.0].first_where(factor => factor * power >= rough) else 10.0)
+}
+
+pub fn Scale.ticks(self) -> List<F64> {
+  count = ((@high - @low) / @step).round().to_int_clamped(0, 100)
+  List.filled_by(count + 1, i => @low + F64(i) * @step)
+}
+
+pub fn Scale.y_of(self, value: F64) -> F64 { 100.0 * (@high - value) / (@high - @low) }
+
+// An SVG path through a value for each quarter. It's broken wherever a value is missing, so that
+// nothing is drawn for a quarter that has none.
+pub fn line_through(values: [F64?], scale: Scale) -> Text {
+  var path = ""
+  for run in runs(values) {
+    path.add("M{run.map(it => point(it.0, it.1, scale)).join("L")}")
+  }
+
+  path
+}
+
+// An SVG path round the space between two lines that have values in the same quarters.
+pub fn band_between(bounds: [(F64, F64)?], scale: Scale) -> Text {
+  var path = ""
+  for run in runs(bounds) {
+    forth = run.map(((quarter, (low, _))) => point(quarter, low, scale))
+    back = run.reversed().map(((quarter, (_, high))) => point(quarter, high, scale))
+    path.add("M{(forth + back).join("L")}Z")
+  }
+
+  path
+}
+
+// Splits the values into stretches of neighboring quarters that all have one.
+fn runs<T: Copy + Owned>(values: [T?]) -> List<List<(Quarter, T)>> {
+  var found = List<List<(Quarter, T)>>()
+  for quarter, maybe in values {
+    value = maybe else continue
+    if quarter == 0 or values[quarter - 1] is none { found.push([]) }
+    found[found.size - 1].push((Quarter(quarter), value))
+  }
+
+  found
+}
+
+fn point(quarter: Quarter, value: F64, scale: Scale) -> Text {
+  "{x_of(quarter).to_fixed(2)} {scale.y_of(value).to_fixed(2)}"
+}
