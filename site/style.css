@@ -12,18 +12,35 @@
   --hatching: repeating-linear-gradient(135deg, light-dark(#0002, #fff2) 0 1px, transparent 1px 6px);
 }
 
-body { background: var(--paper); font-variant-numeric: lining-nums tabular-nums; }
+html, body { background: var(--paper); font-variant-numeric: lining-nums tabular-nums; }
+
+h1, h2, h3, p { margin: 0; }
+h2 { font-family: var(--font-heading); font-size: 1.4rem; letter-spacing: 0; }
 
 /* Whatever shows the median or the index takes its color from these. */
 .median { --series: var(--median); }
 .index { --series: var(--index); }
 
+/* Groups of homes darken as they get pricier. */
+.tone-0 { --tone: #f4dc8e; --on-tone: #2b2113; }
+.tone-1 { --tone: #f0b78f; --on-tone: #2b2113; }
+.tone-2 { --tone: #e293a3; --on-tone: #2b2113; }
+.tone-3 { --tone: #bf7dba; --on-tone: #20101f; }
+.tone-4 { --tone: light-dark(#815cb5, #8560c0); --on-tone: #fff; }
+.tone-5 { --tone: light-dark(#433d8b, #544db8); --on-tone: #fff; }
+
+label.inline { display: inline-flex; align-items: center; gap: 0.4rem; font-size: 0.8125rem; font-weight: 400; white-space: nowrap; }
+label.inline select { width: auto; min-height: 1.9rem; height: auto; padding-block: 0; font-size: inherit; }
+
 .key::before { content: ""; display: inline-block; width: 1rem; height: 3px; margin-right: 0.4rem; vertical-align: middle; border-radius: 2px; background: var(--series); }
 .key.hatched::before { height: 0.8rem; background: var(--hatching); outline: 1px solid var(--gridline); }
 
-.page { max-width: 86rem; margin-inline: auto; padding: 1rem clamp(0.6rem, 2vw, 1.75rem) 3rem; }
+.page { display: grid; grid-template-columns: 17.5rem minmax(0, 1fr); gap: 1rem; align-items: start; max-width: 86rem; margin-inline: auto; padding: 1rem clamp(0.6rem, 2vw, 1.75rem) 3rem; }
 
-.masthead { display: flex; flex-wrap: wrap; gap: 0.75rem 2rem; align-items: center; justify-content: space-between; margin-bottom: 1rem; }
+.page > aside { position: sticky; top: 1rem; }
+main { display: grid; grid-template-columns: minmax(0, 1fr); gap: 1rem; }
+
+.masthead { grid-column: 1 / -1; display: flex; flex-wrap: wrap; gap: 0.75rem 2rem; align-items: center; justify-content: space-between; }
 .masthead h1 { font-size: 1.9rem; letter-spacing: -0.01em; }
 .masthead em { color: var(--index); }
 .masthead p { color: var(--muted-foreground); }

@@ -1,6 +1,6 @@
 import site
-import ./dashboard
-import ./views/chart { Chart }
+import ./views/filters { Filters }
+import ./views/overview { Overview }
 
 const config = site.Config { base: "./" }
 
@@ -12,10 +12,7 @@ view Page() {
         <p>"Did prices move in Alder Bay, or did different homes sell? All sales are made up."</p>
       </hgroup>
     </header>
-    <main>
-      <section class="panel">
-        if dashboard.market.base_price() is some(price) { <Chart base_price={F64(price)}/> }
-      </section>
-    </main>
+    <Filters/>
+    <main><Overview/></main>
   </div>
 }

@@ -1,9 +1,79 @@
-import test_tabs { css, open_tab }
+import test_tabs { BrowserTab, css, open_tab }
+import ./reading { path_levels, plotted, style_percent }
 
 with test_tabs
 
-test "the chart opens with both lines for every quarter" {
+fn tally(tab: BrowserTab) -> Text { tab.texts(css(".tally dd")).join(" ") }
+
+test "the chart opens with the whole town's median and index" {
   tab = open_tab("/")
-  expect tab.count(css(".dot.median")) == 32 and tab.count(css(".dot.index")) == 32
-  expect tab.count(css(".unchained")) == 0
+  expect tally(tab) == "5,070 9,122 4,630 4,322 274 34 0"
+  expect plotted(tab, "median", "2023 Q1") == "94.5" and plotted(tab, "index", "2023 Q1") == "128.4"
+  expect path_levels(tab, ".line.median")[31] == "161.0"
+  expect path_levels(tab, ".line.index")[31] == "138.1"
+  expect style_percent(tab, ".dot.index[data-quarter='2023 Q1']", "left") == 51.5625
+  expect tab.texts(css(".gridline.base span")) == ["100", "$326k"]
+  expect tab.count(css(".unchained")) == 0 and tab.count(css(".gaps")) == 0
+}
+
+test "clicking groups rebuilds both lines, and clicking again takes a group away" {
+  tab = open_tab("/")
+  tab.click("The Heights")
+  expect tally(tab) == "650 1,222 657 612 40 5 0"
+  expect plotted(tab, "median", "2026 Q4") == "154.2"
+    and plotted(tab, "index", "2026 Q4") == "140.8"
+
+  for group in ["Millside", "4+ beds", "Detached"] { tab.click(group) }
+  expect tally(tab) == "356 677 363 338 23 2 0"
+  expect plotted(tab, "index", "2026 Q4") == "139.4"
+  expect tab.count(css(".filters [aria-pressed=true]")) == 4
+
+  for group in ["Millside", "4+ beds", "Detached"] { tab.click(group) }
+  expect tally(tab) == "650 1,222 657 612 40 5 0"
+  tab.click("Show all")
+  expect tally(tab).starts_with("5,070") and tab.is_disabled("Show all")
+}
+
+test "the map works from the keyboard" {
+  tab = open_tab("/")
+  tab.press_in("The Heights", "enter")
+  expect tally(tab).starts_with("650 ")
+  tab.press_in("The Heights", "space")
+  expect tally(tab).starts_with("5,070 ")
+}
+
+test "a quarter with sales but no chain has a median and no index value" {
+  tab = open_tab("/")
+  tab.click("The Heights")
+  tab.click("Condo")
+  expect tally(tab) == "16 32 19 3 2 0 14"
+  expect plotted(tab, "median", "2022 Q3") == "128.4" and plotted(tab, "index", "2022 Q3") == "none"
+  expect tab.count(css(".dot.index")) == 4 and tab.count(css(".unchained")) == 28
+  expect tab.has_text(css(".gaps"), "No chain of pairs connects 28 quarters to 2019 Q1")
+}
+
+test "the Wharf has no index until that starts after its first sales" {
+  tab = open_tab("/")
+  tab.click("The Wharf")
+  expect tally(tab) == "420 699 279 0 0 3 276" and tab.count(css(".dot.index")) == 1
+  tab.click("Start in 2022 Q3")
+  expect tally(tab) == "420 699 279 276 0 3 0" and tab.count(css(".unchained")) == 14
+  expect plotted(tab, "index", "2022 Q3") == "100.0" and plotted(tab, "index", "2026 Q4") == "104.2"
+  expect tab.count(css(".gaps button")) == 0
+}
+
+test "another starting quarter rebases both lines" {
+  tab = open_tab("/")
+  tab.type("Index starts in", "2023 Q1")
+  expect plotted(tab, "index", "2019 Q1") == "77.9" and plotted(tab, "median", "2026 Q4") == "170.3"
+  expect tab.texts(css(".gridline.base span")) == ["100", "$308k"]
+}
+
+test "a selection with no sales says so, and offers a way back" {
+  tab = open_tab("/")
+  tab.click("The Wharf")
+  tab.click("Detached")
+  expect tab.is_visible("No home like that has sold") and tally(tab) == "0 0 0 0 0 0 0"
+  tab.click("Show all homes")
+  expect tally(tab).starts_with("5,070 ")
 }

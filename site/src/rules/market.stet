@@ -1,7 +1,7 @@
 // All that the dashboard knows about the selected homes: their sales, their medians and their
 // index.
-import ./calendar { Quarter, quarter_count }
-import ./chains { is_chained }
+import ./calendar { Quarter, all_quarters, quarter_count }
+import ./chains { chained_quarters, is_chained }
 import ./homes { Home, Price }
 import ./median { median }
 import ./pairs { Pair, pairs_of }
@@ -77,4 +77,16 @@ pub fn Market.median_growth(self, from: Quarter, to: Quarter) -> F64? {
 pub fn Market.base_price(self) -> Price? {
   if @medians[@index.start] is some(price) { return price }
   @medians.filter_map(price => price).first()
+}
+
+// The earliest start that would give the most quarters a value, if that's more than have one now.
+pub fn Market.better_start(self) -> Quarter? {
+  var best: Quarter? = none, most = all_quarters.count(quarter => @index.covers(quarter))
+  for start in all_quarters {
+    if @index.covers(start) { continue }
+    count = chained_quarters(@pairs, start).count(is_marked => is_marked)
+    if count > most { (best, most) = (some(start), count) }
+  }
+
+  best
 }

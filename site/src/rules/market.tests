@@ -25,3 +25,9 @@ test "the median is based on the starting quarter, or else on the first with a s
   expect market_of([], start: 9).base_price() == 160
   expect market_of([:neighborhood(:wharf)]).base_price() is none
 }
+
+test "another start is only suggested if it would give more quarters a value" {
+  expect market_of([], start: 9).better_start() == 0
+  expect market_of([], start: 1).better_start() is none
+  expect market_of([:size(:small)], start: 9).better_start() is none
+}

@@ -60,7 +60,12 @@ pub view Chart(base_price: F64) {
 view Dots(name: Literal, values: [F64?], scale: Scale) {
   for quarter in all_quarters {
     value = values[quarter] else continue
-    <i class="dot {name}" style.left="{x_of(quarter)}%" style.top="{scale.y_of(value)}%"></i>
+    <i
+      class="dot {name}"
+      data-quarter={quarter_name(quarter)}
+      style.left="{x_of(quarter)}%"
+      style.top="{scale.y_of(value)}%"
+    ></i>
   }
 }
 

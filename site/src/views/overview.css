@@ -1,0 +1,3 @@
+.overview { display: grid; grid-template-columns: minmax(0, 1fr); gap: 0.8rem; }
+.controls { display: flex; flex-wrap: wrap; gap: 0.5rem 1rem; align-items: center; }
+.gaps { display: flex; flex-wrap: wrap; gap: 0.5rem 1rem; align-items: center; justify-content: space-between; padding: 0.5rem 0.8rem; border-radius: 0.5rem; background: var(--paper); }

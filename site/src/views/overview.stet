@@ -1,0 +1,47 @@
+// The top panel, which has the chart and the controls for it.
+import ../dashboard
+import ../rules/calendar { all_quarters, quarter_name }
+import ./chart { Chart }
+import ./quarter_select { QuarterSelect }
+
+pub view Overview() {
+  <section class="panel overview">
+    if dashboard.market.base_price() is some(price) {
+      <Chart base_price={F64(price)}/>
+      <Gaps/>
+      <div class="controls">
+        <QuarterSelect
+          label="Index starts in"
+          choices={all_quarters}
+          chosen={dashboard.start}
+          on.pick={dashboard.start_at(value)}
+        />
+      </div>
+    } else {
+      <div class="empty">
+        <h2>"No home like that has sold"</h2>
+        <p>"Choose more neighborhoods, sizes or property types."</p>
+        <button on.click={dashboard.clear_selection()}>"Show all homes"</button>
+      </div>
+    }
+  </section>
+}
+
+// Explains the quarters that have no index value, and offers a better start if there is one.
+view Gaps() {
+  market = dashboard.market
+  missing = all_quarters.count(quarter => not market.index.covers(quarter))
+
+  if missing == 0 { return }
+  <div class="gaps" role="note">
+    <p>
+      "No chain of pairs connects {missing.with_noun("quarter", "quarters")} to "
+      "{quarter_name(dashboard.start)}, so the index has no value there."
+    </p>
+    if market.better_start() is some(better) {
+      <button class="small" on.click={dashboard.start_at(better)}>
+        "Start in {quarter_name(better)}"
+      </button>
+    }
+  </div>
+}
