@@ -1,11 +1,12 @@
 import site
+import ./dashboard
 import ./views/filters { Filters }
 import ./views/overview { Overview }
 
 const config = site.Config { base: "./" }
 
 view Page() {
-  <div class="page">
+  <div class="page" on.keydown.escape={dashboard.cancel_brush()}>
     <header class="masthead">
       <hgroup>
         <h1>"Same Houses, " <em>"New Prices"</em></h1>

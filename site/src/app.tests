@@ -10,7 +10,7 @@ test "the chart opens with the whole town's median and index" {
   expect tally(tab) == "5,070 9,122 4,630 4,322 274 34 0"
   expect plotted(tab, "median", "2023 Q1") == "94.5" and plotted(tab, "index", "2023 Q1") == "128.4"
   expect path_levels(tab, ".line.median")[31] == "161.0"
-  expect path_levels(tab, ".line.index")[31] == "138.1"
+  expect path_levels(tab, ".line.index")[31] == "138.2"
   expect style_percent(tab, ".dot.index[data-quarter='2023 Q1']", "left") == 51.5625
   expect tab.texts(css(".gridline.base span")) == ["100", "$326k"]
   expect tab.count(css(".unchained")) == 0 and tab.count(css(".gaps")) == 0

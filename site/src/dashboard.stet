@@ -1,17 +1,34 @@
 // What the person has chosen, and the figures that follow from it.
-import ./rules/calendar { Quarter }
+import ./rules/calendar { Quarter, last_quarter }
 import ./rules/market { Market }
+import ./rules/period { Brush, Period }
 import ./rules/selection { Group, Selection }
 import ./town/town
 
 pub var homes = town.make_homes()
 pub var selection = Selection {}
 pub var start: Quarter = 0
+pub var brush = Brush(Period { from: last_quarter - 4, to: last_quarter })
 
 pub live market = Market(@homes, @selection, @start)
+pub live period = @brush.shown()
 
-pub fn toggle(group: Group) { @selection.toggle(group) }
+// The new selection may have no chart, and then a drag would never hear of its end.
+pub fn toggle(group: Group) {
+  @brush.cancel()
+  @selection.toggle(group)
+}
 
 pub fn clear_selection() { @selection = Selection {} }
 
 pub fn start_at(quarter: Quarter) { @start = quarter }
+
+pub fn choose_period(chosen: Period) { @brush = Brush(chosen) }
+
+pub fn begin_brush(quarter: Quarter) { @brush.press(quarter) }
+
+pub fn move_brush(quarter: Quarter) { @brush.move_to(quarter) }
+
+pub fn end_brush() { @brush.release() }
+
+pub fn cancel_brush() { @brush.cancel() }

@@ -58,6 +58,13 @@ pub fn Market.pair_count(self, role: Role) -> Size {
   @pairs.count(pair => @index.role_of(pair) == role)
 }
 
+// How many of the index's pairs have one of their sales in this quarter.
+pub fn Market.pairs_at(self, quarter: Quarter) -> Size {
+  @pairs.count(
+    pair => (pair.from() == quarter or pair.to() == quarter) and @index.role_of(pair) is :used
+  )
+}
+
 // No pair is dropped without being counted, and none is counted twice.
 pub proof fn every_pair_is_counted(market: Market) {
   claim market.pairs.size

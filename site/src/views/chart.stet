@@ -2,6 +2,7 @@
 import ../dashboard
 import ../rules/calendar { Quarter, all_quarters, quarter_name, year_of }
 import ../rules/market { Market }
+import ./brush { BrushLayer }
 import ./plot { Scale, band_between, column_width, line_through, x_of }
 import ./wording { thousands }
 
@@ -46,6 +47,7 @@ pub view Chart(base_price: F64) {
       </svg>
       <Dots name="median" values={@series.medians} scale={@series.scale}/>
       <Dots name="index" values={@series.levels} scale={@series.scale}/>
+      <BrushLayer/>
     </div>
     <Years/>
     <figcaption class="legend">

@@ -1,6 +1,7 @@
 // The top panel, which has the chart and the controls for it.
 import ../dashboard
-import ../rules/calendar { all_quarters, quarter_name }
+import ../rules/calendar { all_quarters, last_quarter, quarter_name }
+import ../rules/period { Period }
 import ./chart { Chart }
 import ./quarter_select { QuarterSelect }
 
@@ -10,6 +11,7 @@ pub view Overview() {
       <Chart base_price={F64(price)}/>
       <Gaps/>
       <div class="controls">
+        <PeriodSelects/>
         <QuarterSelect
           label="Index starts in"
           choices={all_quarters}
@@ -25,6 +27,24 @@ pub view Overview() {
       </div>
     }
   </section>
+}
+
+// These do for the keyboard what dragging does. An end that passes the other pushes it along.
+view PeriodSelects() {
+  period = dashboard.period
+
+  <QuarterSelect
+    label="From"
+    choices={all_quarters[..last_quarter]}
+    chosen={period.from}
+    on.pick={dashboard.choose_period(Period { from: value, to: max(period.to, value + 1) })}
+  />
+  <QuarterSelect
+    label="To"
+    choices={all_quarters[1..]}
+    chosen={period.to}
+    on.pick={dashboard.choose_period(Period { from: min(period.from, value - 1), to: value })}
+  />
 }
 
 // Explains the quarters that have no index value, and offers a better start if there is one.

@@ -6,6 +6,11 @@ pub const column_width = 100.0 / F64(quarter_count)
 
 pub fn x_of(quarter: Quarter) -> F64 { (F64(quarter) + 0.5) * column_width }
 
+// `across` is 0 at the chart's left edge and 1 at its right. A drag can go beyond either.
+pub fn quarter_at(across: F64) -> Quarter {
+  Quarter((across * F64(quarter_count)).floor().to_int_clamped(0, quarter_count - 1))
+}
+
 // An axis that begins and ends on a tick.
 pub data Scale { low: F64, high: F64, step: F64 }
 

@@ -1,0 +1,69 @@
+// The layer over the chart that shows the period and takes the drags which change it.
+import ../dashboard
+import ../rules/calendar { Quarter, quarter_name }
+import ./plot { quarter_at, x_of }
+import ./wording { dollars }
+
+pub view BrushLayer() {
+  var hovered: Quarter? = none
+
+  // Only the pointer that began a drag can move or end it.
+  var pointer_id = 0
+
+  fn press(event: PointerEvent) {
+    if event.button != 0 { return }
+    @pointer_id = event.id
+    dashboard.begin_brush(quarter_at(event.x / event.width))
+  }
+
+  fn move(event: PointerEvent) {
+    quarter = quarter_at(event.x / event.width)
+    @hovered = if event.touch { none } else { quarter }
+    if event.id == @pointer_id { dashboard.move_brush(quarter) }
+  }
+
+  period = dashboard.period
+
+  <div
+    class="brush-layer"
+    class.on-edge={@hovered == period.from or @hovered == period.to}
+    on.pointerdown={press(event)}
+    on.pointermove={move(event)}
+    on.pointerup={if event.id == @pointer_id { dashboard.end_brush() }}
+    on.pointercancel={dashboard.cancel_brush()}
+    on.pointerleave={@hovered = none}
+  >
+    <div
+      class="brush"
+      style.left="{x_of(period.from)}%"
+      style.width="{x_of(period.to) - x_of(period.from)}%"
+    ></div>
+    if @hovered is some(quarter) and not dashboard.brush.is_dragging() {
+      <Readout quarter={quarter}/>
+    }
+  </div>
+}
+
+view Readout(quarter: Quarter) {
+  market = dashboard.market
+
+  <div class="crosshair" class.flipped={x_of(quarter) > 50.0} style.left="{x_of(quarter)}%">
+    <div class="readout">
+      <strong>{quarter_name(quarter)}</strong>
+      <p class="key median">
+        if market.medians[quarter] is some(median) {
+          "Median {dollars(median)}, of {market.deals[quarter].size.with_noun("sale", "sales")}"
+        } else {
+          "No sales"
+        }
+      </p>
+      <p class="key index">
+        if market.index.level(quarter) is some(level) {
+          "Index {level.to_fixed(1)}, with {market.pairs_at(quarter).with_noun("pair", "pairs")}"
+        } else {
+          "No index value"
+        }
+      </p>
+    </div>
+  </div>
+}

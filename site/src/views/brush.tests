@@ -1,0 +1,87 @@
+import test_tabs { BrowserTab, css, open_blank_tab, open_tab }
+import ../reading { style_percent }
+
+with test_tabs
+
+fn across(tab: BrowserTab, quarter: Int) -> F64 {
+  tab.bounding_box(css(".brush-layer")).width * (F64(quarter) + 0.5) / 32.0
+}
+
+fn point(tab: BrowserTab, quarter: Int) {
+  tab.point_at(css(".brush-layer"), across(tab, quarter), 100.0)
+}
+
+fn drag(tab: BrowserTab, from: Int, to: Int) {
+  point(tab, from)
+  tab.pointer_down()
+  point(tab, to)
+  tab.pointer_up()
+}
+
+fn period(tab: BrowserTab) -> Text { "{tab.value("From")}-{tab.value("To")}" }
+
+test "dragging either way picks a period, and the brush covers it" {
+  tab = open_tab("/")
+  expect period(tab) == "27-31"
+  drag(tab, 12, 16)
+  expect period(tab) == "12-16"
+  expect style_percent(tab, ".brush", "left") == 39.0625
+    and style_percent(tab, ".brush", "width") == 12.5
+  drag(tab, 8, 4)
+  expect period(tab) == "4-8"
+}
+
+test "dragging an end keeps the other, and stops at the chart's edge" {
+  tab = open_tab("/")
+  drag(tab, 27, 20)
+  expect period(tab) == "20-31"
+  drag(tab, 31, -3)
+  expect period(tab) == "0-20"
+}
+
+test "a click, or a move with no button down, changes nothing" {
+  tab = open_tab("/")
+  drag(tab, 5, 5)
+  point(tab, 9)
+  expect period(tab) == "27-31"
+}
+
+test "Escape abandons a drag" {
+  tab = open_tab("/")
+  point(tab, 4)
+  tab.pointer_down()
+  point(tab, 8)
+  expect period(tab) == "4-8"
+  tab.press("escape")
+  point(tab, 10)
+  tab.pointer_up()
+  expect period(tab) == "27-31"
+}
+
+test "a finger can brush" {
+  tab = open_blank_tab()
+  tab.add_touch_screen()
+  tab.visit("/")
+  tab.finger_down(css(".brush-layer"), across(tab, 4), 100.0)
+  tab.finger_move(css(".brush-layer"), across(tab, 12), 100.0)
+  tab.finger_up()
+  expect period(tab) == "4-12"
+}
+
+test "an end that's set past the other pushes it along" {
+  tab = open_tab("/")
+  tab.type("To", "2020 Q1")
+  expect period(tab) == "3-4"
+  tab.type("From", "2026 Q3")
+  expect period(tab) == "30-31"
+}
+
+test "pointing at a quarter shows its figures" {
+  tab = open_tab("/")
+  point(tab, 16)
+  expect tab.texts(css(".readout > *"))
+    == ["2023 Q1", "Median $307,750, of 348 sales", "Index 128.4, with 282 pairs"]
+  tab.click("The Wharf")
+  point(tab, 3)
+  expect tab.texts(css(".readout > *")) == ["2019 Q4", "No sales", "No index value"]
+}
