@@ -1,5 +1,6 @@
 // What the person has chosen, and the figures that follow from it.
 import ./rules/calendar { Quarter, last_quarter }
+import ./rules/comparison { compare }
 import ./rules/market { Market }
 import ./rules/period { Brush, Period }
 import ./rules/selection { Group, Selection }
@@ -12,6 +13,7 @@ pub var brush = Brush(Period { from: last_quarter - 4, to: last_quarter })
 
 pub live market = Market(@homes, @selection, @start)
 pub live period = @brush.shown()
+pub live comparison = compare(@market, @period)
 
 // The new selection may have no chart, and then a drag would never hear of its end.
 pub fn toggle(group: Group) {

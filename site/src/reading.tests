@@ -32,3 +32,8 @@ pub fn path_levels(tab: BrowserTab, selector: Str) -> List<Text> {
     .filter_map(point => point.cut(' ').1?.to_float())
     .map(y => level_at(tab, y))
 }
+
+pub fn choose_period(tab: BrowserTab, from: Str, to: Str) {
+  tab.type("From", from)
+  tab.type("To", to)
+}

@@ -10,6 +10,8 @@ pub fn Period.between(a: Quarter, b: Quarter) -> Period? {
 
 pub fn Period.name(self) -> Text { "{quarter_name(@from)} to {quarter_name(@to)}" }
 
+pub fn Period.overlaps(self, other: Period) -> Bool { @from < other.to and other.from < @to }
+
 // A drag that's under way. `draft` is the period that it has covered so far.
 data Drag { anchor: Quarter, draft: Period }
 

@@ -17,6 +17,8 @@ pub data Estimate { growth: F64, range: Range? }
 // The growths between which the true one lies, 19 times in 20.
 pub data Range { low: F64, high: F64 }
 
+pub fn Range.has(self, growth: F64) -> Bool { @low <= growth <= @high }
+
 // Every pair has to be chained to `start`, or the equations have no single answer.
 pub fn Regression.new(pairs: [Pair], start: Quarter) -> Regression {
   proved require every pair in pairs { not pair.is_renovated }

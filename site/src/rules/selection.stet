@@ -62,3 +62,10 @@ pub fn Selection.admits(self, home: Home) -> Bool {
     and @includes(:size(home.size))
     and @includes(:home_type(home.home_type))
 }
+
+pub fn Selection.label(self) -> Text {
+  if @groups.is_empty() { return "All homes" }
+  chosen = Facet.all.map(facet => facet.groups().filter(group => @groups.has(group)))
+  parts = chosen.filter(groups => not groups.is_empty())
+  parts.map(groups => groups.map(group => group.label()).join(" or ")).join(", ")
+}

@@ -4,7 +4,7 @@
 .brush, .crosshair { position: absolute; inset-block: 0; pointer-events: none; }
 
 .brush { border-inline: 1.5px solid var(--foreground); background: light-dark(#e0a81f22, #ffe9b016); }
-.brush::before, .brush::after { content: ""; position: absolute; top: -0.55rem; width: 9px; height: 1.1rem; border-radius: 3px; background: var(--foreground); }
+.brush::before, .brush::after { content: ""; position: absolute; top: -0.55rem; width: 9px; height: 1.1rem; border-radius: 3px; background: var(--foreground); pointer-events: auto; }
 .brush::before { left: -5px; }
 .brush::after { right: -5px; }
 

@@ -1,15 +1,20 @@
 // The top panel, which has the chart and the controls for it.
 import ../dashboard
 import ../rules/calendar { all_quarters, last_quarter, quarter_name }
+import ../rules/comparison { divergences }
 import ../rules/period { Period }
 import ./chart { Chart }
+import ./headline { Headline }
 import ./quarter_select { QuarterSelect }
+import ./wording { signed }
 
 pub view Overview() {
   <section class="panel overview">
     if dashboard.market.base_price() is some(price) {
+      <Headline/>
       <Chart base_price={F64(price)}/>
       <Gaps/>
+      <Divergences/>
       <div class="controls">
         <PeriodSelects/>
         <QuarterSelect
@@ -27,6 +32,28 @@ pub view Overview() {
       </div>
     }
   </section>
+}
+
+view Divergences() {
+  live found = divergences(dashboard.market)
+
+  <div class="divergences">
+    if @found.is_empty() {
+      "Drag across the chart to pick a period."
+    } else {
+      "Drag across the chart, or see where the lines part:"
+    }
+    for i, comparison in @found key i {
+      gap = comparison.gap() else continue
+      <button
+        class="small"
+        aria-pressed={comparison.period == dashboard.period}
+        on.click={dashboard.choose_period(comparison.period)}
+      >
+        "{comparison.period.name()} " <b>{signed(gap)}</b>
+      </button>
+    }
+  </div>
 }
 
 // These do for the keyboard what dragging does. An end that passes the other pushes it along.

@@ -8,5 +8,21 @@ pub fn thousands(amount: F64) -> Text {
   if count < 1000 { "${count}k" } else { "${(F64(count) / 1000.0).to_fixed(2)}m" }
 }
 
+// A number to one decimal place with its sign, unless it rounds to zero.
+pub fn signed(number: F64) -> Text {
+  digits = number.abs().to_fixed(1)
+  if digits == "0.0" { digits } else if number < 0.0 { "−{digits}" } else { "+{digits}" }
+}
+
+pub fn percent_change(growth: F64) -> Text { "{signed(100.0 * (growth - 1.0))}%" }
+
+pub fn movement(growth: F64) -> Text {
+  digits = (100.0 * (growth - 1.0)).abs().to_fixed(1)
+  if digits == "0.0" { return "held steady" }
+  if growth < 1.0 { "fell {digits}%" } else { "rose {digits}%" }
+}
+
+expect [1.174, 0.9, 0.9999].map(percent_change) == ["+17.4%", "−10.0%", "0.0%"]
+expect [1.174, 0.9, 0.9999].map(movement) == ["rose 17.4%", "fell 10.0%", "held steady"]
 expect dollars(1_204_500) == "$1,204,500"
 expect thousands(412_500.0) == "$413k" and thousands(999_600.0) == "$1.00m"

@@ -1,0 +1,39 @@
+import ./regression { Range }
+import ./samples { hamlet }
+import ./selection { Selection }
+
+const first_step = Period { from: 0, to: 1 }
+
+// All three are in percent.
+fn verdict(median: F64, index: F64, margin: F64 = 1.0) -> Verdict {
+  growth = 1.0 + index / 100.0
+  range = Range { low: growth - margin / 100.0, high: growth + margin / 100.0 }
+  Comparison {
+    period: first_step,
+    median: 1.0 + median / 100.0,
+    index: Estimate { growth, range },
+  }.verdict()
+}
+
+test "each way for the two changes to differ has its verdict" {
+  expect verdict(17.0, 0.5) == :only_mix and verdict(-20.0, 1.5) == :only_mix
+  expect verdict(10.0, 9.0) == :agree and verdict(0.0, 0.0) == :agree
+  expect verdict(1.0, 8.0) == :hidden and verdict(1.0, -8.0) == :hidden
+  expect verdict(9.0, -5.0) == :opposite and verdict(-9.0, 5.0) == :opposite
+  expect verdict(20.0, 8.0) == :overstated and verdict(-20.0, -8.0) == :overstated
+  expect verdict(5.0, 15.0) == :understated and verdict(-5.0, -15.0) == :understated
+}
+
+test "a wide range settles only what lies outside it" {
+  expect verdict(30.0, 1.0, margin: 12.0) == :too_few_pairs
+  expect verdict(30.0, 25.0, margin: 12.0) == :too_few_pairs
+  expect verdict(60.0, 25.0, margin: 12.0) == :overstated
+  expect verdict(14.0, 10.0, margin: 4.5) == :agree
+}
+
+test "a period is compared only if both of its ends have figures" {
+  market = Market(hamlet(), Selection {}, 0)
+  expect compare(market, first_step).gap()?.to_fixed(1) == "302.5"
+  expect compare(market, Period { from: 0, to: 2 }).verdict() == :no_index
+  expect compare(market, Period { from: 0, to: 3 }).verdict() == :no_sales
+}

@@ -1,0 +1,71 @@
+// Says what happened in the period, in words and in figures.
+import ../dashboard
+import ../rules/comparison { Comparison, Verdict }
+import ../rules/market { Market }
+import ./wording { dollars, movement, percent_change, signed }
+
+table explain(verdict: Verdict) -> Str {
+  :no_sales      => "Nothing sold in one of those two quarters. Try another period, or more homes."
+  :no_index      => "No chain of pairs connects both ends of this period to the starting quarter."
+  :too_few_pairs => "There are too few pairs here to check the median by. Try more homes."
+  :agree         => "The two roughly agree, so here the median is a fair guide to what homes are worth."
+  :only_mix      => "The median moved because different homes were selling, not because values changed."
+  :hidden        => "Values moved, but a change in which homes were selling hid that from the median."
+  :opposite      => "Different homes were selling, and that sent the median the wrong way."
+  :overstated    => "Values did move, but a change in which homes were selling exaggerated it."
+  :understated   => "Values moved further than the median shows, since different homes were selling."
+}
+
+pub view Headline() {
+  comparison = dashboard.comparison
+
+  <header class="headline">
+    <p class="scope">"{comparison.period.name()} · {dashboard.selection.label()}"</p>
+    <h2>
+      <span class="median">
+        if comparison.median is some(growth) {
+          "The median {movement(growth)}."
+        } else {
+          "There's no median to compare."
+        }
+      </span>
+      " "
+      <span class="index">
+        if comparison.index is some(estimate) {
+          "The same homes {movement(estimate.growth)}."
+        } else {
+          "The index has no answer."
+        }
+      </span>
+    </h2>
+    <p class="verdict">{explain(comparison.verdict())}</p>
+  </header>
+  <Figures market={dashboard.market} comparison={comparison}/>
+}
+
+view Figures(market: Market, comparison: Comparison) {
+  (from, to) = (comparison.period.from, comparison.period.to)
+  medians = [from, to].map(quarter => market.medians[quarter].map(it => dollars(it)) else "none")
+  levels = [from, to].map(quarter => market.index.level(quarter)?.to_fixed(1) else "none")
+
+  <dl class="figures">
+    <div><dt>"Median price"</dt><dd>{medians.join(" → ")}</dd></div>
+    <div><dt>"Same-home index"</dt><dd>{levels.join(" → ")}</dd></div>
+    <div>
+      <dt>"95% range of its change"</dt>
+      <dd>
+        if comparison.index?.range is some(range) {
+          "{percent_change(range.low)} to {percent_change(range.high)}"
+        } else {
+          "unknown"
+        }
+      </dd>
+    </div>
+    <div>
+      <dt>"Median's lead over it"</dt>
+      <dd>
+        if comparison.gap() is some(gap) { "{signed(gap)} points" } else { "unknown" }
+      </dd>
+    </div>
+  </dl>
+}

@@ -1,0 +1,48 @@
+import test_tabs { BrowserTab, css, open_tab }
+import ../reading { choose_period }
+
+with test_tabs
+
+fn headline(tab: BrowserTab) -> Text { tab.texts(css(".headline h2 span")).join(" ") }
+
+fn figures(tab: BrowserTab) -> List<Text> { tab.texts(css(".figures dd")) }
+
+test "the page opens on the last year, when only the mix moved the median" {
+  tab = open_tab("/")
+  expect tab.is_visible("2025 Q4 to 2026 Q4 · All homes")
+  expect headline(tab) == "The median rose 17.4%. The same homes rose 0.6%."
+  expect tab.has_text(css(".verdict"), "because different homes were selling")
+  expect figures(tab) == ["$446,250 → $524,000", "137.3 → 138.2", "−0.3% to +1.5%", "+16.8 points"]
+}
+
+test "in the boom, the two agree" {
+  tab = open_tab("/")
+  choose_period(tab, "2020 Q2", "2022 Q1")
+  expect headline(tab) == "The median rose 24.2%. The same homes rose 21.3%."
+  expect tab.has_text(css(".verdict"), "The two roughly agree")
+}
+
+test "the headline follows the selection, and names it" {
+  tab = open_tab("/")
+  tab.click("The Heights")
+  expect headline(tab) == "The median fell 2.3%. The same homes fell 5.3%."
+  for group in ["Detached", "Millside"] { tab.click(group) }
+  expect tab.is_visible("2025 Q4 to 2026 Q4 · Millside or The Heights, Detached")
+}
+
+test "a period that isn't chained to the start gets no figure from the index" {
+  tab = open_tab("/")
+  tab.click("The Wharf")
+  expect headline(tab) == "The median fell 6.0%. The index has no answer."
+  expect figures(tab) == ["$258,000 → $242,500", "none → none", "unknown", "unknown"]
+  choose_period(tab, "2019 Q1", "2026 Q4")
+  expect headline(tab) == "There's no median to compare. The index has no answer."
+}
+
+test "the widest divergences are one click away" {
+  tab = open_tab("/")
+  expect tab.texts(css(".divergences button"))
+    == ["2022 Q1 to 2023 Q1 −29.1", "2023 Q1 to 2023 Q3 +33.5", "2025 Q3 to 2026 Q3 +17.6"]
+  tab.click(css(".divergences button:first-of-type"))
+  expect headline(tab) == "The median fell 28.6%. The same homes rose 0.6%."
+}
