@@ -29,6 +29,9 @@ h2 { font-family: var(--font-heading); font-size: 1.4rem; letter-spacing: 0; }
 .tone-4 { --tone: light-dark(#815cb5, #8560c0); --on-tone: #fff; }
 .tone-5 { --tone: light-dark(#433d8b, #544db8); --on-tone: #fff; }
 
+.swatch::before { content: ""; display: inline-block; width: 0.65rem; height: 0.65rem; margin-right: 0.4rem; border-radius: 3px; background: var(--tone); }
+.note { margin-top: 0.5rem; font-size: 0.8125rem; color: var(--muted-foreground); }
+
 label.inline { display: inline-flex; align-items: center; gap: 0.4rem; font-size: 0.8125rem; font-weight: 400; white-space: nowrap; }
 label.inline select { width: auto; min-height: 1.9rem; height: auto; padding-block: 0; font-size: inherit; }
 

@@ -1,6 +1,7 @@
 import site
 import ./dashboard
 import ./views/filters { Filters }
+import ./views/mix_panel { MixPanel }
 import ./views/overview { Overview }
 
 const config = site.Config { base: "./" }
@@ -14,6 +15,9 @@ view Page() {
       </hgroup>
     </header>
     <Filters/>
-    <main><Overview/></main>
+    <main>
+      <Overview/>
+      <MixPanel/>
+    </main>
   </div>
 }

@@ -2,16 +2,19 @@
 import ./rules/calendar { Quarter, last_quarter }
 import ./rules/comparison { compare }
 import ./rules/market { Market }
+import ./rules/mix
 import ./rules/period { Brush, Period }
-import ./rules/selection { Group, Selection }
+import ./rules/selection { Facet, Group, Selection }
 import ./town/town
 
 pub var homes = town.make_homes()
 pub var selection = Selection {}
 pub var start: Quarter = 0
+pub var facet = Facet.neighborhood
 pub var brush = Brush(Period { from: last_quarter - 4, to: last_quarter })
 
 pub live market = Market(@homes, @selection, @start)
+pub live segments = mix.segments(@market, @homes, @facet)
 pub live period = @brush.shown()
 pub live comparison = compare(@market, @period)
 
@@ -24,6 +27,8 @@ pub fn toggle(group: Group) {
 pub fn clear_selection() { @selection = Selection {} }
 
 pub fn start_at(quarter: Quarter) { @start = quarter }
+
+pub fn split_by(chosen: Facet) { @facet = chosen }
 
 pub fn choose_period(chosen: Period) { @brush = Brush(chosen) }
 

@@ -37,3 +37,10 @@ pub fn choose_period(tab: BrowserTab, from: Str, to: Str) {
   tab.type("From", from)
   tab.type("To", to)
 }
+
+// Each row's cells, with a bar between them.
+pub fn table_rows(tab: BrowserTab, selector: Str) -> List<Text> {
+  column_count = tab.count(css("{selector} thead th"))
+  cells = tab.texts(css("{selector} tbody :is(td, th)"))
+  cells.chunks(column_count).list().map(row => row.join(" | "))
+}

@@ -33,6 +33,8 @@ pub fn Group.facet(self) -> Facet {
   }
 }
 
+pub fn Group.has(self, home: Home) -> Bool { @facet().group_of(home) == self }
+
 pub fn Group.label(self) -> Text {
   match self {
     :neighborhood(it) => it.label

@@ -14,6 +14,8 @@ pub fn signed(number: F64) -> Text {
   if digits == "0.0" { digits } else if number < 0.0 { "−{digits}" } else { "+{digits}" }
 }
 
+pub fn percent(share: F64) -> Text { "{(100.0 * share).to_fixed(0)}%" }
+
 pub fn percent_change(growth: F64) -> Text { "{signed(100.0 * (growth - 1.0))}%" }
 
 pub fn movement(growth: F64) -> Text {

@@ -1,0 +1,47 @@
+import test_tabs { css, open_tab, role }
+import ../reading { choose_period, style_percent, table_rows }
+
+with test_tabs
+
+test "the last year's sales moved to the pricier neighborhoods" {
+  tab = open_tab("/")
+  expect table_rows(tab, ".shifts") == [
+    "The Wharf | $252k | 6% → 6% | no index",
+    "Millside | $339k | 21% → 18% | +8.4%",
+    "Northgate | $421k | 23% → 21% | +1.0%",
+    "Old Town | $452k | 19% → 13% | +2.1%",
+    "Elm Park | $628k | 15% → 22% | +0.6%",
+    "The Heights | $826k | 16% → 21% | −5.3%",
+  ]
+  expect tab.is_visible(
+    "Elm Park went from 15% to 22% of sales, while Old Town went from 19% to 13%."
+  )
+}
+
+test "the mix follows the period and the chosen split, and its bars are to scale" {
+  tab = open_tab("/")
+  choose_period(tab, "2022 Q1", "2023 Q1")
+  tab.click(role(:tab, "Property type"))
+  expect table_rows(tab, ".shifts") == [
+    "Condo | $253k | 26% → 47% | −0.2%",
+    "Townhouse | $374k | 28% → 28% | +0.2%",
+    "Detached | $573k | 47% → 25% | +1.7%",
+  ]
+  expect style_percent(tab, ".shares.tone-0 .after", "width") == 100.0
+  expect style_percent(tab, ".shares.tone-0 .before", "width").to_fixed(0) == "55"
+}
+
+test "the mix is of the selected homes alone" {
+  tab = open_tab("/")
+  tab.click(role(:button, "The Heights"))
+  expect tab.has_text(css(".mix"), "Every sale here is in one group")
+  tab.click(role(:tab, "Size"))
+  expect tab.texts(css(".shares span")) == ["14% → 8%", "39% → 44%", "48% → 48%"]
+}
+
+test "a period with no sales at one end has no mix" {
+  tab = open_tab("/")
+  tab.click(role(:button, "The Wharf"))
+  choose_period(tab, "2019 Q1", "2026 Q4")
+  expect tab.has_text(css(".mix"), "There's no mix to compare") and tab.count(css(".shifts")) == 0
+}
