@@ -6,6 +6,7 @@
   --font-heading: "Iowan Old Style", "Palatino Linotype", Charter, Georgia, "Liberation Serif", serif;
   --paper: light-dark(#f6f2ea, #161514);
   --panel: light-dark(#fffefb, #201f1d);
+  --background: var(--panel);
   --gridline: light-dark(#e9e3d8, #34322f);
   --median: light-dark(#c2490f, #ff9a5c);
   --index: light-dark(#0b7285, #4fd0e0);
@@ -36,6 +37,7 @@ label.inline { display: inline-flex; align-items: center; gap: 0.4rem; font-size
 label.inline select { width: auto; min-height: 1.9rem; height: auto; padding-block: 0; font-size: inherit; }
 
 .key::before { content: ""; display: inline-block; width: 1rem; height: 3px; margin-right: 0.4rem; vertical-align: middle; border-radius: 2px; background: var(--series); }
+.key.ramp::before { height: 0.8rem; background: linear-gradient(#433d8b 33%, #e293a3 0 66%, #f4dc8e 0); }
 .key.hatched::before { height: 0.8rem; background: var(--hatching); outline: 1px solid var(--gridline); }
 
 .page { display: grid; grid-template-columns: 17.5rem minmax(0, 1fr); gap: 1rem; align-items: start; max-width: 86rem; margin-inline: auto; padding: 1rem clamp(0.6rem, 2vw, 1.75rem) 3rem; }

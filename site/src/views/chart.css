@@ -1,6 +1,7 @@
 .chart { margin: 0; padding: 0.75rem 3.1rem 0 2rem; }
 
-.plot { position: relative; height: clamp(15rem, 36vh, 24rem); }
+.brushable { position: relative; }
+.plot { position: relative; height: clamp(14rem, 35vh, 24rem); }
 .plot > * { position: absolute; pointer-events: none; }
 .plot svg { inset: 0; width: 100%; height: 100%; }
 

@@ -4,6 +4,7 @@ import ../rules/calendar { Quarter, all_quarters, quarter_name, year_of }
 import ../rules/market { Market }
 import ./brush { BrushLayer }
 import ./plot { Scale, band_between, column_width, line_through, x_of }
+import ./ribbon { Ribbon }
 import ./wording { thousands }
 
 // Each list has an item for each quarter, with 100 for the starting quarter's level.
@@ -25,37 +26,47 @@ pub view Chart(base_price: F64) {
   live series = series_of(dashboard.market, base_price)
 
   <figure class="chart">
-    <div class="plot" role="img" aria-label="The median price and the same-home index, by quarter">
-      for i, tick in @series.scale.ticks() key i {
-        <div class="gridline" class.base={tick == 100.0} style.top="{@series.scale.y_of(tick)}%">
-          <span class="level">{tick.to_fixed(0)}</span>
-          <span class="price">{thousands(base_price * tick / 100.0)}</span>
-        </div>
-      }
-      for quarter in all_quarters if @series.levels[quarter] is none {
-        <div
-          class="unchained"
-          data-quarter={quarter_name(quarter)}
-          style.left="{F64(quarter) * column_width}%"
-          style.width="{column_width}%"
-        ></div>
-      }
-      <svg viewBox="0 0 100 100" preserveAspectRatio="none">
-        <path class="band index" d={band_between(@series.ranges, @series.scale)}/>
-        <path class="line median" d={line_through(@series.medians, @series.scale)}/>
-        <path class="line index" d={line_through(@series.levels, @series.scale)}/>
-      </svg>
-      <Dots name="median" values={@series.medians} scale={@series.scale}/>
-      <Dots name="index" values={@series.levels} scale={@series.scale}/>
+    <div class="brushable">
+      <Plot series={@series} base_price={base_price}/>
+      <Ribbon/>
       <BrushLayer/>
     </div>
     <Years/>
     <figcaption class="legend">
       <span class="key median">"Median of all sales"</span>
       <span class="key index">"Same-home index, with its 95% range"</span>
+      <span class="key ramp">
+        "Mix of sales by {dashboard.facet.label.lower_ascii()} (darker is pricier)"
+      </span>
       if @series.levels.has(none) { <span class="key hatched">"No index value"</span> }
     </figcaption>
   </figure>
+}
+
+view Plot(series: Series, base_price: F64) {
+  <div class="plot" role="img" aria-label="The median price and the same-home index, by quarter">
+    for i, tick in series.scale.ticks() key i {
+      <div class="gridline" class.base={tick == 100.0} style.top="{series.scale.y_of(tick)}%">
+        <span class="level">{tick.to_fixed(0)}</span>
+        <span class="price">{thousands(base_price * tick / 100.0)}</span>
+      </div>
+    }
+    for quarter in all_quarters if series.levels[quarter] is none {
+      <div
+        class="unchained"
+        data-quarter={quarter_name(quarter)}
+        style.left="{F64(quarter) * column_width}%"
+        style.width="{column_width}%"
+      ></div>
+    }
+    <svg viewBox="0 0 100 100" preserveAspectRatio="none">
+      <path class="band index" d={band_between(series.ranges, series.scale)}/>
+      <path class="line median" d={line_through(series.medians, series.scale)}/>
+      <path class="line index" d={line_through(series.levels, series.scale)}/>
+    </svg>
+    <Dots name="median" values={series.medians} scale={series.scale}/>
+    <Dots name="index" values={series.levels} scale={series.scale}/>
+  </div>
 }
 
 // A value with no neighbor has no line, so each one also gets a dot.
@@ -71,7 +82,7 @@ view Dots(name: Literal, values: [F64?], scale: Scale) {
   }
 }
 
-pub view Years() {
+view Years() {
   <div class="years" aria-hidden="true">
     for quarter in all_quarters if quarter % 4 == 0 { <span>{year_of(quarter)}</span> }
   </div>

@@ -1,6 +1,6 @@
 header { display: flex; flex-wrap: wrap; gap: 0.5rem 1rem; align-items: center; justify-content: space-between; }
 .summary { margin-bottom: 0.9rem; font-size: 1rem; }
-.sides { display: grid; grid-template-columns: repeat(auto-fit, minmax(min(26rem, 100%), 1fr)); gap: 1.25rem 1.5rem; }
+.sides { display: grid; grid-template-columns: minmax(0, 1fr) 29rem; gap: 1.25rem 1.5rem; }
 
 b { color: var(--index); }
 .shares { display: flex; gap: 0.5rem; align-items: center; }
@@ -9,6 +9,10 @@ b { color: var(--index); }
 .bars i { height: 8px; border-radius: 0 3px 3px 0; background: var(--tone); transition: width 0.2s; }
 .bars .before { opacity: 0.4; }
 
-@media (width < 30rem) {
+@media (width < 76rem) {
+  .sides { grid-template-columns: minmax(0, 1fr); }
+}
+
+@media (width < 34rem) {
   .bars { display: none; }
 }

@@ -6,6 +6,7 @@ import ../dashboard
 import ../rules/calendar { quarter_name }
 import ../rules/mix { Shift, shifts }
 import ../rules/selection { Facet }
+import ./histograms { Histograms }
 import ./tones { tone_of }
 import ./wording { percent, percent_change, thousands }
 
@@ -31,6 +32,7 @@ pub view MixPanel() {
       } else {
         <p class="summary">{summarize(@found)}</p>
         <div class="sides">
+          <Histograms/>
           <ShiftTable found={@found}/>
         </div>
       }

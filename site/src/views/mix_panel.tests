@@ -1,4 +1,4 @@
-import test_tabs { css, open_tab, role }
+import test_tabs { BrowserTab, css, open_tab, role }
 import ../reading { choose_period, style_percent, table_rows }
 
 with test_tabs
@@ -44,4 +44,28 @@ test "a period with no sales at one end has no mix" {
   tab.click(role(:button, "The Wharf"))
   choose_period(tab, "2019 Q1", "2026 Q4")
   expect tab.has_text(css(".mix"), "There's no mix to compare") and tab.count(css(".shifts")) == 0
+}
+
+fn shapes(tab: BrowserTab, selector: Str) -> List<Text> {
+  path = tab.attribute(css(selector), "d") else panic("no path")
+  path.split('M').list().filter(shape => not shape.is_empty()).map(shape => Text(shape))
+}
+
+test "the histograms have a brick for each sale, and mark the median against their axis" {
+  tab = open_tab("/")
+  expect tab.texts(css(".histogram .title")) == ["2025 Q4 268 sales", "2026 Q4 309 sales"]
+  expect shapes(tab, ".histogram:first-child .tone-4").size == 39
+  expect shapes(tab, ".histogram:nth-child(2) .tone-4").size == 68
+  expect tab.texts(css(".marker")) == ["Median $446k", "Median $524k"]
+  expect tab.texts(css(".histograms .axis span")).join(" ")
+    == "$0k $200k $400k $600k $800k $1m $1.2m $1.4m"
+  expect style_percent(tab, ".histogram:nth-child(2) .marker", "left").to_fixed(1) == "37.4"
+}
+
+// In 2023 Q1, 163 of the 348 sales were condos, 98 were townhouses and 87 were detached.
+test "the ribbon stacks each quarter's shares, with the cheapest at the bottom" {
+  tab = open_tab("/")
+  tab.click(role(:tab, "Property type"))
+  expect shapes(tab, ".ribbon .tone-0")[16] == "50.09 100.0h2.94v-46.8h-2.94Z"
+  expect shapes(tab, ".ribbon .tone-5")[16] == "50.09 25.0h2.94v-25.0h-2.94Z"
 }

@@ -5,7 +5,7 @@ pub fn dollars(amount: Int) -> Text { "${amount.with_commas()}" }
 // For an axis or an estimate, where the last three digits would only be noise.
 pub fn thousands(amount: F64) -> Text {
   count = (amount / 1000.0).round().to_int_clamped()
-  if count < 1000 { "${count}k" } else { "${(F64(count) / 1000.0).to_fixed(2)}m" }
+  if count < 1000 { "${count}k" } else { "${(F64(count) / 1000.0).round_to(2)}m" }
 }
 
 // A number to one decimal place with its sign, unless it rounds to zero.
@@ -27,4 +27,4 @@ pub fn movement(growth: F64) -> Text {
 expect [1.174, 0.9, 0.9999].map(percent_change) == ["+17.4%", "−10.0%", "0.0%"]
 expect [1.174, 0.9, 0.9999].map(movement) == ["rose 17.4%", "fell 10.0%", "held steady"]
 expect dollars(1_204_500) == "$1,204,500"
-expect thousands(412_500.0) == "$413k" and thousands(999_600.0) == "$1.00m"
+expect thousands(412_500.0) == "$413k" and thousands(999_600.0) == "$1m"

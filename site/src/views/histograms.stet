@@ -1,0 +1,39 @@
+// Every sale at each end of the period, by price, with the median that they add up to.
+import ../dashboard
+import ../rules/calendar { Quarter, quarter_name }
+import ./bricks { Bins }
+import ./tones { tone_of }
+import ./wording { thousands }
+
+pub view Histograms() {
+  live bins = Bins(dashboard.segments, dashboard.period)
+
+  <figure class="histograms">
+    <Histogram bins={@bins} quarter={dashboard.period.from}/>
+    <Histogram bins={@bins} quarter={dashboard.period.to}/>
+    <div class="axis" aria-hidden="true">
+      for i, tick in @bins.scale.ticks() key i {
+        <span style.left="{@bins.x_of(tick)}%">{thousands(tick)}</span>
+      }
+    </div>
+    <figcaption class="note">
+      "Each brick is one sale. Half lie on either side of the median."
+    </figcaption>
+  </figure>
+}
+
+view Histogram(bins: Bins, quarter: Quarter) {
+  sales = dashboard.market.deals[quarter].size.with_noun("sale", "sales")
+
+  <div class="histogram">
+    <p class="title"><strong>{quarter_name(quarter)}</strong> " " <span>{sales}</span></p>
+    <svg viewBox="0 0 100 100" preserveAspectRatio="none" aria-hidden="true">
+      for i, path in bins.paths(dashboard.segments, quarter) key i {
+        <path class="tone-{tone_of(dashboard.segments[i].group)}" d={path}/>
+      }
+    </svg>
+    if dashboard.market.medians[quarter] is some(median) {
+      <p class="marker" style.left="{bins.x_of(F64(median))}%">"Median {thousands(F64(median))}"</p>
+    }
+  </div>
+}
