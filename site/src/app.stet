@@ -3,6 +3,7 @@ import ./dashboard
 import ./views/filters { Filters }
 import ./views/mix_panel { MixPanel }
 import ./views/overview { Overview }
+import ./views/pairs_panel { PairsPanel }
 
 const config = site.Config { base: "./" }
 
@@ -18,6 +19,7 @@ view Page() {
     <main>
       <Overview/>
       <MixPanel/>
+      <PairsPanel/>
     </main>
   </div>
 }

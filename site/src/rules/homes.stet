@@ -51,3 +51,7 @@ pub data Home {
   home_type: HomeType,
   history: History,
 }
+
+pub fn Home.description(self) -> Text {
+  "{@neighborhood.label} · {@home_type.label} · {@size.label}"
+}

@@ -1,0 +1,51 @@
+// Lists the pairs behind the period's estimate, and those that were left out.
+import widgets/tabs
+import ../dashboard
+import ../rules/evidence { Exhibit, Shelf, exhibits, pairs_on }
+import ./pairs_table { PairsTable }
+import ./wording { percent }
+
+pub view PairsPanel() {
+  var shelf = Shelf.inside
+
+  // The list is long, so it waits for a drag to end.
+  live period = dashboard.brush.chosen
+  live counts = Shelf.all.map(it => pairs_on(it, dashboard.market, @period).size)
+  live found = exhibits(@shelf, dashboard.market, @period)
+
+  <section class="panel pairs">
+    <h2>"The pairs behind the estimate " <small>{@period.name()}</small></h2>
+    <tabs.Tabs
+      id="shelves"
+      aria-label="Pairs"
+      items={Shelf.all}
+      selected={@shelf}
+      on.select={@shelf = value}
+    >
+      view label(tab) { "{tab.label} " <b>{@counts[Int(tab)].with_commas()}</b> }
+    </tabs.Tabs>
+    <tabs.Panel id="shelves">
+      if not @found.is_empty() {
+        <PairsTable key={@shelf.name} exhibits={@found} are_used={@shelf is :inside | :outside}>
+          {describe(@shelf, @found)}
+        </PairsTable>
+      } else if @shelf is :inside | :outside and dashboard.comparison.index is none {
+        <p class="muted">
+          "The index has no estimate for this period, so no pairs are behind one."
+        </p>
+      } else {
+        <p class="muted">"There are none for this period."</p>
+      }
+    </tabs.Panel>
+  </section>
+}
+
+fn describe(shelf: Shelf, found: [Exhibit]) -> Text {
+  weight = percent(found.sum(exhibit => exhibit.influence))
+  match shelf {
+    :inside => "These homes were bought, held or sold in the period. They carry {weight} of the estimate's weight."
+    :outside => "These lie before or after the period, but help to tie its quarters together. They carry {weight} of the weight."
+    :renovated => "A renovation was recorded between these sales, so they aren't the same home twice. The index leaves them out."
+    :unusable => "These were sold twice in one quarter, or no chain of pairs connects them to the starting quarter."
+  }
+}

@@ -1,0 +1,58 @@
+import test_tabs { BrowserTab, css, open_tab, role }
+import ../reading { choose_period, table_rows }
+
+with test_tabs
+
+fn counts(tab: BrowserTab) -> Text { tab.texts(css(".pairs [role=tab] b")).join(" ") }
+
+fn first_row(tab: BrowserTab) -> Text { table_rows(tab, ".pair-rows")[0] }
+
+fn open_shelf(tab: BrowserTab, position: Int) {
+  tab.click(css(".pairs [role=tab]:nth-child({position})"))
+}
+
+test "the pairs that weigh most come first" {
+  tab = open_tab("/")
+  expect counts(tab) == "1,105 3,217 81 3"
+  expect tab.has_text(css(".pairs"), "They carry 88% of the estimate's weight")
+  expect first_row(tab)
+    == "68 Ropewalk The Wharf · Condo · 1–2 beds | $268,500 Oct 2025 | $257,000 Oct 2026 | −4.3% | +0.6% | 0.35%"
+  open_shelf(tab, 2)
+  expect tab.has_text(css(".pairs"), "They carry 12% of the weight")
+}
+
+test "renovated pairs are counted and listed apart" {
+  tab = open_tab("/")
+  tab.type("Search these pairs", "123 Linden Walk")
+  expect not tab.has_text(css(".pair-rows"), "$835,500")
+  open_shelf(tab, 3)
+  expect first_row(tab)
+    == "123 Linden Walk Elm Park · Detached · 4+ beds | $453,500 Mar 2019 | $835,500 Dec 2026 | +84.2% | +38.2% | Renovated"
+}
+
+test "the list follows the period and the selection, from its first page" {
+  tab = open_tab("/")
+  tab.click("Next page")
+  choose_period(tab, "2022 Q1", "2023 Q1")
+  expect counts(tab) == "2,592 1,730 210 7" and first_row(tab).starts_with("155 Depot Road")
+  choose_period(tab, "2025 Q4", "2026 Q4")
+  tab.click(role(:button, "The Heights"))
+  expect counts(tab) == "197 415 14 0" and first_row(tab).ends_with("−2.2% | −5.3% | 1.64%")
+}
+
+test "the pairs can be sorted and searched" {
+  tab = open_tab("/")
+  tab.click(role(:button, "Change"))
+  expect first_row(tab).starts_with("62 Ridge Road") and first_row(tab).contains("−13.9%")
+  tab.type("Search these pairs", "millside")
+  expect table_rows(tab, ".pair-rows").all(row => row.contains("Millside"))
+}
+
+test "with no estimate, the period's pairs are all unusable" {
+  tab = open_tab("/")
+  tab.click(role(:button, "The Wharf"))
+  expect counts(tab) == "0 0 0 82"
+  expect tab.has_text(css(".pairs"), "The index has no estimate for this period")
+  open_shelf(tab, 4)
+  expect first_row(tab).ends_with("none | Not chained")
+}
