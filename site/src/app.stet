@@ -1,6 +1,8 @@
 import site
 import ./dashboard
 import ./views/filters { Filters }
+import ./views/home_search { HomeSearch }
+import ./views/home_sheet { HomeSheet }
 import ./views/mix_panel { MixPanel }
 import ./views/overview { Overview }
 import ./views/pairs_panel { PairsPanel }
@@ -14,6 +16,7 @@ view Page() {
         <h1>"Same Houses, " <em>"New Prices"</em></h1>
         <p>"Did prices move in Alder Bay, or did different homes sell? All sales are made up."</p>
       </hgroup>
+      <HomeSearch/>
     </header>
     <Filters/>
     <main>
@@ -21,5 +24,6 @@ view Page() {
       <MixPanel/>
       <PairsPanel/>
     </main>
+    if dashboard.open_home_id is some(id) { <HomeSheet key={id} home={dashboard.homes[id]}/> }
   </div>
 }

@@ -12,6 +12,7 @@ pub var selection = Selection {}
 pub var start: Quarter = 0
 pub var facet = Facet.neighborhood
 pub var brush = Brush(Period { from: last_quarter - 4, to: last_quarter })
+pub var open_home_id: Size? = none
 
 pub live market = Market(@homes, @selection, @start)
 pub live segments = mix.segments(@market, @homes, @facet)
@@ -39,3 +40,7 @@ pub fn move_brush(quarter: Quarter) { @brush.move_to(quarter) }
 pub fn end_brush() { @brush.release() }
 
 pub fn cancel_brush() { @brush.cancel() }
+
+pub fn open_home(id: Size) { @open_home_id = id }
+
+pub fn close_home() { @open_home_id = none }

@@ -98,13 +98,13 @@ pub view PairsTable(exhibits: [Exhibit], are_used: Bool, children: view()) {
   <data_table.Table table={@table} label="Pairs of sales" class="pair-rows">
     view cell(row, field) { <Cell row={row} field={field}/> }
   </data_table.Table>
-  <data_table.Footer table={@table}/>
+  <data_table.Footer table={@table} class="pages"/>
 }
 
 view Cell(row: PairRow, field: Str) {
   match field {
     "address" => {
-      <strong>{row.address}</strong>
+      <button class="link" on.click={dashboard.open_home(row.home_id)}>{row.address}</button>
       <small class="swatch tone-{row.tone}">{row.details}</small>
     }
     "bought_for" => <Sale month={row.bought} price={row.bought_for}/>

@@ -1,0 +1,113 @@
+// One home's record, and what the index says it's worth now.
+import icons { Icon }
+import widgets/dialog
+import ../dashboard
+import ../rules/calendar { Month, last_quarter, month_name, quarter_name }
+import ../rules/homes { Home }
+import ../rules/pairs { Pair, pairs_of }
+import ../rules/valuation { Outlook, Valuation, value }
+import ./tones { tone_of }
+import ./wording { dollars, movement, percent_change, thousands }
+
+table answer(outlook: Outlook) -> Str {
+  :more      => "Very likely worth more than it last sold for."
+  :less      => "Very likely worth less than it last sold for."
+  :too_close => "Too close to its last price to call."
+  :just_sold => "It has just sold, so that price is the best guide."
+  :renovated => "It's been renovated, and the index can't price that. These figures leave the work out."
+  :no_index  => "No chain of pairs connects its last sale to today."
+}
+
+pub view HomeSheet(home: Home) {
+  live found = value(home, dashboard.homes)
+
+  <dialog.Sheet
+    side={:right}
+    class="home"
+    aria-label={home.address}
+    on.close={dashboard.close_home()}
+  >
+    <header>
+      <hgroup>
+        <h2>{home.address}</h2>
+        <p class="swatch tone-{tone_of(:neighborhood(home.neighborhood))}">{home.description()}</p>
+      </hgroup>
+      <button class="ghost icon" aria-label="Close" on.click={dashboard.close_home()}>
+        <Icon name={icons.x}/>
+      </button>
+    </header>
+    if @found is some(valuation) {
+      <p class="answer">{answer(valuation.outlook())}</p>
+      <Worth valuation={valuation}/>
+      <Neighbors home={home} valuation={valuation}/>
+    } else {
+      <p class="answer">"It has no sale on record, so there's no price to go on."</p>
+    }
+    <Record home={home}/>
+  </dialog.Sheet>
+}
+
+view Worth(valuation: Valuation) {
+  <dl class="worth">
+    <div>
+      <dt>"Last sold for"</dt>
+      <dd><b>{dollars(valuation.sale.price)}</b></dd>
+      <dd>{month_name(valuation.sale.month)}</dd>
+    </div>
+    if valuation.outlook() is not :just_sold
+        and valuation.growth_by(last_quarter) is some(estimate) {
+      <div class="index">
+        <dt>"Worth in {quarter_name(last_quarter)}"</dt>
+        <dd><b>{thousands(valuation.price_after(estimate.growth))}</b></dd>
+        if estimate.range is some(range) {
+          (low, high) = (valuation.price_after(range.low), valuation.price_after(range.high))
+          <dd>"95% range {thousands(low)} to {thousands(high)}"</dd>
+        }
+      </div>
+    }
+  </dl>
+}
+
+view Neighbors(home: Home, valuation: Valuation) {
+  period = dashboard.period
+
+  <p class="neighbors">
+    "Its value is taken to follow the index for all of {home.neighborhood.label}"
+    if valuation.index.change(period.from, period.to) is some(estimate) {
+      ", which {movement(estimate.growth)} from {period.name()}"
+    }
+    "."
+  </p>
+}
+
+data Entry { month: Month, text: Text, note: Text = "" }
+
+// The home's sales and renovations, oldest first.
+fn entries(home: Home) -> List<Entry> {
+  pairs = pairs_of(home)
+  var found = home.history.renovations.map(month => Entry { month, text: "Renovated" })
+  for i, sale in home.history.sales {
+    note = if i == 0 { "" } else { describe(pairs[i - 1]) }
+    found.push(Entry { month: sale.month, text: "Sold for {dollars(sale.price)}", note })
+  }
+
+  found.sorted_by(entry => entry.month)
+}
+
+fn describe(pair: Pair) -> Text {
+  change = "{percent_change(pair.growth())} since {month_name(pair.bought.month)}"
+  if pair.is_renovated { return "{change}. Excluded for renovation." }
+  if pair.from() == pair.to() { "{change}. Unused, as it's within one quarter." } else { change }
+}
+
+view Record(home: Home) {
+  <ol class="record">
+    for i, entry in entries(home) key i {
+      <li>
+        <time>{month_name(entry.month)}</time>
+        " "
+        <div><strong>{entry.text}</strong> " " <small>{entry.note}</small></div>
+      </li>
+    }
+  </ol>
+}

@@ -1,0 +1,58 @@
+import test_tabs { BrowserTab, css, open_tab, role }
+
+with test_tabs
+
+const search = "Is this house worth more?"
+
+fn look_up(address: Str) -> BrowserTab {
+  tab = open_tab("/")
+  tab.type(search, address)
+  tab.press("enter")
+  tab
+}
+
+test "a home's last price is carried forward, and its record shows which pair was excluded" {
+  tab = look_up("20 spindle")
+  expect tab.is_visible("Very likely worth more than it last sold for.")
+  expect tab.texts(css(".worth dd"))
+    == ["$416,000", "Sep 2024", "$455k", "95% range $420k to $493k"]
+  expect tab.has_text(css(".neighbors"), "Millside, which rose 8.4% from 2025 Q4 to 2026 Q4.")
+  expect tab.texts(css(".record li")) == [
+    "Feb 2019 Sold for $282,000",
+    "Nov 2021 Renovated",
+    "Oct 2022 Sold for $415,000 +47.2% since Feb 2019. Excluded for renovation.",
+    "Sep 2024 Sold for $416,000 +0.2% since Oct 2022",
+  ]
+}
+
+test "a home that sold just before the median jumped hasn't gained" {
+  tab = look_up("5 Ridge Road")
+  expect tab.is_visible("Too close to its last price to call.")
+  expect tab.texts(css(".worth dd"))
+    == ["$816,000", "Nov 2025", "$773k", "95% range $711k to $840k"]
+}
+
+test "a home that's been renovated since, or has never sold, gets no verdict" {
+  expect look_up("24 Beacon Hill").has_text(css(".answer"), "It's been renovated")
+  tab = look_up("1 Spindle Way")
+  expect tab.has_text(css(".answer"), "no sale on record") and tab.count(css(".worth")) == 0
+}
+
+test "an unknown address opens nothing" {
+  tab = open_tab("/")
+  tab.type(search, "9999 Nowhere")
+  expect tab.is_visible("No home has that address.")
+  tab.press("enter")
+  expect tab.count(role(:dialog)) == 0
+}
+
+test "a pair's address opens its home, and Escape or Close puts it away" {
+  tab = open_tab("/")
+  tab.click("19 Weaver Row")
+  expect tab.has_text(role(:dialog), "It has just sold") and tab.count(css(".worth b")) == 1
+  tab.press("escape")
+  tab.click("68 Ropewalk")
+  expect tab.has_text(role(:dialog), "The Wharf · Condo · 1–2 beds")
+  tab.click("Close")
+  expect tab.count(role(:dialog)) == 0
+}
