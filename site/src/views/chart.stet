@@ -82,7 +82,7 @@ view Dots(name: Literal, values: [F64?], scale: Scale) {
   }
 }
 
-view Years() {
+pub view Years() {
   <div class="years" aria-hidden="true">
     for quarter in all_quarters if quarter % 4 == 0 { <span>{year_of(quarter)}</span> }
   </div>

@@ -6,6 +6,7 @@ import ../rules/calendar { Month, last_quarter, month_name, quarter_name }
 import ../rules/homes { Home }
 import ../rules/pairs { Pair, pairs_of }
 import ../rules/valuation { Outlook, Valuation, value }
+import ./home_chart { HomeChart }
 import ./tones { tone_of }
 import ./wording { dollars, movement, percent_change, thousands }
 
@@ -39,6 +40,7 @@ pub view HomeSheet(home: Home) {
     if @found is some(valuation) {
       <p class="answer">{answer(valuation.outlook())}</p>
       <Worth valuation={valuation}/>
+      <HomeChart home={home} valuation={valuation}/>
       <Neighbors home={home} valuation={valuation}/>
     } else {
       <p class="answer">"It has no sale on record, so there's no price to go on."</p>

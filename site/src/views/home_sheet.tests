@@ -1,4 +1,5 @@
 import test_tabs { BrowserTab, css, open_tab, role }
+import ../reading { style_percent }
 
 with test_tabs
 
@@ -23,6 +24,18 @@ test "a home's last price is carried forward, and its record shows which pair wa
     "Oct 2022 Sold for $415,000 +47.2% since Feb 2019. Excluded for renovation.",
     "Sep 2024 Sold for $416,000 +0.2% since Oct 2022",
   ]
+}
+
+// The axis runs from $250k to $500k, and there are 96 months.
+test "a home's chart has its sales, its renovation and its estimate where they belong" {
+  tab = look_up("20 spindle")
+  expect tab.texts(css(".home-chart .level")).join(" ") == "$250k $300k $350k $400k $450k $500k"
+  expect style_percent(tab, ".dot.sale:last-child", "top").to_fixed(1) == "33.6"
+  expect style_percent(tab, ".dot.sale:last-child", "left").to_fixed(1) == "71.4"
+  expect style_percent(tab, ".renovation", "left").to_fixed(1) == "35.9"
+  expect tab.count(css(".line.pair")) == 2 and tab.count(css(".line.excluded")) == 1
+  line = tab.attribute(css(".home-chart .line.index"), "d") else panic("no line")
+  expect line.starts_with("M1.56 72.68L") and line.ends_with("L98.44 17.92")
 }
 
 test "a home that sold just before the median jumped hasn't gained" {
