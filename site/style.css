@@ -42,8 +42,15 @@ label.inline select { width: auto; min-height: 1.9rem; height: auto; padding-blo
 
 .page { display: grid; grid-template-columns: 17.5rem minmax(0, 1fr); gap: 1rem; align-items: start; max-width: 86rem; margin-inline: auto; padding: 1rem clamp(0.6rem, 2vw, 1.75rem) 3rem; }
 
-.page > aside { position: sticky; top: 1rem; }
 main { display: grid; grid-template-columns: minmax(0, 1fr); gap: 1rem; }
+
+@media (width < 63rem) {
+  .page { grid-template-columns: minmax(0, 1fr); gap: 0.7rem; }
+}
+
+@media (width >= 63rem) and (height >= 41rem) {
+  .page > aside { position: sticky; top: 1rem; }
+}
 
 .masthead { grid-column: 1 / -1; display: flex; flex-wrap: wrap; gap: 0.75rem 2rem; align-items: center; justify-content: space-between; }
 .masthead h1 { font-size: 1.9rem; letter-spacing: -0.01em; }

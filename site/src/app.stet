@@ -3,6 +3,7 @@ import ./dashboard
 import ./views/filters { Filters }
 import ./views/home_search { HomeSearch }
 import ./views/home_sheet { HomeSheet }
+import ./views/method { Method }
 import ./views/mix_panel { MixPanel }
 import ./views/overview { Overview }
 import ./views/pairs_panel { PairsPanel }
@@ -23,6 +24,7 @@ view Page() {
       <Overview/>
       <MixPanel/>
       <PairsPanel/>
+      <Method/>
     </main>
     if dashboard.open_home_id is some(id) { <HomeSheet key={id} home={dashboard.homes[id]}/> }
   </div>

@@ -26,7 +26,8 @@ test "clicking groups rebuilds both lines, and clicking again takes a group away
   for group in ["Millside", "4+ beds", "Detached"] { tab.click(group) }
   expect tally(tab) == "356 677 363 338 23 2 0"
   expect plotted(tab, "index", "2026 Q4") == "139.4"
-  expect tab.count(css(".filters [aria-pressed=true]")) == 4
+  expect tab.count(css(".map [aria-pressed=true]")) == 2
+  expect tab.count(css(".chips [aria-pressed=true]")) == 4
 
   for group in ["Millside", "4+ beds", "Detached"] { tab.click(group) }
   expect tally(tab) == "650 1,222 657 612 40 5 0"
@@ -76,4 +77,12 @@ test "a selection with no sales says so, and offers a way back" {
   expect tab.is_visible("No home like that has sold") and tally(tab) == "0 0 0 0 0 0 0"
   tab.click("Show all homes")
   expect tally(tab).starts_with("5,070 ")
+}
+
+test "on a phone the page fits, and neighborhoods are buttons" {
+  tab = open_tab("/")
+  tab.resize(360, 740)
+  tab.click("The Heights")
+  expect tally(tab).starts_with("650 ") and not tab.is_visible(css(".map"))
+  expect not tab.overflows_horizontally(css("html"))
 }

@@ -9,5 +9,5 @@
 .brush::after { right: -5px; }
 
 .crosshair { border-left: 1px dashed var(--muted-foreground); }
-.readout { position: absolute; top: 0.5rem; left: 0.6rem; z-index: 1; padding: 0.45rem 0.7rem; border: 1px solid var(--gridline); border-radius: 0.5rem; background: var(--panel); box-shadow: 0 2px 10px #0002; font-size: 0.8125rem; white-space: nowrap; }
+.readout { position: absolute; top: 0.5rem; left: 0.6rem; z-index: 1; padding: 0.45rem 0.7rem; border: 1px solid var(--gridline); border-radius: 0.5rem; background: var(--panel); box-shadow: 0 2px 10px #0002; font-size: 0.8125rem; width: max-content; }
 .flipped .readout { right: 0.6rem; left: auto; }

@@ -16,18 +16,17 @@ pub view Filters() {
         "Show all"
       </button>
     </header>
-    <fieldset class="places">
+    <fieldset class="on-map">
       <legend>"Click a neighborhood, or several"</legend>
       <TownMap/>
     </fieldset>
-    <Chips facet={:size}/>
-    <Chips facet={:home_type}/>
+    for facet in Facet.all { <Chips facet={facet}/> }
     <Tally/>
   </aside>
 }
 
 view Chips(facet: Facet) {
-  <fieldset>
+  <fieldset class.off-map={facet is :neighborhood}>
     <legend>{facet.label}</legend>
     <div class="chips">
       for i, group in facet.groups() key i {

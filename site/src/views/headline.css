@@ -9,7 +9,7 @@ h2 span { color: var(--series); white-space: nowrap; }
 .figures dt { font-size: 0.75rem; font-weight: 400; color: var(--muted-foreground); }
 .figures dd { margin: 0; font-weight: 600; white-space: nowrap; }
 
-@media (width < 70rem) {
+@media (width < 44rem), (63rem <= width < 70rem) {
   h2 span { display: block; }
   .verdict { min-height: 2lh; }
 }

@@ -52,7 +52,7 @@ view Figures(market: Market, comparison: Comparison) {
     <div><dt>"Median price"</dt><dd>{medians.join(" → ")}</dd></div>
     <div><dt>"Same-home index"</dt><dd>{levels.join(" → ")}</dd></div>
     <div>
-      <dt>"95% range of its change"</dt>
+      <dt>"Index change, 95% range"</dt>
       <dd>
         if comparison.index?.range is some(range) {
           "{percent_change(range.low)} to {percent_change(range.high)}"
@@ -62,7 +62,7 @@ view Figures(market: Market, comparison: Comparison) {
       </dd>
     </div>
     <div>
-      <dt>"Median's lead over it"</dt>
+      <dt>"Gap between the changes"</dt>
       <dd>
         if comparison.gap() is some(gap) { "{signed(gap)} points" } else { "unknown" }
       </dd>

@@ -17,7 +17,7 @@ pub view Histograms() {
       }
     </div>
     <figcaption class="note">
-      "Each brick is one sale. Half lie on either side of the median."
+      "Each brick is one sale, and the median is the middle one."
     </figcaption>
   </figure>
 }
@@ -33,7 +33,10 @@ view Histogram(bins: Bins, quarter: Quarter) {
       }
     </svg>
     if dashboard.market.medians[quarter] is some(median) {
-      <p class="marker" style.left="{bins.x_of(F64(median))}%">"Median {thousands(F64(median))}"</p>
+      x = bins.x_of(F64(median))
+      <p class="marker" class.flipped={x > 65.0} style.left="{x}%">
+        "Median {thousands(F64(median))}"
+      </p>
     }
   </div>
 }

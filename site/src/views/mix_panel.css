@@ -1,5 +1,5 @@
 header { display: flex; flex-wrap: wrap; gap: 0.5rem 1rem; align-items: center; justify-content: space-between; }
-.summary { margin-bottom: 0.9rem; font-size: 1rem; }
+.summary { margin-block: 0.4rem 0.9rem; font-size: 1rem; }
 .sides { display: grid; grid-template-columns: minmax(0, 1fr) 29rem; gap: 1.25rem 1.5rem; }
 
 b { color: var(--index); }
@@ -14,5 +14,6 @@ b { color: var(--index); }
 }
 
 @media (width < 34rem) {
-  .bars { display: none; }
+  .bars, .sides :global(:is(td, th):nth-child(2)) { display: none; }
+  .shares { justify-content: end; }
 }

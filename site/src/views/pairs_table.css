@@ -3,3 +3,7 @@
 small { display: block; font-size: 0.75rem; font-weight: 400; color: var(--muted-foreground); }
 .link { font-weight: 600; }
 .pages { margin-top: 0.6rem; }
+
+@media (width < 40rem) {
+  .sale small { display: inline; }
+}

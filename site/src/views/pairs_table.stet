@@ -59,7 +59,7 @@ fn rows_of(exhibits: [Exhibit]) -> List<PairRow> {
 
 fn columns_for(are_used: Bool) -> List<data_table.Column> {
   [
-    data_table.column("address", "Home", also_shows: ["details"]),
+    data_table.column("address", "Home", cell_class: "wrap", also_shows: ["details"]),
     data_table.column("bought_for", "Bought for", searchable: false),
     data_table.column("sold_for", "Sold for", searchable: false),
     data_table.column("growth", "Change", searchable: false),
@@ -121,5 +121,5 @@ view Cell(row: PairRow, field: Str) {
 }
 
 view Sale(month: Month, price: Int) {
-  <span>{dollars(price)} " " <small>{month_name(month)}</small></span>
+  <span class="sale">{dollars(price)} " " <small>{month_name(month)}</small></span>
 }
