@@ -10,11 +10,14 @@ import ./town/town
 pub var homes = town.make_homes()
 pub var selection = Selection {}
 pub var start: Quarter = 0
-pub var facet = Facet.neighborhood
+
+// This is none until someone picks a way to split the sales.
+var chosen_facet: Facet? = none
 pub var brush = Brush(Period { from: last_quarter - 4, to: last_quarter })
 pub var open_home_id: Size? = none
 
 pub live market = Market(@homes, @selection, @start)
+pub live facet = @chosen_facet else @selection.open_facet()
 pub live segments = mix.segments(@market, @homes, @facet)
 pub live period = @brush.shown()
 pub live comparison = compare(@market, @period)
@@ -29,7 +32,7 @@ pub fn clear_selection() { @selection = Selection {} }
 
 pub fn start_at(quarter: Quarter) { @start = quarter }
 
-pub fn split_by(chosen: Facet) { @facet = chosen }
+pub fn split_by(chosen: Facet) { @chosen_facet = chosen }
 
 pub fn choose_period(chosen: Period) { @brush = Brush(chosen) }
 

@@ -18,6 +18,7 @@ pub table Verdict | is_divergence: Bool {
   no_index        | false
   too_few_pairs   | false
   agree           | false
+  unclear         | true
   only_mix        | true
   hidden          | true
   opposite        | true
@@ -44,8 +45,11 @@ pub fn Comparison.verdict(self) -> Verdict {
   is_vague = (range.high / range.low).ln() > vague
   may_be_flat = range.has(1.0)
 
-  if is_vague and (may_be_flat or range.has(median_growth)) { return :too_few_pairs }
-  if (median - index).abs() < close or range.has(median_growth) { return :agree }
+  if (median - index).abs() < close or range.has(median_growth) {
+    return if is_vague { :too_few_pairs } else { :agree }
+  }
+
+  if is_vague and may_be_flat { return :unclear }
   if median.abs() < flat and median.abs() < index.abs() { return :hidden }
   if median * index < 0.0 {
     return if may_be_flat or index.abs() < flat { :only_mix } else { :opposite }

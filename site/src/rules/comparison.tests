@@ -25,7 +25,8 @@ test "each way for the two changes to differ has its verdict" {
 }
 
 test "a wide range settles only what lies outside it" {
-  expect verdict(30.0, 1.0, margin: 12.0) == :too_few_pairs
+  expect verdict(30.0, 1.0, margin: 12.0) == :unclear
+  expect verdict(10.0, 1.0, margin: 12.0) == :too_few_pairs
   expect verdict(30.0, 25.0, margin: 12.0) == :too_few_pairs
   expect verdict(60.0, 25.0, margin: 12.0) == :overstated
   expect verdict(14.0, 10.0, margin: 4.5) == :agree

@@ -71,3 +71,9 @@ pub fn Selection.label(self) -> Text {
   parts = chosen.filter(groups => not groups.is_empty())
   parts.map(groups => groups.map(group => group.label()).join(" or ")).join(", ")
 }
+
+// The first facet that isn't narrowed to a single group, and so can still show a mix.
+pub fn Selection.open_facet(self) -> Facet {
+  Facet.all.first_where(facet => @groups.count(group => group.facet() == facet) != 1)
+    else :neighborhood
+}

@@ -30,6 +30,13 @@ test "the headline follows the selection, and names it" {
   expect tab.is_visible("2025 Q4 to 2026 Q4 · Millside or The Heights, Detached")
 }
 
+test "a thin market can contradict the median without settling which way values went" {
+  tab = open_tab("/")
+  for group in ["The Heights", "Townhouse"] { tab.click(group) }
+  expect headline(tab) == "The median fell 30.7%. The same homes fell 1.9%."
+  expect tab.has_text(css(".verdict"), "too few to say which way values went")
+}
+
 test "a period that isn't chained to the start gets no figure from the index" {
   tab = open_tab("/")
   tab.click("The Wharf")

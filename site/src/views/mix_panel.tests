@@ -31,12 +31,12 @@ test "the mix follows the period and the chosen split, and its bars are to scale
   expect style_percent(tab, ".shares.tone-0 .before", "width").to_fixed(0) == "55"
 }
 
-test "the mix is of the selected homes alone" {
+test "the mix is of the selected homes alone, split by a facet that can still vary" {
   tab = open_tab("/")
   tab.click(role(:button, "The Heights"))
-  expect tab.has_text(css(".mix"), "Every sale here is in one group")
-  tab.click(role(:tab, "Size"))
   expect tab.texts(css(".shares span")) == ["14% → 8%", "39% → 44%", "48% → 48%"]
+  tab.click(role(:tab, "Neighborhood"))
+  expect tab.has_text(css(".mix"), "Every sale here is in one group")
 }
 
 test "a period with no sales at one end has no mix" {
