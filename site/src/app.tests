@@ -86,3 +86,21 @@ test "on a phone the page fits, and neighborhoods are buttons" {
   expect tally(tab).starts_with("650 ") and not tab.is_visible(css(".map"))
   expect not tab.overflows_horizontally(css("html"))
 }
+
+test "the address keeps the view, through a reload or in another browser" {
+  tab = open_tab("/")
+  tab.click("The Wharf")
+  tab.click("Start in 2022 Q3")
+  tab.type("From", "2023 Q1")
+  expect tab.address() == "/?homes=wharf&from=2023Q1&to=2026Q4&start=2022Q3"
+  for other in [tab, open_tab(tab.address(), browser: "friend")] {
+    other.reload()
+    expect tally(other) == "420 699 279 276 0 3 0"
+    expect other.is_visible("2023 Q1 to 2026 Q4 · The Wharf")
+  }
+}
+
+test "random use never breaks the page" {
+  set_time_limit(120s)
+  open_tab("/").run_random_steps(100)
+}

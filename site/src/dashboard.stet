@@ -1,5 +1,7 @@
 // What the person has chosen, and the figures that follow from it.
-import ./rules/calendar { Quarter, last_quarter }
+import router
+import ./rules/bookmark { Bookmark, Parameters }
+import ./rules/calendar { Quarter }
 import ./rules/comparison { compare }
 import ./rules/market { Market }
 import ./rules/mix
@@ -8,12 +10,12 @@ import ./rules/selection { Facet, Group, Selection }
 import ./town/town
 
 pub var homes = town.make_homes()
-pub var selection = Selection {}
-pub var start: Quarter = 0
+pub var selection = bookmark_in_address().selection
+pub var start = bookmark_in_address().start
 
 // This is none until someone picks a way to split the sales.
 var chosen_facet: Facet? = none
-pub var brush = Brush(Period { from: last_quarter - 4, to: last_quarter })
+pub var brush = Brush(bookmark_in_address().period)
 pub var open_home_id: Size? = none
 
 pub live market = Market(@homes, @selection, @start)
@@ -21,6 +23,25 @@ pub live facet = @chosen_facet else @selection.open_facet()
 pub live segments = mix.segments(@market, @homes, @facet)
 pub live period = @brush.shown()
 pub live comparison = compare(@market, @period)
+
+live bookmark = Bookmark { selection: @selection, period: @brush.chosen, start: @start }
+
+fn bookmark_in_address() -> Bookmark {
+  Bookmark.read(Parameters {
+    homes: router.query("homes") else "",
+    from: router.query("from") else "",
+    to: router.query("to") else "",
+    start: router.query("start") else "",
+  })
+}
+
+task keep_address {
+  restart on @bookmark
+
+  if @bookmark == bookmark_in_address() { return }
+  it = @bookmark.write()
+  router.replace("?homes={it.homes}&from={it.from}&to={it.to}&start={it.start}")
+}
 
 // The new selection may have no chart, and then a drag would never hear of its end.
 pub fn toggle(group: Group) {

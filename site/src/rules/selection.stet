@@ -35,6 +35,14 @@ pub fn Group.facet(self) -> Facet {
 
 pub fn Group.has(self, home: Home) -> Bool { @facet().group_of(home) == self }
 
+pub fn Group.name(self) -> Text {
+  match self {
+    :neighborhood(it) => it.name
+    :size(it) => it.name
+    :home_type(it) => it.name
+  }
+}
+
 pub fn Group.label(self) -> Text {
   match self {
     :neighborhood(it) => it.label
