@@ -29,9 +29,7 @@ pub fn chained_quarters(pairs: [Pair], start: Quarter) -> Marks {
 
   var marks = [false; quarter_count]
   marks[start] = true
-  prove is_within(pairs, start, start, Length { links: 0 }.links)
   loop {
-    invariant marks[start]
     invariant every quarter: Quarter {
       if marks[quarter] { is_chained(pairs, start, quarter) }
     }
