@@ -16,6 +16,11 @@ test "the chart opens with the whole town's median and index" {
   expect tab.count(css(".unchained")) == 0 and tab.count(css(".gaps")) == 0
 }
 
+test "the band round the index is its 95% range" {
+  tab = open_tab("/?homes=heights-townhouse")
+  expect path_levels(tab, ".band.index")[31..33] == ["134.5", "149.0"]
+}
+
 test "clicking groups rebuilds both lines, and clicking again takes a group away" {
   tab = open_tab("/")
   tab.click("The Heights")
@@ -60,6 +65,7 @@ test "the Wharf has no index until that starts after its first sales" {
   tab.click("Start in 2022 Q3")
   expect tally(tab) == "420 699 279 276 0 3 0" and tab.count(css(".unchained")) == 14
   expect plotted(tab, "index", "2022 Q3") == "100.0" and plotted(tab, "index", "2026 Q4") == "104.2"
+  expect style_percent(tab, ".unchained[data-quarter='2022 Q2']", "left") == 40.625
   expect tab.count(css(".gaps button")) == 0
 }
 

@@ -68,6 +68,16 @@ test "a finger can brush" {
   expect period(tab) == "4-12"
 }
 
+test "a drag is abandoned if the selection changes under it" {
+  tab = open_tab("/")
+  point(tab, 4)
+  tab.pointer_down()
+  point(tab, 8)
+  tab.press_in("Condo", "enter")
+  tab.pointer_up()
+  expect period(tab) == "27-31"
+}
+
 test "an end that's set past the other pushes it along" {
   tab = open_tab("/")
   tab.type("To", "2020 Q1")
