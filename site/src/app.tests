@@ -13,6 +13,7 @@ test "the chart opens with the whole town's median and index" {
   expect path_levels(tab, ".line.index")[31] == "138.2"
   expect style_percent(tab, ".dot.index[data-quarter='2023 Q1']", "left") == 51.5625
   expect tab.texts(css(".gridline.base span")) == ["100", "$326k"]
+  expect tab.texts(css(".gridline .price")).join(" ") == "$260k $326k $391k $456k $521k $586k"
   expect tab.count(css(".unchained")) == 0 and tab.count(css(".gaps")) == 0
 }
 

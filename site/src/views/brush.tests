@@ -58,13 +58,19 @@ test "Escape abandons a drag" {
   expect period(tab) == "27-31"
 }
 
-test "a finger can brush" {
+test "a finger can brush, unless the browser takes the touch away" {
   tab = open_blank_tab()
   tab.add_touch_screen()
   tab.visit("/")
   tab.finger_down(css(".brush-layer"), across(tab, 4), 100.0)
   tab.finger_move(css(".brush-layer"), across(tab, 12), 100.0)
   tab.finger_up()
+  expect period(tab) == "4-12"
+
+  tab.finger_down(css(".brush-layer"), across(tab, 18), 100.0)
+  tab.finger_move(css(".brush-layer"), across(tab, 24), 100.0)
+  expect period(tab) == "18-24"
+  tab.cancel_touch()
   expect period(tab) == "4-12"
 }
 

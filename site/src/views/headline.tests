@@ -52,4 +52,5 @@ test "the widest divergences are one click away" {
     == ["2022 Q1 to 2023 Q1 −29.1", "2023 Q1 to 2023 Q3 +33.5", "2025 Q3 to 2026 Q3 +17.6"]
   tab.click(css(".divergences button:first-of-type"))
   expect headline(tab) == "The median fell 28.6%. The same homes rose 0.6%."
+  expect tab.texts(css(".divergences [aria-pressed=true]")) == ["2022 Q1 to 2023 Q1 −29.1"]
 }

@@ -34,6 +34,8 @@ test "a home's chart has its sales, its renovation and its estimate where they b
   expect style_percent(tab, ".dot.sale:last-child", "left").to_fixed(1) == "71.4"
   expect style_percent(tab, ".renovation", "left").to_fixed(1) == "35.9"
   expect tab.count(css(".line.pair")) == 2 and tab.count(css(".line.excluded")) == 1
+  ends = ["y1", "y2"].map(name => tab.attribute(css(".line.excluded"), name)?.to_float() else 0.0)
+  expect ends.map(y => y.to_fixed(1)) == ["87.2", "34.0"]
   line = tab.attribute(css(".home-chart .line.index"), "d") else panic("no line")
   expect line.starts_with("M1.56 72.68L") and line.ends_with("L98.44 17.92")
 }
