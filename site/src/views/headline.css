@@ -11,6 +11,9 @@ h2 span { color: var(--series); white-space: nowrap; }
 
 @media (width < 44rem), (63rem <= width < 70rem) {
   h2 span { display: block; }
+}
+
+@media (width < 76rem) {
   .verdict { min-height: 2lh; }
 }
 

@@ -10,7 +10,7 @@ table explain(verdict: Verdict) -> Str {
   :too_few_pairs => "There are too few pairs here to check the median by. Try more homes."
   :agree         => "The two roughly agree, so here the median is a fair guide to what homes are worth."
   :unclear       => "Different homes moved the median. The pairs are too few to say which way values went."
-  :only_mix      => "The median moved because different homes were selling, not because values changed."
+  :only_mix      => "The median moved because different homes were selling. On the whole, values hardly changed."
   :hidden        => "Values moved, but a change in which homes were selling hid that from the median."
   :opposite      => "Different homes were selling, and that sent the median the wrong way."
   :overstated    => "Values did move, but a change in which homes were selling exaggerated it."

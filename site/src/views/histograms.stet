@@ -16,9 +16,7 @@ pub view Histograms() {
         <span style.left="{@bins.x_of(tick)}%">{thousands(tick)}</span>
       }
     </div>
-    <figcaption class="note">
-      "Each brick is one sale, and the median is the middle one."
-    </figcaption>
+    <figcaption class="note">"Each brick is one sale."</figcaption>
   </figure>
 }
 

@@ -102,7 +102,7 @@ view ShiftTable(found: [Shift]) {
       }
     </data_table.Table>
     <p class="note">
-      "Each pale bar is {quarter_name(dashboard.period.from)}, and each solid one "
+      "Shares go from {quarter_name(dashboard.period.from)} (pale) to "
       "{quarter_name(dashboard.period.to)}. “Same homes” is the change in that group's own index."
     </p>
   </div>
