@@ -1,11 +1,28 @@
 /* Its height mustn't follow its words, or the chart would move under a drag. */
 .headline { display: grid; gap: 0.25rem; }
-.scope { overflow: hidden; font-size: 0.8125rem; font-weight: 600; color: var(--muted-foreground); text-overflow: ellipsis; white-space: nowrap; }
+
+.scope {
+  overflow: hidden;
+  font-size: 0.8125rem;
+  font-weight: 600;
+  color: var(--muted-foreground);
+  text-overflow: ellipsis;
+  white-space: nowrap;
+}
+
 h2 { font-size: clamp(1.35rem, 2.35vw, 2.1rem); line-height: 1.15; }
 h2 span { color: var(--series); white-space: nowrap; }
 .verdict { font-size: 1.0625rem; }
 
-.figures { display: grid; grid-template-columns: repeat(4, 1fr); gap: 0.5rem 1rem; margin: 0; padding-block: 0.55rem; border-block: 1px solid var(--gridline); }
+.figures {
+  display: grid;
+  grid-template-columns: repeat(4, 1fr);
+  gap: 0.5rem 1rem;
+  margin: 0;
+  padding-block: 0.55rem;
+  border-block: 1px solid var(--gridline);
+}
+
 .figures dt { font-size: 0.75rem; font-weight: 400; color: var(--muted-foreground); }
 .figures dd { margin: 0; font-weight: 600; white-space: nowrap; }
 

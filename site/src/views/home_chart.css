@@ -6,4 +6,11 @@
 .line.excluded { stroke-dasharray: 3 4; opacity: 0.6; }
 
 .renovation { inset-block: 0; border-left: 1.5px solid var(--median); }
-.renovation span { position: absolute; bottom: 100%; translate: -65%; font-size: 0.75rem; color: var(--median); }
+
+.renovation span {
+  position: absolute;
+  bottom: 100%;
+  translate: -65%;
+  font-size: 0.75rem;
+  color: var(--median);
+}

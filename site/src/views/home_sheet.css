@@ -4,8 +4,21 @@ header { display: flex; align-items: start; justify-content: space-between; }
 h2 { font-size: 1.7rem; }
 .answer { font-family: var(--font-heading); font-size: 1.3rem; line-height: 1.25; }
 
-.worth { display: grid; grid-template-columns: 1fr 1fr; gap: 1rem; padding-block: 0.75rem; border-block: 1px solid var(--gridline); }
-.worth :is(dt, dd) { margin: 0; font-size: 0.8125rem; font-weight: 400; color: var(--muted-foreground); }
+.worth {
+  display: grid;
+  grid-template-columns: 1fr 1fr;
+  gap: 1rem;
+  padding-block: 0.75rem;
+  border-block: 1px solid var(--gridline);
+}
+
+.worth :is(dt, dd) {
+  margin: 0;
+  font-size: 0.8125rem;
+  font-weight: 400;
+  color: var(--muted-foreground);
+}
+
 .worth b { font-size: 1.6rem; color: var(--series, var(--foreground)); }
 
 .record { display: grid; gap: 0.6rem; padding: 0; list-style: none; }
