@@ -41,14 +41,14 @@ These hold for any sales, and not just this town's.
 - A quarter has an index value if, and only if, a chain of unrenovated pairs joins it to the starting quarter. A change between two quarters has an estimate just when both have values.
 - The list of renovated pairs has exactly those that touch the period, and the other lists have none. If a period has no estimate, no pairs are listed as being behind one.
 - No more than half of the prices that the median is given are below it, and no more than half are above it.
-- A period gets no verdict about values without an estimate. A home isn't called worth more or less unless its index reaches today, or if it's marked as renovated since its last sale.
+- A period gets no verdict about values without an estimate. A home is called worth more or less only if its index reaches the last quarter and it isn't marked as renovated since its last sale.
 - An abandoned drag leaves the period as it was.
 
 ## What's only tested
 
 - The index's numbers: the fit, its ranges and the pairs' weights. They're checked against cases worked by hand, the least-squares conditions on generated pairs, and the town's true prices.
 - Which homes a selection admits, which prices go to each quarter's median, the mix, the choice of verdict, and a home's valuation, including whether it was renovated since.
-- All that's drawn, and the controls. The page tests read figures, lists and drawings back, and compare them with answers that a separate program worked out from the raw sales.
+- All that's drawn, and the controls. The page tests read figures, lists and drawings back, and compare them with answers that were worked out from the raw sales by a separate script, which isn't kept here.
 
 ## The code
 
