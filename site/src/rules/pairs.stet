@@ -11,9 +11,17 @@ pub type Pair {
 }
   claim @bought.month <= @sold.month
 
-pub fn Pair.from(self) -> Quarter { @bought.quarter() }
+pub fn Pair.from(self) -> Quarter {
+  claim result * 3 <= @bought.month < result * 3 + 3
 
-pub fn Pair.to(self) -> Quarter { @sold.quarter() }
+  @bought.quarter()
+}
+
+pub fn Pair.to(self) -> Quarter {
+  claim result * 3 <= @sold.month < result * 3 + 3
+
+  @sold.quarter()
+}
 
 // The second price as a multiple of the first.
 pub fn Pair.growth(self) -> F64 { F64(@sold.price) / F64(@bought.price) }
