@@ -2,13 +2,16 @@
 import ./calendar { all_quarters }
 import ./market { Market }
 import ./period { Period }
-import ./regression { Estimate }
+import ./regression { Estimate, Range }
 
-// These three are in logs, which at this size are nearly fractions. A change under `flat` counts as
-// none, two changes within `close` agree, and a range that's wider than `vague` settles little.
+// A change under `flat` counts as none. Two growths agree if neither is `close` times the other,
+// and a range whose top is over `vague` times its bottom settles little.
 const flat = 0.02
-const close = 0.03
-const vague = 0.1
+const close = 1.03
+const vague = 1.1
+
+// The page prints any growth between these as "0.0%".
+const unchanged = Range { low: 0.9995, high: 1.0005 }
 
 // `median` is the median's growth. Either is none if it's missing at an end of the period.
 pub data Comparison { period: Period, median: F64?, index: Estimate? }
@@ -27,6 +30,10 @@ pub table Verdict | is_divergence: Bool {
 }
 
 pub fn compare(market: Market, period: Period) -> Comparison {
+  claim result.period == period
+  claim identical(result.median, market.median_growth(period.from, period.to))
+  claim identical(result.index, market.index.change(period.from, period.to))
+
   Comparison {
     period,
     median: market.median_growth(period.from, period.to),
@@ -35,28 +42,63 @@ pub fn compare(market: Market, period: Period) -> Comparison {
 }
 
 pub fn Comparison.verdict(self) -> Verdict {
-  // The page never says what homes are worth without an index value to go on.
-  claim if @index is none { result is :no_sales | :no_index }
+  // The page says that a figure is missing just when it is.
+  claim (result is :no_sales) == (@median is none)
+  claim (result is :no_index) == (@median is not none and @index is none)
+  claim if @median is not none and @index is some(estimate) and estimate.range is none {
+    result is :too_few_pairs
+  }
 
-  median_growth = @median else return :no_sales
+  // Any other verdict fits the figures. That an estimate lies in its own range is only tested.
+  claim if @median is some(median) and @index is some(estimate) and estimate.range is some(range) {
+    if median > 0.0 and range.low <= estimate.growth <= range.high {
+      is_borne_out(result, median, estimate.growth, range)
+    }
+  }
+
+  median = @median else return :no_sales
   estimate = @index else return :no_index
   range = estimate.range else return :too_few_pairs
-  (median, index) = (median_growth.ln(), estimate.growth.ln())
-  is_vague = (range.high / range.low).ln() > vague
-  may_be_flat = range.has(1.0)
+  index = estimate.growth
+  is_vague = range.high > range.low * vague
 
-  if (median - index).abs() < close or range.has(median_growth) {
+  if (median < index * close and index < median * close) or range.has(median) {
     return if is_vague { :too_few_pairs } else { :agree }
   }
 
-  if is_vague and may_be_flat { return :unclear }
-  if median.abs() < flat and median.abs() < index.abs() { return :hidden }
-  if median * index < 0.0 {
-    return if may_be_flat or index.abs() < flat { :only_mix } else { :opposite }
+  (rose, fell) = (range.low > unchanged.high, range.high < unchanged.low)
+  (median_move, index_move) = ((median - 1.0).abs(), (index - 1.0).abs())
+  is_opposite = (median < 1.0) != (index < 1.0)
+  if (rose or fell) and median_move < flat and median_move < index_move { return :hidden }
+  if not is_vague and index_move < flat and (is_opposite or index_move < median_move / 4.0) {
+    return :only_mix
   }
 
-  if index.abs() < flat and index.abs() < median.abs() / 4.0 { return :only_mix }
-  if median.abs() > index.abs() { :overstated } else { :understated }
+  if not rose and not fell { return :unclear }
+  if is_opposite { return :opposite }
+  if (median > index) == rose { :overstated } else { :understated }
+}
+
+// What the figures have to be for each verdict's words to be true. It has its own numbers, so that
+// a slip in the thresholds above can't get past it.
+spec fn is_borne_out(verdict: Verdict, median: F64, index: F64, range: Range) -> Bool {
+  rose = range.low > 1.0005
+  fell = range.high < 0.9995
+  is_wide = range.high > range.low * 1.1
+  is_near = (median < index * 1.03 and index < median * 1.03) or range.low <= median <= range.high
+  if verdict.is_divergence == is_near { return false }
+
+  match verdict {
+    :no_sales | :no_index => false
+    :too_few_pairs => is_wide
+    :agree => not is_wide
+    :unclear => not rose and not fell
+    :only_mix => not is_wide and (index - 1.0).abs() < 0.02
+    :hidden => (rose or fell) and (median - 1.0).abs() < min(0.02, (index - 1.0).abs())
+    :opposite => (rose and median < 1.0) or (fell and median > 1.0)
+    :overstated => (rose and median > range.high) or (fell and median < range.low)
+    :understated => (rose and 1.0 < median < range.low) or (fell and range.high < median < 1.0)
+  }
 }
 
 // How many percentage points the median ran ahead of the index.

@@ -1,4 +1,3 @@
-import ./regression { Range }
 import ./samples { hamlet }
 import ./selection { Selection }
 
@@ -30,6 +29,19 @@ test "a wide range settles only what lies outside it" {
   expect verdict(30.0, 25.0, margin: 12.0) == :too_few_pairs
   expect verdict(60.0, 25.0, margin: 12.0) == :overstated
   expect verdict(14.0, 10.0, margin: 4.5) == :agree
+}
+
+test "values are only said to have moved if the whole range, as it's printed, says so" {
+  expect verdict(4.9, 1.45, margin: 1.5) == :unclear
+    and verdict(4.9, 1.45, margin: 1.3) == :overstated
+  expect verdict(0.5, -3.0, margin: 3.2) == :unclear and verdict(0.5, -3.0, margin: 2.8) == :hidden
+  expect verdict(9.0, 3.0, margin: 2.96) == :unclear
+    and verdict(9.0, 3.0, margin: 2.94) == :overstated
+}
+
+test "values aren't said to have hardly changed if the index moved by 2% or more" {
+  expect verdict(9.0, -4.0, margin: 4.2) == :unclear
+    and verdict(9.0, -1.9, margin: 4.2) == :only_mix
 }
 
 test "a period is compared only if both of its ends have figures" {

@@ -4,12 +4,12 @@ import ../rules/comparison { Comparison, Verdict }
 import ../rules/market { Market }
 import ./wording { dollars, movement, percent_change, signed }
 
-table explain(verdict: Verdict) -> Str {
+pub table explain(verdict: Verdict) -> Str {
   :no_sales      => "Nothing sold in one of those two quarters. Try another period, or more homes."
   :no_index      => "No chain of pairs connects both ends of this period to the starting quarter."
   :too_few_pairs => "There are too few pairs here to check the median by. Try more homes."
   :agree         => "The two roughly agree, so here the median is a fair guide to what homes are worth."
-  :unclear       => "Different homes moved the median. The pairs are too few to say which way values went."
+  :unclear       => "Different homes pulled the median away from the index. The pairs are too few to say which way values went."
   :only_mix      => "The median moved because different homes were selling. On the whole, values hardly changed."
   :hidden        => "Values moved, but a change in which homes were selling hid that from the median."
   :opposite      => "Different homes were selling, and that sent the median the wrong way."

@@ -37,6 +37,13 @@ test "a thin market can contradict the median without settling which way values 
   expect tab.has_text(css(".verdict"), "too few to say which way values went")
 }
 
+test "a range that takes in no change isn't called a move" {
+  tab = open_tab("/?homes=millside&from=2024Q4&to=2025Q2")
+  expect headline(tab) == "The median rose 4.9%. The same homes rose 1.5%."
+  expect figures(tab)[2] == "−0.1% to +3.0%"
+  expect tab.has_text(css(".verdict"), "too few to say which way values went")
+}
+
 test "a period that isn't chained to the start gets no figure from the index" {
   tab = open_tab("/")
   tab.click("The Wharf")
