@@ -2,7 +2,7 @@
 // index.
 import ./calendar { Quarter, all_quarters, quarter_count }
 import ./chains { chained_quarters, is_chained }
-import ./homes { Home, Price }
+import ./homes { Home, Price, Sale }
 import ./median { median }
 import ./pairs { Pair, pairs_of }
 import ./price_index { PriceIndex, Role }
@@ -11,7 +11,6 @@ import ./selection { Selection }
 // A sale, as it's filed under its quarter.
 pub data Deal { home_id: Size, price: Price }
 
-// `deals` and `medians` have an item for each quarter.
 pub type Market {
   pub readonly home_count: Size,
   pub readonly deals: List<List<Deal>>,
@@ -19,9 +18,20 @@ pub type Market {
   pub readonly pairs: List<Pair>,
   pub readonly index: PriceIndex,
 }
+  claim @deals.size == quarter_count and @medians.size == quarter_count
+  claim every quarter: Quarter {
+    @medians[quarter] == median(@deals[quarter].map(deal => deal.price))
+  }
 
 pub fn Market.new(homes: [Home], selection: Selection, start: Quarter) -> Market {
-  claim result.pairs == homes.filter(home => selection.admits(home)).flat_map(pairs_of)
+  spec admitted = homes.filter(home => selection.admits(home))
+
+  claim result.home_count == admitted.size
+
+  // A quarter has each sale that a selected home had in its three months, once, and no other.
+  claim every quarter: Quarter { result.deals[quarter] == deals_in(quarter, admitted) }
+
+  claim result.pairs == admitted.flat_map(pairs_of)
   claim every quarter: Quarter {
     result.index.covers(quarter) == is_chained(result.pairs, start, quarter)
   }
@@ -38,11 +48,34 @@ pub fn Market.new(homes: [Home], selection: Selection, start: Quarter) -> Market
   }
 }
 
+pub spec fn deals_in(quarter: Quarter, homes: [Home]) -> [Deal] {
+  homes.flat_map(home => deals_among(home.history.sales, home.id, quarter))
+}
+
+spec fn deals_among(sales: [Sale], home_id: Size, quarter: Quarter) -> [Deal] {
+  sales
+    .filter(sale => quarter * 3 <= sale.month < quarter * 3 + 3)
+    .map(sale => Deal { home_id, price: sale.price })
+}
+
 // The median is the ordinary one, so it has every sale, paired or not and renovated or not.
 fn deals_by_quarter(homes: [Home]) -> List<List<Deal>> {
+  claim result.size == quarter_count
+  claim every quarter: Quarter { result[quarter] == deals_in(quarter, homes) }
+
   var deals = List.filled(quarter_count, List<Deal>())
-  for home in homes {
-    for sale in home.history.sales {
+  for done, home in homes {
+    invariant deals.size == quarter_count
+    invariant every quarter: Quarter { deals[quarter] == deals_in(quarter, homes[..done]) }
+
+    for filed, sale in home.history.sales {
+      invariant deals.size == quarter_count
+      invariant every quarter: Quarter {
+        deals[quarter]
+          == deals_in(quarter, homes[..done])
+            + deals_among(home.history.sales[..filed], home.id, quarter)
+      }
+
       deals[sale.quarter()].push(Deal { home_id: home.id, price: sale.price })
     }
   }
@@ -76,6 +109,11 @@ pub proof fn every_pair_is_counted(market: Market) {
 
 // The median's growth from one quarter to another, if both had a sale.
 pub fn Market.median_growth(self, from: Quarter, to: Quarter) -> F64? {
+  claim (result is none) == (@deals[from].is_empty() or @deals[to].is_empty())
+  claim if @medians[from] is some(first) and @medians[to] is some(last) {
+    identical(result, some(F64(last) / F64(first)))
+  }
+
   F64(try @medians[to]) / F64(try @medians[from])
 }
 

@@ -4,6 +4,10 @@ import ./homes { Price }
 pub fn median(prices: [Price]) -> Price? {
   claim (result is none) == prices.is_empty()
 
+  claim if result is some(middle) {
+    middle == (Int(prices.sorted()[(prices.size - 1) / 2]) + prices.sorted()[prices.size / 2]) / 2
+  }
+
   // No more than half of the prices are below it, and no more than half are above it.
   claim if result is some(middle) {
     prices.count(price => price < middle) * 2 <= prices.size

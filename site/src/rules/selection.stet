@@ -10,6 +10,10 @@ pub table Facet | label: Str {
 pub type Group = neighborhood(Neighborhood) | size(HomeSize) | home_type(HomeType)
 
 pub fn Facet.groups(self) -> List<Group> {
+  claim every group: Group {
+    result.count(it => it == group) == Int(group.facet() == self)
+  }
+
   match self {
     :neighborhood => Neighborhood.all.map(it => Group.neighborhood(it))
     :size => HomeSize.all.map(it => Group.size(it))
@@ -33,7 +37,15 @@ pub fn Group.facet(self) -> Facet {
   }
 }
 
-pub fn Group.has(self, home: Home) -> Bool { @facet().group_of(home) == self }
+pub fn Group.has(self, home: Home) -> Bool {
+  claim result == match self {
+    :neighborhood(it) => home.neighborhood == it
+    :size(it) => home.size == it
+    :home_type(it) => home.home_type == it
+  }
+
+  @facet().group_of(home) == self
+}
 
 pub fn Group.name(self) -> Text {
   match self {
@@ -68,6 +80,13 @@ pub fn Selection.includes(self, group: Group) -> Bool {
 }
 
 pub fn Selection.admits(self, home: Home) -> Bool {
+  // If any neighborhoods are chosen, the home is in one of them, and likewise for sizes and types.
+  claim result
+    == ((@groups.has(:neighborhood(home.neighborhood))
+        or not @groups.any(it => it is :neighborhood(_)))
+      and (@groups.has(:size(home.size)) or not @groups.any(it => it is :size(_)))
+      and (@groups.has(:home_type(home.home_type)) or not @groups.any(it => it is :home_type(_))))
+
   @includes(:neighborhood(home.neighborhood))
     and @includes(:size(home.size))
     and @includes(:home_type(home.home_type))
