@@ -2,7 +2,7 @@
 import ./market { Market }
 import ./pairs { Pair }
 import ./period { Period }
-import ./price_index { PriceIndex, Role }
+import ./price_index { PriceIndex, Role, is_usable }
 
 // The index is fitted to all of its pairs at once, so those from outside a period count a little
 // toward its estimate too. They have a shelf of their own.
@@ -31,6 +31,25 @@ fn shelf_of(pair: Pair, index: PriceIndex, period: Period) -> Shelf? {
 
 pub fn pairs_on(shelf: Shelf, market: Market, period: Period) -> List<Pair> {
   spec index = market.index
+  spec has_estimate = index.covers(period.from) and index.covers(period.to)
+
+  // With an estimate, each pair that the index was fitted to is listed, on the right side.
+  claim if shelf is :inside | :outside and has_estimate {
+    result == market.pairs.filter(pair => {
+      is_usable(pair, market.pairs, index.start)
+        and (pair.to() < period.from or period.to < pair.from()) == (shelf is :outside)
+    })
+  }
+
+  // So is each of the period's pairs that was left out for a reason other than renovation.
+  claim if shelf is :unusable {
+    result == market.pairs.filter(pair => {
+      not pair.is_renovated
+        and not is_usable(pair, market.pairs, index.start)
+        and pair.from() <= period.to
+        and period.from <= pair.to()
+    })
+  }
 
   // No renovated pair is ever shown as evidence, and none in the period goes unlisted.
   claim every pair in result { pair.is_renovated == (shelf is :renovated) }
@@ -41,12 +60,18 @@ pub fn pairs_on(shelf: Shelf, market: Market, period: Period) -> List<Pair> {
   }
 
   // Without an estimate, nothing is listed as being behind one.
-  claim if shelf is :inside | :outside
-      and not (index.covers(period.from) and index.covers(period.to)) {
-    result.is_empty()
-  }
+  claim if shelf is :inside | :outside and not has_estimate { result.is_empty() }
 
   market.pairs.filter(pair => shelf_of(pair, market.index, period) == shelf)
+}
+
+// Between them, the two lists behind an estimate have each fitted pair once, and nothing else.
+pub proof fn every_fitted_pair_is_listed(market: Market, period: Period) {
+  require market.index.covers(period.from) and market.index.covers(period.to)
+  claim is_permutation(
+    pairs_on(:inside, market, period) + pairs_on(:outside, market, period),
+    market.pairs.filter(pair => is_usable(pair, market.pairs, market.index.start)),
+  )
 }
 
 // `influence` is the pair's share of all the weight behind the estimate, and `index_growth` is what
@@ -54,6 +79,9 @@ pub fn pairs_on(shelf: Shelf, market: Market, period: Period) -> List<Pair> {
 pub data Exhibit { pair: Pair, role: Role, influence: F64, index_growth: F64? }
 
 pub fn exhibits(shelf: Shelf, market: Market, period: Period) -> List<Exhibit> {
+  claim result.map(exhibit => exhibit.pair) == pairs_on(shelf, market, period)
+  claim every exhibit in result { exhibit.role == market.index.role_of(exhibit.pair) }
+
   index = market.index
   total = market.pairs.sum(pair => pull(pair, index, period))
   pairs_on(shelf, market, period).map(pair => Exhibit {

@@ -5,7 +5,7 @@ import ./chains { chained_quarters, is_chained }
 import ./homes { Home, Price, Sale }
 import ./median { median }
 import ./pairs { Pair, pairs_of }
-import ./price_index { PriceIndex, Role }
+import ./price_index { PriceIndex, Role, is_usable }
 import ./selection { Selection }
 
 // A sale, as it's filed under its quarter.
@@ -22,6 +22,7 @@ pub type Market {
   claim every quarter: Quarter {
     @medians[quarter] == median(@deals[quarter].map(deal => deal.price))
   }
+  claim @index.is_built_from(@pairs, @index.start)
 
 pub fn Market.new(homes: [Home], selection: Selection, start: Quarter) -> Market {
   spec admitted = homes.filter(home => selection.admits(home))
@@ -31,7 +32,7 @@ pub fn Market.new(homes: [Home], selection: Selection, start: Quarter) -> Market
   // A quarter has each sale that a selected home had in its three months, once, and no other.
   claim every quarter: Quarter { result.deals[quarter] == deals_in(quarter, admitted) }
 
-  claim result.pairs == admitted.flat_map(pairs_of)
+  claim result.pairs == admitted.flat_map(pairs_of) and result.index.start == start
   claim every quarter: Quarter {
     result.index.covers(quarter) == is_chained(result.pairs, start, quarter)
   }
@@ -87,6 +88,9 @@ pub fn Market.sale_count(self) -> Int { @deals.sum(in_quarter => in_quarter.size
 
 pub fn Market.pair_count(self, role: Role) -> Size {
   claim if role is :renovated { result == @pairs.count(pair => pair.is_renovated) }
+  claim if role is :used {
+    result == @pairs.count(pair => is_usable(pair, @pairs, @index.start))
+  }
 
   @pairs.count(pair => @index.role_of(pair) == role)
 }

@@ -10,9 +10,24 @@ pub type Role = used | renovated | same_quarter | unchained
 // The regression is private, so a number for a quarter can only come from the methods here.
 pub type PriceIndex { pub readonly start: Quarter, chained: Marks, regression: Regression }
 
+// Whether an index of these pairs has to be fitted to this one.
+pub spec fn is_usable(pair: Pair, pairs: [Pair], start: Quarter) -> Bool {
+  not pair.is_renovated and pair.from() != pair.to() and is_chained(pairs, start, pair.from())
+}
+
+// Whether this is the index of just these pairs. It covers the quarters that they chain to the
+// start, and its regression was given each usable one, once, and nothing else.
+pub spec fn PriceIndex.is_built_from(self, pairs: [Pair], start: Quarter) -> Bool {
+  @start == start
+    and (every quarter: Quarter { @covers(quarter) == is_chained(pairs, start, quarter) })
+    and identical(
+      @regression,
+      Regression(pairs.filter(pair => is_usable(pair, pairs, start)), start),
+    )
+}
+
 pub fn PriceIndex.new(pairs: [Pair], start: Quarter) -> PriceIndex {
-  claim result.start == start
-  claim every quarter: Quarter { result.covers(quarter) == is_chained(pairs, start, quarter) }
+  claim result.is_built_from(pairs, start)
 
   chained = chained_quarters(pairs, start)
   used = pairs.filter(pair => role_among(chained, pair) is :used)
@@ -23,6 +38,7 @@ pub fn PriceIndex.covers(self, quarter: Quarter) -> Bool { @chained[quarter] }
 
 pub fn PriceIndex.role_of(self, pair: Pair) -> Role {
   claim (result is :renovated) == pair.is_renovated
+  claim (result is :same_quarter) == (not pair.is_renovated and pair.from() == pair.to())
   claim (result is :used)
     == (not pair.is_renovated and pair.from() != pair.to() and @covers(pair.from()))
 
