@@ -1,5 +1,4 @@
 import ./samples { hamlet }
-import ./selection { Selection }
 
 fn shifts_by(facet: Facet, from: Quarter, to: Quarter) -> List<Shift> {
   market = Market(hamlet(), Selection {}, 0)

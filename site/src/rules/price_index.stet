@@ -19,6 +19,7 @@ pub spec fn is_usable(pair: Pair, pairs: [Pair], start: Quarter) -> Bool {
 // start, and its regression was given each usable one, once, and nothing else.
 pub spec fn PriceIndex.is_built_from(self, pairs: [Pair], start: Quarter) -> Bool {
   @start == start
+    and pairs.size <= Size.max_items()  // A proof's lists have no limit, but the regression's do.
     and (every quarter: Quarter { @covers(quarter) == is_chained(pairs, start, quarter) })
     and identical(
       @regression,

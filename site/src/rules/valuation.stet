@@ -1,5 +1,5 @@
 // Answers an agent's question about one home: is it worth more than it last sold for?
-import ./calendar { Quarter, last_quarter }
+import ./calendar { Quarter, last_quarter, month_count }
 import ./homes { Home, Sale }
 import ./pairs { pairs_of }
 import ./price_index { PriceIndex }
@@ -18,6 +18,25 @@ pub fn value(home: Home, homes: [Home]) -> Valuation? {
       and every sale in home.history.sales { sale.month <= valuation.sale.month }
   }
 
+  claim if result is some(valuation) {
+    valuation.sale == home.history.sales[home.history.sales.size - 1]
+  }
+
+  // It's marked as renovated just when work was recorded in or after the month of its last sale.
+  claim if result is some(valuation) {
+    valuation.is_renovated_since == any month in home.history.renovations {
+      every sale in home.history.sales { sale.month <= month }
+    }
+  }
+
+  // Its index is that of all the homes in its neighborhood and no others, started at that sale.
+  claim if result is some(valuation) {
+    valuation.index.is_built_from(
+      homes.filter(other => other.neighborhood == home.neighborhood).flat_map(pairs_of),
+      valuation.sale.month / 3,
+    )
+  }
+
   sale = try home.history.sales.last()
   neighbors = homes.filter(other => other.neighborhood == home.neighborhood)
   Valuation {
@@ -29,6 +48,8 @@ pub fn value(home: Home, homes: [Home]) -> Valuation? {
 
 // The home's worth in a quarter, as a multiple of its last price.
 pub fn Valuation.growth_by(self, quarter: Quarter) -> Estimate? {
+  claim identical(result, @index.change(@sale.month / 3, quarter, is_one_home: true))
+
   @index.change(@sale.quarter(), quarter, is_one_home: true)
 }
 
@@ -36,6 +57,27 @@ pub fn Valuation.growth_by(self, quarter: Quarter) -> Estimate? {
 pub fn Valuation.price_after(self, growth: F64) -> F64 { F64(@sale.price) * growth }
 
 pub fn Valuation.outlook(self) -> Outlook {
+  spec is_recent = @sale.month >= month_count - 3
+  spec has_value = @index.covers(@sale.month / 3) and @index.covers(last_quarter)
+
+  claim (result is :renovated) == @is_renovated_since
+  claim (result is :just_sold) == (not @is_renovated_since and is_recent)
+  claim (result is :no_index) == (not @is_renovated_since and not is_recent and not has_value)
+
+  // Any other home has gained or lost just when its whole range says so. That an estimate lies in
+  // its own range is only tested.
+  claim if not @is_renovated_since
+      and not is_recent
+      and @growth_by(last_quarter) is some(estimate) {
+    if estimate.range is some(range) {
+      if range.low <= estimate.growth <= range.high {
+        (result is :more) == (range.low > 1.0) and (result is :less) == (range.high < 1.0)
+      }
+    } else {
+      result is :too_close
+    }
+  }
+
   // Nobody is told that their home has gained or lost if it's changed, or the index has no value.
   claim if result is :more | :less { not @is_renovated_since and @index.covers(last_quarter) }
 

@@ -12,6 +12,8 @@ data Facts { neighborhood: Neighborhood, worth: F64, renovation: Month?, renovat
 
 // The homes are the same on every call, and each one's id is its place in the list.
 pub fn make_homes() -> List<Home> {
+  claim every place, home in result { home.id == place }
+
   var rng = random.new(seed), homes = List<Home>()
   for neighborhood in Neighborhood.all {
     district = district_of(neighborhood)
