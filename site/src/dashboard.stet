@@ -57,11 +57,13 @@ pub fn split_by(chosen: Facet) { @chosen_facet = chosen }
 
 pub fn choose_period(chosen: Period) { @brush = Brush(chosen) }
 
-pub fn begin_brush(quarter: Quarter) { @brush.press(quarter) }
+pub fn begin_brush(pointer: Int, button: Int, quarter: Quarter) {
+  @brush.press(pointer, button, quarter)
+}
 
-pub fn move_brush(quarter: Quarter) { @brush.move_to(quarter) }
+pub fn move_brush(pointer: Int, quarter: Quarter) { @brush.move_to(pointer, quarter) }
 
-pub fn end_brush() { @brush.release() }
+pub fn end_brush(pointer: Int) { @brush.release(pointer) }
 
 pub fn cancel_brush() { @brush.cancel() }
 

@@ -7,19 +7,20 @@ import ./wording { dollars }
 pub view BrushLayer() {
   var hovered: Quarter? = none
 
-  // Only the pointer that began a drag can move or end it.
-  var pointer_id = 0
-
   fn press(event: PointerEvent) {
-    if event.button != 0 { return }
-    @pointer_id = event.id
-    dashboard.begin_brush(quarter_at(event.x / event.width))
+    dashboard.begin_brush(event.id, event.button, quarter_at(event.x / event.width))
   }
 
   fn move(event: PointerEvent) {
     quarter = quarter_at(event.x / event.width)
     @hovered = if event.touch { none } else { quarter }
-    if event.id == @pointer_id { dashboard.move_brush(quarter) }
+    dashboard.move_brush(event.id, quarter)
+  }
+
+  // The browser's menu can swallow the release of the main button, and the drag would then never
+  // end. A finger that rests for a moment asks for that menu too, but goes on with its drag.
+  fn open_menu(event: PointerEvent) {
+    if not event.touch { dashboard.cancel_brush() }
   }
 
   period = dashboard.period
@@ -29,8 +30,9 @@ pub view BrushLayer() {
     class.on-edge={@hovered == period.from or @hovered == period.to}
     on.pointerdown={press(event)}
     on.pointermove={move(event)}
-    on.pointerup={if event.id == @pointer_id { dashboard.end_brush() }}
-    on.pointercancel={dashboard.cancel_brush()}
+    on.pointerup={dashboard.end_brush(event.id)}
+    on.pointercancel={if dashboard.brush.is_held_by(event.id) { dashboard.cancel_brush() }}
+    on.contextmenu={open_menu(event)}
     on.pointerleave={@hovered = none}
   >
     <div

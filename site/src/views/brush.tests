@@ -101,3 +101,78 @@ test "pointing at a quarter shows its figures" {
   point(tab, 3)
   expect tab.texts(css(".readout > *")) == ["2019 Q4", "No sales", "No index value"]
 }
+
+test "a right click leaves no drag behind" {
+  tab = open_tab("/")
+  point(tab, 4)
+  tab.right_click(css(".brush-layer"))
+  point(tab, 8)
+  expect period(tab) == "27-31" and tab.count(css(".readout")) == 1
+}
+
+// A test can't hold two buttons, so this sends the event that the second one would.
+test "the right button abandons a drag" {
+  tab = open_tab("/")
+  point(tab, 4)
+  tab.pointer_down()
+  point(tab, 8)
+  expect period(tab) == "4-8"
+  tab.fire_event(css(".brush-layer"), "contextmenu")
+  point(tab, 12)
+  expect period(tab) == "27-31"
+  tab.pointer_up()
+  expect period(tab) == "27-31"
+}
+
+fn touch(tab: BrowserTab, quarter: Int, finger: Int) {
+  tab.finger_down(css(".brush-layer"), across(tab, quarter), 100.0, finger: finger)
+}
+
+fn slide(tab: BrowserTab, quarter: Int, finger: Int) {
+  tab.finger_move(css(".brush-layer"), across(tab, quarter), 100.0, finger: finger)
+}
+
+test "a second finger can't take over, move or end a drag" {
+  tab = open_blank_tab()
+  tab.add_touch_screen()
+  tab.visit("/")
+  touch(tab, 4, 1)
+  slide(tab, 8, 1)
+  touch(tab, 18, 2)
+  expect period(tab) == "4-8"
+  slide(tab, 24, 2)
+  expect period(tab) == "4-8"
+  tab.finger_up(finger: 2)
+  slide(tab, 12, 1)
+  expect period(tab) == "4-12"
+  tab.finger_up(finger: 1)
+
+  // Once the drag is over, any finger can begin another.
+  touch(tab, 18, 2)
+  slide(tab, 24, 2)
+  tab.finger_up(finger: 2)
+  expect period(tab) == "18-24"
+}
+
+test "a touch that's taken away doesn't end the mouse's drag" {
+  tab = open_tab("/")
+  point(tab, 4)
+  tab.pointer_down()
+  point(tab, 8)
+  touch(tab, 18, 1)
+  tab.cancel_touch()
+  point(tab, 12)
+  tab.pointer_up()
+  expect period(tab) == "4-12"
+}
+
+test "the list of pairs goes by the chosen period until a drag ends" {
+  tab = open_tab("/?homes=wharf&start=2022Q3&from=2019Q1&to=2020Q1")
+  no_estimate = "The index has no estimate for this period"
+  point(tab, 20)
+  tab.pointer_down()
+  point(tab, 24)
+  expect period(tab) == "20-24" and tab.has_text(css(".pairs"), no_estimate)
+  tab.pointer_up()
+  expect not tab.has_text(css(".pairs"), no_estimate) and tab.count(css(".pair-rows")) == 1
+}

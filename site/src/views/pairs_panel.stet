@@ -10,6 +10,7 @@ pub view PairsPanel() {
 
   // The list is long, so it waits for a drag to end.
   live period = dashboard.brush.chosen
+  live has_estimate = dashboard.market.index.change(@period.from, @period.to) is not none
   live counts = Shelf.all.map(it => pairs_on(it, dashboard.market, @period).size)
   live found = exhibits(@shelf, dashboard.market, @period)
 
@@ -29,7 +30,7 @@ pub view PairsPanel() {
         <PairsTable key={@shelf.name} exhibits={@found} are_used={@shelf is :inside | :outside}>
           {describe(@shelf, @found)}
         </PairsTable>
-      } else if @shelf is :inside | :outside and dashboard.comparison.index is none {
+      } else if @shelf is :inside | :outside and not @has_estimate {
         <p class="muted">
           "The index has no estimate for this period, so no pairs are behind one."
         </p>

@@ -1,0 +1,33 @@
+const mouse = 1
+const finger = 2
+
+test "a drag with the right button changes nothing" {
+  var brush = Brush(Period { from: 27, to: 31 })
+  brush.press(mouse, 2, 4)
+  brush.move_to(mouse, 8)
+  brush.release(mouse)
+  expect brush.chosen == Period { from: 27, to: 31 }
+}
+
+type Step = press(Quarter) | move_to(Quarter) | release
+
+fn take_step(edit brush: Brush, pointer: Int, step: Step) {
+  match step {
+    :press(quarter) => brush.press(pointer, 0, quarter)
+    :move_to(quarter) => brush.move_to(pointer, quarter)
+    :release => brush.release(pointer)
+  }
+}
+
+test "a drag ends where its own pointer left it, whatever another does meanwhile" (
+  early: List<Step>,
+  late: List<Step>,
+) {
+  var brush = Brush(Period { from: 27, to: 31 })
+  brush.press(mouse, 0, 4)
+  for step in early { take_step(edit brush, finger, step) }
+  brush.move_to(mouse, 8)
+  for step in late { take_step(edit brush, finger, step) }
+  brush.release(mouse)
+  expect brush.chosen == Period { from: 4, to: 8 } and not brush.is_dragging()
+}
