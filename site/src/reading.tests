@@ -1,5 +1,5 @@
-// Ways for the page tests to read the page. The figures that those tests expect were worked out
-// from the town's raw sales by a separate program, which shares no code with the page.
+// Ways for the page tests to read the page. The figures that those tests expect can be worked out
+// again from the town's raw sales by model/figures.tests, which shares no arithmetic with the page.
 import test_tabs { BrowserTab, css }
 
 // One percentage in an element's style, such as its "top".
@@ -43,4 +43,10 @@ pub fn table_rows(tab: BrowserTab, selector: Str) -> List<Text> {
   column_count = tab.count(css("{selector} thead th"))
   cells = tab.texts(css("{selector} tbody :is(td, th)"))
   cells.chunks(column_count).list().map(row => row.join(" | "))
+}
+
+// A path has one shape for each brick, or for each quarter of the ribbon.
+pub fn shapes(tab: BrowserTab, selector: Str) -> List<Text> {
+  path = tab.attribute(css(selector), "d") else panic("no path")
+  path.split('M').list().filter(shape => not shape.is_empty()).map(shape => Text(shape))
 }

@@ -1,6 +1,6 @@
 // What the page should say, worked out from the raw sales by the plain model. The figures in the
 // page tests come from here. README.md says how to print them.
-import ../rules/homes { Home, HomeSize, HomeType, Neighborhood }
+import ../rules/homes { Home, HomeSize, HomeType, Neighborhood, Sale }
 import ../town/town { make_homes }
 import ./plain { Fit, Resale, middle, prices_of, quarters, reached_from, resales_of }
 import ./writing { change, dollars, month_name, moved, percent, quarter_name, signed, thousands }
@@ -12,10 +12,20 @@ pub const facets: List<List<(Text, Text)>> = [
   HomeType.all.map(it => (Text(it.name), Text(it.label))),
 ]
 
-fn group_names(home: Home) -> List<Text> { [home.neighborhood.name, home.size.name, home.home_type.name] }
+fn group_names(home: Home) -> List<Text> {
+  [home.neighborhood.name, home.size.name, home.home_type.name]
+}
 
 // One view of the dashboard. `homes` has only the selected ones.
-pub type View { town: List<Home>, homes: List<Home>, resales: List<Resale>, fit: Fit, start: Int, from: Int, to: Int }
+pub type View {
+  town: List<Home>,
+  homes: List<Home>,
+  resales: List<Resale>,
+  fit: Fit,
+  start: Int,
+  from: Int,
+  to: Int,
+}
 
 // The query is as in the page's address, such as "homes=heights-condo&from=2022Q1&to=2023Q1".
 pub fn View.new(query: Str) -> View {
@@ -23,7 +33,9 @@ pub fn View.new(query: Str) -> View {
   town = make_homes()
   var homes = town
   for i, groups in facets {
-    if groups.any(((name, _)) => chosen.has(name)) { homes.retain(home => chosen.has(group_names(home)[i])) }
+    if groups.any(((name, _)) => chosen.has(name)) {
+      homes.retain(home => chosen.has(group_names(home)[i]))
+    }
   }
 
   resales = resales_of(homes)
@@ -44,15 +56,24 @@ fn View.sale_count(self, quarter: Int) -> Int { prices_of(@homes, quarter, quart
 
 fn View.median(self, quarter: Int) -> Int? { middle(prices_of(@homes, quarter, quarter)) }
 
-fn View.median_growth(self, from: Int, to: Int) -> F64? { F64(try @median(to)) / F64(try @median(from)) }
+fn View.median_growth(self, from: Int, to: Int) -> F64? {
+  F64(try @median(to)) / F64(try @median(from))
+}
 
-fn View.level(self, quarter: Int) -> Text? { (100.0 * try @fit.growth(@start, quarter)).to_fixed(1) }
+fn View.level(self, quarter: Int) -> Text? {
+  (100.0 * try @fit.growth(@start, quarter)).to_fixed(1)
+}
 
 pub fn View.tally(self) -> List<Text> {
   kept = @resales.filter(it => not it.is_renovated)
   counts = [
-    @homes.size, prices_of(@homes, 0, 31).size, @resales.size, @fit.used.size, @resales.size - kept.size,
-    kept.count(it => it.from == it.to), kept.count(it => it.from != it.to and not @fit.reached.has(it.to)),
+    @homes.size,
+    prices_of(@homes, 0, 31).size,
+    @resales.size,
+    @fit.used.size,
+    @resales.size - kept.size,
+    kept.count(it => it.from == it.to),
+    kept.count(it => it.from != it.to and not @fit.reached.has(it.to)),
   ]
   counts.map(count => count.with_commas())
 }
@@ -102,13 +123,19 @@ pub fn View.gaps(self) -> List<Text> {
   missing = (32 - @fit.reached.size).with_noun("quarter", "quarters")
   note = "No chain of pairs connects {missing} to {quarter_name(@start)}, so the index has no value there."
   best = quarters.sorted_by(start => -reached_from(start, @resales).size)[0]
-  if reached_from(best, @resales).size == @fit.reached.size { [note] } else { [note, "Start in {quarter_name(best)}"] }
+  if reached_from(best, @resales).size == @fit.reached.size {
+    [note]
+  } else {
+    [note, "Start in {quarter_name(best)}"]
+  }
 }
 
 pub fn View.headline(self) -> List<Text> {
   [
-    @median_growth(@from, @to).map(it => "The median {moved(it)}.") else "There's no median to compare.",
-    @fit.growth(@from, @to).map(it => "The same homes {moved(it)}.") else "The index has no answer.",
+    @median_growth(@from, @to).map(it => "The median {moved(it)}.")
+      else "There's no median to compare.",
+    @fit.growth(@from, @to).map(it => "The same homes {moved(it)}.")
+      else "The index has no answer.",
   ]
 }
 
@@ -143,5 +170,144 @@ pub fn View.divergences(self) -> List<Text> {
     left.retain(it => it.1 <= from or it.0 >= to)
   }
 
-  picked.sorted_by(it => it.0).map(it => "{quarter_name(it.0)} to {quarter_name(it.1)} {signed(it.2)}")
+  picked
+    .sorted_by(it => it.0)
+    .map(it => "{quarter_name(it.0)} to {quarter_name(it.1)} {signed(it.2)}")
+}
+
+// The labels and homes of the groups that ever had a sale. `facet` is a place in `facets`.
+fn View.groups(self, facet: Int) -> List<(Text, List<Home>)> {
+  facets[facet]
+    .map(((name, label)) => (label, @homes.filter(home => group_names(home)[facet] == name)))
+    .filter(((_, homes)) => not prices_of(homes, 0, 31).is_empty())
+}
+
+// How many sales each group had in a quarter, as the bricks and the ribbon show.
+pub fn View.sales_by_group(self, facet: Int, quarter: Int) -> List<Int> {
+  @groups(facet).map(((_, homes)) => Int(prices_of(homes, quarter, quarter).size))
+}
+
+pub fn View.mix_rows(self, facet: Int) -> List<Text> {
+  if @sale_count(@from) == 0 or @sale_count(@to) == 0 { return [] }
+  @groups(facet).map(((label, homes)) => {
+    typical = middle(prices_of(homes, @from, @to)).map(it => thousands(F64(it))) else "no sales"
+    shares =
+      [@from, @to].map(it => percent(F64(prices_of(homes, it, it).size) / F64(@sale_count(it))))
+    growth = Fit(resales_of(homes), @start).growth(@from, @to).map(change) else "no index"
+    [label, typical, shares.join(" → "), growth].join(" | ")
+  })
+}
+
+// The title and the marker of each histogram.
+pub fn View.histograms(self) -> List<Text> {
+  [@from, @to].flat_map(quarter => [
+    "{quarter_name(quarter)} {@sale_count(quarter).with_noun("sale", "sales")}",
+    "Median {thousands(F64(@median(quarter) else 0))}",
+  ])
+}
+
+// The four lists of pairs. Each pair has its share of the weight, if it's behind the estimate.
+fn View.shelves(self) -> List<List<(Resale, F64?)>> {
+  var shelves = List.filled(4, List<(Resale, F64?)>())
+  if @fit.growth(@from, @to) is not none {
+    for i, influence in @fit.influences(@from, @to) {
+      resale = @fit.used[i]
+      shelves[Int(resale.to < @from or resale.from > @to)].push((resale, some(influence)))
+    }
+  }
+
+  for resale in @resales.filter(it => it.to >= @from and it.from <= @to) {
+    if resale.is_renovated {
+      shelves[2].push((resale, none))
+    } else if resale.from == resale.to or not @fit.reached.has(resale.to) {
+      shelves[3].push((resale, none))
+    }
+  }
+
+  shelves
+}
+
+pub fn View.pair_counts(self) -> List<Text> { @shelves().map(shelf => shelf.size.with_commas()) }
+
+pub fn View.weight(self, shelf: Int) -> Text { percent(@shelves()[shelf].sum(it => it.1 else 0.0)) }
+
+// The first page of a list, in the order that it opens in, or else from the biggest fall.
+pub fn View.pair_rows(self, shelf: Int, is_by_change: Bool = false) -> List<Text> {
+  sorted = @shelves()[shelf].sorted_by(((resale, influence)) => {
+    if is_by_change { resale.growth() } else { -(influence?.round_to(10) else resale.growth()) }
+  })
+
+  sorted[..min(sorted.size, 10)].map(((resale, influence)) => @pair_row(resale, influence))
+}
+
+fn View.pair_row(self, resale: Resale, influence: F64?) -> Text {
+  home = @town.first_where(home => home.id == resale.home_id) else panic("no such home")
+  reason = if resale.is_renovated {
+    "Renovated"
+  } else if resale.from == resale.to {
+    "Same quarter"
+  } else {
+    "Not chained"
+  }
+
+  [
+    "{home.address} {home.neighborhood.label} · {home.home_type.label} · {home.size.label}",
+    "{dollars(resale.bought.price)} {month_name(resale.bought.month)}",
+    "{dollars(resale.sold.price)} {month_name(resale.sold.month)}",
+    change(resale.growth()),
+    @fit.growth(resale.from, resale.to).map(change) else "none",
+    influence.map(it => "{(100.0 * it).to_fixed(2)}%") else reason,
+  ].join(" | ")
+}
+
+// A home that has sold, and its neighborhood's index from the quarter of its last sale.
+pub type Lookup { home: Home, last: Sale, fit: Fit }
+
+pub fn Lookup.new(address: Str) -> Lookup {
+  town = make_homes()
+  home = town.first_where(home => home.address == address) else panic("no such home")
+  last = home.history.sales.last() else panic("it has never sold")
+  neighbors = town.filter(other => other.neighborhood == home.neighborhood)
+  Lookup { home, last, fit: Fit(resales_of(neighbors), last.month / 3) }
+}
+
+pub fn Lookup.worth_in(self, quarter: Int) -> F64? {
+  F64(@last.price) * try @fit.growth(@last.month / 3, quarter)
+}
+
+pub fn Lookup.worth(self) -> List<Text> {
+  (price, sold) = (F64(@last.price), @last.month / 3)
+  var lines: List<Text> = [dollars(@last.price), month_name(@last.month)]
+  if sold == 31 { return lines }
+  if @worth_in(31) is some(worth) { lines.push(thousands(worth)) }
+  if @fit.range(sold, 31, is_one_home: true) is some((low, high)) {
+    lines.push("95% range {thousands(price * low)} to {thousands(price * high)}")
+  }
+
+  lines
+}
+
+// What the neighborhood's index did over the last year.
+pub fn Lookup.neighbors(self) -> Text {
+  "{@home.neighborhood.label}, which {moved(@fit.growth(27, 31) else panic("no value"))}"
+}
+
+pub fn Lookup.record(self) -> List<Text> {
+  resales = resales_of([@home])
+  var lines = @home.history.renovations.map(month => (month, Text("Renovated")))
+  for i, sale in @home.history.sales {
+    var line = "Sold for {dollars(sale.price)}"
+    if resales.get(i - 1) is some(resale) {
+      line.add(" {change(resale.growth())} since {month_name(resale.bought.month)}")
+      if resale.is_renovated {
+        line.add(". Excluded for renovation.")
+      } else if resale.from == resale.to {
+        line.add(". Unused, as it's within one quarter.")
+      }
+    }
+
+    lines.push((sale.month, line))
+  }
+
+  lines.sorted_by(it => it.0).map(((month, line)) => "{month_name(month)} {line}")
 }

@@ -1,7 +1,7 @@
 // Compares the page with the plain model, in each view that the other page tests take figures from.
-import test_tabs { css, open_tab }
-import ../reading { path_levels, plotted }
-import ./figures { View }
+import test_tabs { css, open_tab, role }
+import ../reading { path_levels, plotted, shapes, table_rows }
+import ./figures { Lookup, View }
 import ./plain { quarters }
 import ./writing { quarter_name }
 
@@ -45,4 +45,49 @@ test "the tally, the headline and the chart are the model's" {
   box = tab.bounding_box(css(".brush-layer"))
   tab.point_at(css(".brush-layer"), box.width * 16.5 / 32.0, 100.0)
   expect tab.texts(css(".readout > *")) == model.readout(16)
+}
+
+test "the mix is the model's, however the sales are split" {
+  set_time_limit(120s)
+  query = each(queries)
+  (tab, model) = (open_tab("/?{query}"), View(query))
+  for facet in 0..3 {
+    tab.click(css(".mix [role=tab]:nth-child({facet + 1})"))
+    rows = model.mix_rows(facet)
+    expect tab.count(css(".shifts tbody tr")) == rows.size
+    if rows.is_empty() { continue }
+    expect table_rows(tab, ".shifts") == rows
+    expect tab.texts(css(".histogram > p")) == model.histograms()
+    for i, count in model.sales_by_group(facet, model.to) {
+      expect shapes(tab, ".histogram:nth-child(2) path:nth-child({i + 1})").size == count
+    }
+  }
+}
+
+test "the lists of pairs are the model's" {
+  set_time_limit(120s)
+  query = each(queries)
+  (tab, model) = (open_tab("/?{query}"), View(query))
+  expect tab.texts(css(".pairs [role=tab] b")) == model.pair_counts()
+  for shelf in 0..4 {
+    rows = model.pair_rows(shelf)
+    if rows.is_empty() { continue }
+    tab.click(css(".pairs [role=tab]:nth-child({shelf + 1})"))
+    expect table_rows(tab, ".pair-rows") == rows
+    if shelf < 2 {
+      expect tab.has_text(css(".pairs"), "They carry {model.weight(shelf)} of")
+      tab.click(role(:button, "Change"))
+      expect table_rows(tab, ".pair-rows") == model.pair_rows(shelf, is_by_change: true)
+    }
+  }
+}
+
+test "a home's worth and its record are the model's" {
+  address = each("20 Spindle Way", "5 Ridge Road", "24 Beacon Hill", "19 Weaver Row", "68 Ropewalk")
+  (tab, model) = (open_tab("/"), Lookup(address))
+  tab.type("Is this house worth more?", address)
+  tab.press("enter")
+  expect tab.texts(css(".worth dd")) == model.worth()
+  expect tab.has_text(css(".neighbors"), model.neighbors())
+  expect tab.texts(css(".record li")) == model.record()
 }

@@ -1,5 +1,5 @@
-import test_tabs { BrowserTab, css, open_tab, role }
-import ../reading { choose_period, style_percent, table_rows }
+import test_tabs { css, open_tab, role }
+import ../reading { choose_period, shapes, style_percent, table_rows }
 
 with test_tabs
 
@@ -44,11 +44,6 @@ test "a period with no sales at one end has no mix" {
   tab.click(role(:button, "The Wharf"))
   choose_period(tab, "2019 Q1", "2026 Q4")
   expect tab.has_text(css(".mix"), "There's no mix to compare") and tab.count(css(".shifts")) == 0
-}
-
-fn shapes(tab: BrowserTab, selector: Str) -> List<Text> {
-  path = tab.attribute(css(selector), "d") else panic("no path")
-  path.split('M').list().filter(shape => not shape.is_empty()).map(shape => Text(shape))
 }
 
 test "the histograms have a brick for each sale, and mark the median against their axis" {
