@@ -30,6 +30,7 @@ pub fn chained_quarters(pairs: [Pair], start: Quarter) -> Marks {
   var marks = [false; quarter_count]
   marks[start] = true
   loop {
+    // A quarter is only marked once a chain has reached it.
     invariant every quarter: Quarter {
       if marks[quarter] { is_chained(pairs, start, quarter) }
     }

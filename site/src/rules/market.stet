@@ -66,11 +66,9 @@ fn deals_by_quarter(homes: [Home]) -> List<List<Deal>> {
 
   var deals = List.filled(quarter_count, List<Deal>())
   for done, home in homes {
-    invariant deals.size == quarter_count
     invariant every quarter: Quarter { deals[quarter] == deals_in(quarter, homes[..done]) }
 
     for filed, sale in home.history.sales {
-      invariant deals.size == quarter_count
       invariant every quarter: Quarter {
         deals[quarter]
           == deals_in(quarter, homes[..done])
