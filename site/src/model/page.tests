@@ -10,6 +10,7 @@ with test_tabs
 const queries: List<Text> = [
   "",
   "start=2023Q1",
+  "from=2019Q1&to=2019Q4",
   "from=2020Q2&to=2022Q1",
   "from=2022Q1&to=2023Q1",
   "homes=heights",

@@ -1,5 +1,6 @@
 import test_tabs { BrowserTab, css, open_tab, role }
 import ../reading { style_percent }
+import ../rules/samples { home_with }
 
 with test_tabs
 
@@ -51,6 +52,28 @@ test "a home that's been renovated since, or has never sold, gets no verdict" {
   expect look_up("24 Beacon Hill").has_text(css(".answer"), "It's been renovated")
   tab = look_up("1 Spindle Way")
   expect tab.has_text(css(".answer"), "no sale on record") and tab.count(css(".worth")) == 0
+}
+
+test "a home's worth doesn't depend on what's selected, or on where the main index starts" {
+  tab = open_tab("/?homes=wharf-condo&start=2022Q3")
+  tab.type(search, "20 spindle")
+  tab.press("enter")
+  expect tab.texts(css(".worth dd")) == look_up("20 spindle").texts(css(".worth dd"))
+  expect tab.count(css(".worth dd")) == 4
+}
+
+// The town's prices never fall far enough for the first of these, and have no gaps for the second.
+test "a home that has lost value, or that no chain reaches, is told so" {
+  street = [99, 100, 101].map(first => home_with([(0, u32(first)), (95, 80)]))
+  answers = [1, 40].map(month => {
+    valuation = value(home_with([(month, 500)]), street) else panic("no valuation")
+    Text(answer(valuation.outlook()))
+  })
+
+  expect answers == [
+    "Very likely worth less than it last sold for.",
+    "No chain of pairs connects its last sale to today.",
+  ]
 }
 
 test "an unknown address opens nothing" {

@@ -39,6 +39,13 @@ test "the mix is of the selected homes alone, split by a facet that can still va
   expect tab.has_text(css(".mix"), "Every sale here is in one group")
 }
 
+test "shares that moved by under two points aren't made into a story" {
+  tab = open_tab("/?from=2019Q1&to=2019Q4")
+  tab.click(role(:tab, "Size"))
+  expect tab.texts(css(".shares span")) == ["28% → 27%", "44% → 45%", "27% → 28%"]
+  expect tab.is_visible("These shares of the sales hardly changed.")
+}
+
 test "a period with no sales at one end has no mix" {
   tab = open_tab("/")
   tab.click(role(:button, "The Wharf"))
