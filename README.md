@@ -29,29 +29,50 @@ Where the brief is silent, the page decides as follows.
 - Two sales in one quarter are a pair, but say nothing about a change between quarters. They're counted apart.
 - The index is the unweighted repeat-sales regression of Bailey, Muth and Nourse. Its 95% ranges assume that all pairs stray from it independently and by about as much.
 - The median has every sale of the selected homes, including renovated ones and those that sold once. So its gap from the index also has some renovation and some chance in it.
-- A period compares its first quarter with its last. The thresholds for its verdict are at the top of comparison.stet.
+- A period compares its first quarter with its last. The two changes agree if they're within 3% of each other, or the median's is inside the index's range. If that range is over 10% wide, the page says instead that the pairs are too few.
+- Otherwise, values are said to have moved only if the whole range, as it's printed, is on one side of zero. They're said to have hardly changed only if the index moved by under 2% and its range is at most 10% wide. Whenever the page says neither, it says that it can't tell which way they went.
 - A home is valued by its whole neighborhood's index, starting from its last sale, whatever is selected.
+- A drag belongs to the mouse or finger that began it. Escape or the right button abandons it.
 
 ## What's proved
 
-These hold for any sales, and not just this town's.
+These hold for any sales, and not just this town's. They're about the answers of the functions in rules/, and don't rule out a panic in place of an answer.
 
-- A home's pairs are exactly its consecutive sales, and none skips a sale. A pair is marked as renovated just when a renovation falls within it.
-- No renovated pair reaches the regression. The count of renovated pairs is exact, and the four counts of what became of the pairs add up to all of them.
-- A quarter has an index value if, and only if, a chain of unrenovated pairs joins it to the starting quarter. A change between two quarters has an estimate just when both have values.
-- The list of renovated pairs has exactly those that touch the period, and the other lists have none. If a period has no estimate, no pairs are listed as being behind one.
-- No more than half of the prices that the median is given are below it, and no more than half are above it.
-- A period gets no verdict about values without an estimate. A home is called worth more or less only if its index reaches the last quarter and it isn't marked as renovated since its last sale.
-- An abandoned drag leaves the period as it was.
+- **The selection.** A home is admitted just when it matches one of the chosen neighborhoods, sizes and types, for each of those three that has any chosen.
+- **The median.** A quarter's median is that of every sale that the selected homes had in its three months, each taken once. It's the middle price, or halfway between the middle two.
+- **The pairs.** A home's pairs are exactly its consecutive sales. A pair is marked as renovated just when a renovation falls within it. The counts of renovated and of used pairs are exact, and the four counts add up to all the pairs.
+- **The index.** A quarter has a value just when a chain of unrenovated pairs joins it to the starting quarter, and a change has an estimate just when both ends have values. The regression is given each pair of the selected homes that's unrenovated, chained and spans two quarters, once, and no other. The proof stops there, and what the regression makes of them is only tested.
+- **The lists.** If a period has an estimate, the two lists behind it have each of those pairs once, inside the period or outside it. If it has none, they're empty. The other two have exactly the renovated and the unusable pairs that touch the period.
+- **The mix.** Each group that had a sale is there once, with just its own sales. Its index keeps the same rules, with the pairs of just the selected homes in that group, and the main index's start. That takes each home's id to be its place in the list, which is proved of the town.
+- **A period's verdict** is made from that period's median and index. It says that one is missing just when it is, and otherwise follows the thresholds above. One that says the median exaggerated, understated, hid or reversed a move has figures that show it.
+- **A home** is marked as renovated since just when work was recorded in or after the month of its last sale. Its index has its whole neighborhood's pairs and no others, and starts at that sale. Unless it's so marked, sold in the last quarter or has no chain to that quarter, it's called worth more or less just when its whole range says so.
+- **A drag** can't be begun by any button but the main one, or be taken over, moved or finished by another pointer. An abandoned drag leaves the period as it was.
+
+The claims that read a range take it as given that an estimate lies within its own range, and that the median's growth is above zero. Neither is proved, but the tests' towns bear both out.
 
 ## What's only tested
 
-- The index's numbers: the fit, its ranges and the pairs' weights. They're checked against cases worked by hand, the least-squares conditions on generated pairs, and the town's true prices.
-- Which homes a selection admits, which prices go to each quarter's median, the mix, the choice of verdict, and a home's valuation, including whether it was renovated since.
-- All that's drawn, and the controls. The page tests read figures, lists and drawings back, and compare them with answers that were worked out from the raw sales by a separate script, which isn't kept here.
+- The index's numbers: the fit, its ranges and the pairs' weights. They're checked against cases worked by hand, the least-squares conditions, the town's true prices, and a plain model on random towns.
+- The mix's shares and typical prices, the suggested periods and starting quarter, the address, and which quarters a drag covers.
+- Which verdict is chosen if the figures bear out two, and the sentence for each verdict and outlook. A test reads the verdict's sentence against the printed figures for every period, in the whole town and in each group.
+- All that's drawn, the controls, and that the page passes the right things to the rules. The page tests read figures, lists and drawings back in Chromium or a simulated browser.
+
+A page test can't hold the right button down. So the browser's menu is tested by sending its event during a drag, and nothing checks that the view tells the rule which button was pressed.
+
+Indexes, overflow and the limits on a quarter, a price and a period are checked at run time wherever they aren't proved.
+
+### Working the tests' figures out again
+
+site/src/model has a plain model, which takes the town's raw sales and shares no arithmetic with the page. It fits the index by another method. model/page.tests compares the page with it, in the views that the other page tests take their figures from. After a change to the town, get that passing, and then print the new figures. A view is named as in the page's address.
+
+    stet eval -v site/src/model/figures.tests 'View("homes=heights").tally()'
+    stet eval -v site/src/model/figures.tests 'View("from=2022Q1&to=2023Q1").mix_rows(2)'
+    stet eval -v site/src/model/figures.tests 'Lookup("20 Spindle Way").worth()'
+
+figures.tests has a method for each part of the page. A position on a chart follows from those figures and the chart's axis.
 
 ## The code
 
-In site/src, rules/ has the rules, with no vars or views, and town/ makes up the sales. dashboard.stet has the state, and views/ draws it.
+In site/src, rules/ has the rules, with no vars or views, and town/ makes up the sales. dashboard.stet has the state, and views/ draws it. model/ is only for tests.
 
 The page uses Stet's look, data tables, tabs, combobox, dialog and icons. It leaves out two parts that might have fitted. The range slider announces a bare number where a quarter's name is needed, and lets its two ends meet, so the keyboard picks a period with two selects. Tooltips belong to an element, whereas the chart's readout follows the pointer from quarter to quarter.
