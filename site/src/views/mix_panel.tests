@@ -46,6 +46,12 @@ test "shares that moved by under two points aren't made into a story" {
   expect tab.is_visible("These shares of the sales hardly changed.")
 }
 
+test "one group's loss is told, even if the others shared out the gain" {
+  tab = open_tab("/?from=2023Q3&to=2025Q3")
+  expect tab.texts(css(".summary"))
+    == ["Elm Park went from 19% to 20% of sales, while The Heights went from 15% to 9%."]
+}
+
 test "a period with no sales at one end has no mix" {
   tab = open_tab("/")
   tab.click(role(:button, "The Wharf"))
