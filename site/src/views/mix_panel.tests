@@ -1,5 +1,11 @@
 import test_tabs { css, open_tab, role }
 import ../reading { choose_period, shapes, style_percent, table_rows }
+import ../rules/calendar { all_quarters }
+import ../rules/market { Market }
+import ../rules/mix { segments }
+import ../rules/period { Period }
+import ../rules/selection { Selection }
+import ../town/town { make_homes }
 
 with test_tabs
 
@@ -50,6 +56,38 @@ test "one group's loss is told, even if the others shared out the gain" {
   tab = open_tab("/?from=2023Q3&to=2025Q3")
   expect tab.texts(css(".summary"))
     == ["Elm Park went from 19% to 20% of sales, while The Heights went from 15% to 9%."]
+}
+
+fn is_summary_true(found: [Shift]) -> Bool {
+  if found.is_empty() { return true }
+  words = summarize(found)
+  moves = found.map(shift => shift.after - shift.before)
+  if found.size == 1 { return words.starts_with("Every sale here is in one group") }
+  if moves.all(move => move.abs() < 0.02) { return words.contains("hardly changed") }
+
+  (gain, some(loss)) = words.cut_text(" of sales, while ") else return false
+  [(gain, moves.max()), (loss, moves.min())].all(((told, move)) => {
+    found.any(it => {
+      it.after - it.before == move
+        and told.starts_with(
+          "{it.group.label()} went from {percent(it.before)} to {percent(it.after)}"
+        )
+    })
+  })
+}
+
+test "every summary names the biggest gain and loss, unless no share moved by two points" {
+  set_time_limit(120s)
+  homes = make_homes()
+  groups = Facet.all.flat_map(facet => facet.groups())
+  periods = all_quarters.flat_map(to => all_quarters[..to].map(from => Period { from, to }))
+  for selection in [Selection {}] + groups.map(group => Selection { groups: [group] }) {
+    market = Market(homes, selection, 0)
+    for facet in Facet.all {
+      split = segments(market, homes, facet)
+      expect periods.filter(period => not is_summary_true(shifts(market, split, period))) == []
+    }
+  }
 }
 
 test "a period with no sales at one end has no mix" {
