@@ -54,6 +54,13 @@ test "a home that's been renovated since, or has never sold, gets no verdict" {
   expect tab.has_text(css(".answer"), "no sale on record") and tab.count(css(".worth")) == 0
 }
 
+// It sold for 32% more than before in that month, so the price may well have the work in it.
+test "work in the month of the last sale isn't said to be left out of its price" {
+  expect look_up("66 Chapel Row").texts(css(".answer")) == [
+    "It was renovated in the month of its last sale, so these figures may or may not include the work.",
+  ]
+}
+
 test "a home's worth doesn't depend on what's selected, or on where the main index starts" {
   tab = open_tab("/?homes=wharf-condo&start=2022Q3")
   tab.type(search, "20 spindle")
