@@ -29,6 +29,13 @@ pub fn value(home: Home, homes: [Home]) -> Valuation? {
     }
   }
 
+  // The page says that the figures leave work out just when the last price can't have had it in.
+  claim if result is some(valuation) {
+    (valuation.outlook() is :renovated) == any month in home.history.renovations {
+      every sale in home.history.sales { sale.month < month }
+    }
+  }
+
   // Its index is that of all the homes in its neighborhood and no others, started at that sale.
   claim if result is some(valuation) {
     valuation.index.is_built_from(
