@@ -24,7 +24,7 @@ It's written in Stet, whose pages are experimental, and has only been tried in C
 
 Where the brief is silent, the page decides as follows.
 
-- Records go by month. A renovation in the month of a sale excludes the pairs on both sides of that sale, since it could belong to either.
+- Records go by month. A renovation in the month of a sale excludes the pairs on both sides of that sale, since it could belong to either. If that was a home's last sale, the page says that its figures may or may not include the work.
 - A chain can run backward in time, but an excluded pair is never a link. The starting quarter is always 100. It's 2019 Q1 until you choose another, and never moves by itself.
 - Two sales in one quarter are a pair, but say nothing about a change between quarters. They're counted apart.
 - The index is the unweighted repeat-sales regression of Bailey, Muth and Nourse. Its 95% ranges assume that all pairs stray from it independently and by about as much.
@@ -45,7 +45,7 @@ These hold for any sales, and not just this town's. They're about the answers of
 - **The lists.** If a period has an estimate, the two lists behind it have each of those pairs once, inside the period or outside it. If it has none, they're empty. The other two have exactly the renovated and the unusable pairs that touch the period.
 - **The mix.** Each group that had a sale is there once, with just its own sales. Its index keeps the same rules, with the pairs of just the selected homes in that group, and the main index's start. That takes each home's id to be its place in the list, which is proved of the town.
 - **A period's verdict** is made from that period's median and index. It says that one is missing just when it is, and otherwise follows the thresholds above. One that says the median exaggerated, understated, hid or reversed a move has figures that show it.
-- **A home** is marked as renovated since just when work was recorded in or after the month of its last sale. Its index has its whole neighborhood's pairs and no others, and starts at that sale. Unless it's so marked, sold in the last quarter or has no chain to that quarter, it's called worth more or less just when its whole range says so.
+- **A home** is marked as renovated since just when work was recorded in or after the month of its last sale, and its figures are said to leave the work out just when that was in a later month. Its index has its whole neighborhood's pairs and no others, and starts at that sale. Unless it's so marked, sold in the last quarter or has no chain to that quarter, it's called worth more or less just when its whole range says so.
 - **A drag** can't be begun by any button but the main one, or be taken over, moved or finished by another pointer. An abandoned drag leaves the period as it was.
 
 The claims that read a range take it as given that an estimate lies within its own range, and that the median's growth is above zero. Neither is proved, but the tests' towns bear both out.

@@ -1,14 +1,18 @@
 // Answers an agent's question about one home: is it worth more than it last sold for?
-import ./calendar { Quarter, last_quarter, month_count }
+import ./calendar { Month, Quarter, last_quarter, month_count }
 import ./homes { Home, Sale }
 import ./pairs { pairs_of }
 import ./price_index { PriceIndex }
 import ./regression { Estimate }
 
-// The index is that of the home's neighborhood, and its starting quarter is the last sale's.
-pub data Valuation { sale: Sale, is_renovated_since: Bool, index: PriceIndex }
+// When a home's latest renovation was, if that may be since its last sale. Records go by month, so
+// work in the month of a sale may have come before it or after it.
+pub type Work = none_since | in_month_of_sale | after_sale
 
-pub type Outlook = just_sold | renovated | no_index | too_close | more | less
+// The index is that of the home's neighborhood, and its starting quarter is the last sale's.
+pub data Valuation { sale: Sale, work: Work, index: PriceIndex }
+
+pub type Outlook = just_sold | renovated | renovated_at_sale | no_index | too_close | more | less
 
 // A home that has never sold has no price to carry forward.
 pub fn value(home: Home, homes: [Home]) -> Valuation? {
@@ -24,7 +28,7 @@ pub fn value(home: Home, homes: [Home]) -> Valuation? {
 
   // It's marked as renovated just when work was recorded in or after the month of its last sale.
   claim if result is some(valuation) {
-    valuation.is_renovated_since == any month in home.history.renovations {
+    (valuation.work is not :none_since) == any month in home.history.renovations {
       every sale in home.history.sales { sale.month <= month }
     }
   }
@@ -48,9 +52,14 @@ pub fn value(home: Home, homes: [Home]) -> Valuation? {
   neighbors = homes.filter(other => other.neighborhood == home.neighborhood)
   Valuation {
     sale,
-    is_renovated_since: home.history.renovations.any(month => month >= sale.month),
+    work: work_since(sale, home.history.renovations),
     index: PriceIndex(neighbors.flat_map(pairs_of), sale.quarter()),
   }
+}
+
+fn work_since(sale: Sale, renovations: [Month]) -> Work {
+  if renovations.any(month => month > sale.month) { return :after_sale }
+  if renovations.has(sale.month) { :in_month_of_sale } else { :none_since }
 }
 
 // The home's worth in a quarter, as a multiple of its last price.
@@ -64,18 +73,18 @@ pub fn Valuation.growth_by(self, quarter: Quarter) -> Estimate? {
 pub fn Valuation.price_after(self, growth: F64) -> F64 { F64(@sale.price) * growth }
 
 pub fn Valuation.outlook(self) -> Outlook {
+  spec is_unchanged = @work is :none_since
   spec is_recent = @sale.month >= month_count - 3
   spec has_value = @index.covers(@sale.month / 3) and @index.covers(last_quarter)
 
-  claim (result is :renovated) == @is_renovated_since
-  claim (result is :just_sold) == (not @is_renovated_since and is_recent)
-  claim (result is :no_index) == (not @is_renovated_since and not is_recent and not has_value)
+  claim (result is :renovated) == (@work is :after_sale)
+  claim (result is :renovated_at_sale) == (@work is :in_month_of_sale)
+  claim (result is :just_sold) == (is_unchanged and is_recent)
+  claim (result is :no_index) == (is_unchanged and not is_recent and not has_value)
 
   // Any other home has gained or lost just when its whole range says so. That an estimate lies in
   // its own range is only tested.
-  claim if not @is_renovated_since
-      and not is_recent
-      and @growth_by(last_quarter) is some(estimate) {
+  claim if is_unchanged and not is_recent and @growth_by(last_quarter) is some(estimate) {
     if estimate.range is some(range) {
       if range.low <= estimate.growth <= range.high {
         (result is :more) == (range.low > 1.0) and (result is :less) == (range.high < 1.0)
@@ -86,9 +95,10 @@ pub fn Valuation.outlook(self) -> Outlook {
   }
 
   // Nobody is told that their home has gained or lost if it's changed, or the index has no value.
-  claim if result is :more | :less { not @is_renovated_since and @index.covers(last_quarter) }
+  claim if result is :more | :less { is_unchanged and @index.covers(last_quarter) }
 
-  if @is_renovated_since { return :renovated }
+  if @work is :after_sale { return :renovated }
+  if @work is :in_month_of_sale { return :renovated_at_sale }
   if @sale.quarter() == last_quarter { return :just_sold }
   estimate = @growth_by(last_quarter) else return :no_index
   range = estimate.range else return :too_close

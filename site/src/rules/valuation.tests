@@ -1,4 +1,3 @@
-import ./calendar { Month }
 import ./homes { Price }
 import ./samples { home_with }
 
@@ -27,6 +26,7 @@ test "a home has gained or lost only if its whole range says so" {
 test "some homes can't be judged" {
   expect outlook(40, 120) == :no_index
   expect outlook(94, 120) == :just_sold
-  expect outlook(1, 80, [1]) == :renovated and outlook(1, 80, [0]) == :less
+  expect outlook(1, 80, [2]) == :renovated and outlook(1, 80, [0]) == :less
+  expect outlook(1, 80, [1]) == :renovated_at_sale and outlook(1, 80, [2, 1]) == :renovated
   expect value(home_with([]), street(120)) is none
 }

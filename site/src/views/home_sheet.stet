@@ -11,12 +11,13 @@ import ./tones { tone_of }
 import ./wording { dollars, movement, percent_change, thousands }
 
 table answer(outlook: Outlook) -> Str {
-  :more      => "Very likely worth more than it last sold for."
-  :less      => "Very likely worth less than it last sold for."
-  :too_close => "Too close to its last price to call."
-  :just_sold => "It has just sold, so that price is the best guide."
-  :renovated => "It's been renovated, and the index can't price that. These figures leave the work out."
-  :no_index  => "No chain of pairs connects its last sale to today."
+  :more              => "Very likely worth more than it last sold for."
+  :less              => "Very likely worth less than it last sold for."
+  :too_close         => "Too close to its last price to call."
+  :just_sold         => "It has just sold, so that price is the best guide."
+  :renovated         => "It's been renovated, and the index can't price that. These figures leave the work out."
+  :renovated_at_sale => "It was renovated in the month of its last sale, so these figures may or may not include the work."
+  :no_index          => "No chain of pairs connects its last sale to today."
 }
 
 pub view HomeSheet(home: Home) {
