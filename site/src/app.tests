@@ -1,5 +1,5 @@
 import test_tabs { BrowserTab, css, open_tab }
-import ./reading { path_levels, plotted, style_percent }
+import ./reading { path_levels, plotted, shapes, style_percent }
 
 with test_tabs
 
@@ -20,6 +20,21 @@ test "the chart opens with the whole town's median and index" {
 test "the band round the index is its 95% range" {
   tab = open_tab("/?homes=heights-townhouse")
   expect path_levels(tab, ".band.index")[31..33] == ["134.5", "149.0"]
+}
+
+test "the axis has room for the band, however wide that is" {
+  tab = open_tab("/?homes=elm_park-medium-condo&start=2021Q4")
+  band = path_levels(tab, ".band.index").filter_map(level => level.to_float())
+  axis = tab.texts(css(".gridline .level")).filter_map(label => label.to_float())
+  expect [band.min(), band.max()].map(level => level?.to_fixed(0) else "none") == ["37", "329"]
+  expect band.all(level => axis[0] <= level <= axis[axis.size - 1])
+}
+
+// 2026 Q3 has no value, and 2026 Q4 has 138.6.
+test "a quarter with no neighbor still shows its range" {
+  tab = open_tab("/?homes=millside-medium-condo")
+  corners = shapes(tab, ".band.index").last()?.split('L').list() else panic("no band")
+  expect Set.of(corners.map(corner => corner.cut(' ').0)).size > 1
 }
 
 test "clicking groups rebuilds both lines, and clicking again takes a group away" {
