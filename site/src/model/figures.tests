@@ -91,7 +91,8 @@ pub fn View.plotted(self, quarter: Int) -> List<Text> {
   [median else "none", @level(quarter) else "none"]
 }
 
-// The band's edge, out along its bottom and back along its top, a stretch at a time.
+// The band's edge, out along its bottom and back along its top, a stretch at a time. A stretch of
+// one quarter is a bar, with four corners.
 pub fn View.band(self) -> List<F64> {
   var edge = List<F64>(), tops = List<F64>()
   for quarter in 0..=32 {
@@ -99,6 +100,7 @@ pub fn View.band(self) -> List<F64> {
       edge.push(100.0 * low)
       tops.push(100.0 * high)
     } else {
+      if tops.size == 1 { edge.extend([edge[edge.size - 1], tops[0]]) }
       edge.extend(tops.reversed())
       tops.clear()
     }

@@ -18,6 +18,7 @@ const queries: List<Text> = [
   "homes=heights-townhouse",
   "homes=heights-millside-large-detached",
   "homes=millside&from=2024Q4&to=2025Q2",
+  "homes=millside-medium-condo",
   "homes=wharf",
   "homes=wharf&start=2022Q3",
   "homes=wharf&from=2019Q1&to=2026Q4",

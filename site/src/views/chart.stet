@@ -18,7 +18,8 @@ fn series_of(market: Market, base_price: F64) -> Series {
     index.change(index.start, quarter)?.range.map(range => (100.0 * range.low, 100.0 * range.high))
   })
 
-  scale = Scale.around((medians + levels).filter_map(value => value), 5.0)
+  bounds = ranges.filter_map(range => range).flat_map(((low, high)) => [low, high])
+  scale = Scale.around((medians + levels).filter_map(value => value) + bounds, 5.0)
   Series { medians, levels, ranges, scale }
 }
 

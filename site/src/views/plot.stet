@@ -43,18 +43,25 @@ pub fn Scale.y_of(self, value: F64) -> F64 { 100.0 * (@high - value) / (@high - 
 pub fn line_through(values: [F64?], scale: Scale) -> Text {
   var path = ""
   for run in runs(values) {
-    path.add("M{run.map(it => point(it.0, it.1, scale)).join("L")}")
+    path.add("M{run.map(it => point(x_of(it.0), it.1, scale)).join("L")}")
   }
 
   path
 }
 
-// An SVG path round the space between two lines that have values in the same quarters.
+// An SVG path round the space between two lines that have values in the same quarters. A quarter
+// with no neighbor would have no width, so it gets a bar.
 pub fn band_between(bounds: [(F64, F64)?], scale: Scale) -> Text {
   var path = ""
   for run in runs(bounds) {
-    forth = run.map(((quarter, (low, _))) => point(quarter, low, scale))
-    back = run.reversed().map(((quarter, (_, high))) => point(quarter, high, scale))
+    var posts = run.map(((quarter, ends)) => (x_of(quarter), ends))
+    if posts.size == 1 {
+      (x, ends) = posts[0]
+      posts = [(x - column_width / 4.0, ends), (x + column_width / 4.0, ends)]
+    }
+
+    forth = posts.map(((x, (low, _))) => point(x, low, scale))
+    back = posts.reversed().map(((x, (_, high))) => point(x, high, scale))
     path.add("M{(forth + back).join("L")}Z")
   }
 
@@ -73,6 +80,6 @@ fn runs<T: Copy + Owned>(values: [T?]) -> List<List<(Quarter, T)>> {
   found
 }
 
-fn point(quarter: Quarter, value: F64, scale: Scale) -> Text {
-  "{x_of(quarter).to_fixed(2)} {scale.y_of(value).to_fixed(2)}"
+fn point(x: F64, value: F64, scale: Scale) -> Text {
+  "{x.to_fixed(2)} {scale.y_of(value).to_fixed(2)}"
 }
