@@ -48,6 +48,11 @@ test "a home that sold just before the median jumped hasn't gained" {
     == ["$816,000", "Nov 2025", "$773k", "95% range $711k to $840k"]
 }
 
+// The estimate is $1,164,626.
+test "a worth over a million is rounded to the nearest $10,000" {
+  expect look_up("145 Larkspur Lane").texts(css(".worth .index b")) == ["$1.16m"]
+}
+
 test "a home that's been renovated since, or has never sold, gets no verdict" {
   expect look_up("24 Beacon Hill").has_text(css(".answer"), "It's been renovated")
   tab = look_up("1 Spindle Way")
