@@ -5,7 +5,7 @@ pub fn dollars(amount: Int) -> Text { "${amount.with_commas()}" }
 // For an axis or an estimate, where the last three digits would only be noise.
 pub fn thousands(amount: F64) -> Text {
   count = (amount / 1000.0).round().to_int_clamped()
-  if count < 1000 { "${count}k" } else { "${(F64(count) / 1000.0).round_to(2)}m" }
+  if count < 1000 { "${count}k" } else { "${(amount / 10_000.0).round() / 100.0}m" }
 }
 
 // A number to one decimal place with its sign, unless it rounds to zero.
