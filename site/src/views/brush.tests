@@ -102,6 +102,12 @@ test "pointing at a quarter shows its figures" {
   expect tab.texts(css(".readout > *")) == ["2019 Q4", "No sales", "No index value"]
 }
 
+test "a quarter's counts of sales and pairs can be read without a mouse" {
+  tab = open_tab("/")
+  tab.type("From", "2023 Q1")
+  expect tab.texts(css(".counts")).any(text => text.contains("2023 Q1 has 348 sales and 282 pairs"))
+}
+
 test "a right click leaves no drag behind" {
   tab = open_tab("/")
   point(tab, 4)
