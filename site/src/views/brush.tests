@@ -1,5 +1,6 @@
 import test_tabs { BrowserTab, css, open_blank_tab, open_tab }
 import ../reading { style_percent }
+import ../rules/calendar { Quarter, quarter_name }
 
 with test_tabs
 
@@ -106,6 +107,23 @@ test "a quarter's counts of sales and pairs can be read without a mouse" {
   tab = open_tab("/")
   tab.type("From", "2023 Q1")
   expect tab.texts(css(".counts")).any(text => text.contains("2023 Q1 has 348 sales and 282 pairs"))
+}
+
+test "every figure that pointing shows is on the page once the keyboard picks that quarter" {
+  set_time_limit(120s)
+  tab = open_tab(each("/", "/?homes=heights-condo"))
+  for quarter in 1..32 by 5 {
+    point(tab, quarter)
+    pointed = tab.texts(css(".readout p")).flat_map(numbers_in)
+    tab.hover(css("h1"))
+    tab.type("To", quarter_name(Quarter(quarter)))
+    shown = tab.texts(css(".overview :is(p, dd)")).flat_map(numbers_in)
+    expect tab.count(css(".readout")) == 0 and pointed.filter(it => not shown.has(it)) == []
+  }
+}
+
+fn numbers_in(text: Str) -> List<F64> {
+  text.replace(",", "").replace("$", "").words().list().filter_map(word => word.to_float())
 }
 
 test "a right click leaves no drag behind" {
