@@ -1,5 +1,6 @@
 .overview { display: grid; grid-template-columns: minmax(0, 1fr); gap: 0.8rem; }
 .controls { display: flex; flex-wrap: wrap; gap: 0.5rem 1rem; align-items: center; }
+.counts { font-size: 0.8125rem; color: var(--muted-foreground); }
 
 .gaps {
   display: flex;

@@ -1,6 +1,6 @@
 // The top panel, which has the chart and the controls for it.
 import ../dashboard
-import ../rules/calendar { all_quarters, last_quarter, quarter_name }
+import ../rules/calendar { Quarter, all_quarters, last_quarter, quarter_name }
 import ../rules/comparison { divergences }
 import ../rules/period { Period }
 import ./chart { Chart }
@@ -24,6 +24,7 @@ pub view Overview() {
           on.pick={dashboard.start_at(value)}
         />
       </div>
+      <Counts/>
     } else {
       <div class="empty">
         <h2>"No home like that has sold"</h2>
@@ -72,6 +73,17 @@ view PeriodSelects() {
     chosen={period.to}
     on.pick={dashboard.choose_period(Period { from: min(period.from, value - 1), to: value })}
   />
+}
+
+// The chart's readout needs a mouse, so its counts are here too, for the two ends of the period.
+view Counts() {
+  <p class="counts">"{counts_at(dashboard.period.from)} {counts_at(dashboard.period.to)}"</p>
+}
+
+fn counts_at(quarter: Quarter) -> Text {
+  sales = dashboard.market.deals[quarter].size.with_noun("sale", "sales")
+  pairs = dashboard.market.pairs_at(quarter).with_noun("pair", "pairs")
+  "{quarter_name(quarter)} has {sales} and {pairs} that the index uses."
 }
 
 // Explains the quarters that have no index value, and offers a better start if there is one.
