@@ -1,4 +1,4 @@
-import test_tabs { BrowserTab, css, open_tab }
+import test_tabs { BoundingBox, BrowserTab, css, open_tab }
 import ./reading { path_levels, plotted, shapes, style_percent }
 
 with test_tabs
@@ -107,6 +107,20 @@ test "on a phone the page fits, and neighborhoods are buttons" {
   tab.click("The Heights")
   expect tally(tab).starts_with("650 ") and not tab.is_visible(css(".map"))
   expect not tab.overflows_horizontally(css("html"))
+}
+
+fn right_edge(box: BoundingBox) -> F64 { box.x + box.width }
+
+test "on a small phone the last year is under the chart, and a list's count isn't cut off" {
+  tab = open_tab("/")
+  tab.resize(320, 700)
+  edges = [
+    ".years span:last-child",
+    ".plot",
+    "[role=tab]:nth-child(2) b",
+    ".pairs [role=tablist]",
+  ].map(selector => right_edge(tab.bounding_box(css(selector))))
+  expect [edges[0] <= edges[1] + 1.0, edges[2] <= edges[3]] == [true, true]
 }
 
 test "the address keeps the view, through a reload or in another browser" {
