@@ -123,6 +123,17 @@ test "on a small phone the last year is under the chart, and a list's count isn'
   expect [edges[0] <= edges[1] + 1.0, edges[2] <= edges[3]] == [true, true]
 }
 
+// The tables are left out, since they're made to scroll.
+test "on any phone, no part of the page is wider than its place" {
+  set_time_limit(120s)
+  tab = open_tab(each("/", "/?from=2019Q1&to=2026Q4", "/?homes=heights-condo"))
+  parts = ["html", ".panel", ".headline", ".figures > *", ".years", "[role=tablist]"]
+  for width in [320, 360, 390] {
+    tab.resize(width, 700)
+    expect parts.filter(it => tab.count(css(it)) > 0 and tab.overflows_horizontally(css(it))) == []
+  }
+}
+
 test "the address keeps the view, through a reload or in another browser" {
   tab = open_tab("/")
   tab.click("The Wharf")
