@@ -166,8 +166,8 @@ main { display: grid; grid-template-columns: minmax(0, 1fr); gap: 1rem; }
 .years {
   display: grid;
   grid-auto-flow: column;
-  grid-auto-columns: 1fr;
-  font-size: 0.75rem;
+  grid-auto-columns: minmax(0, 1fr);
+  font-size: min(0.75rem, 2.8vw);
   color: var(--muted-foreground);
 }
 

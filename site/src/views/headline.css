@@ -10,7 +10,7 @@
   white-space: nowrap;
 }
 
-h2 { font-size: clamp(1.35rem, 2.35vw, 2.1rem); line-height: 1.15; }
+h2 { font-size: clamp(min(1.35rem, 6.3vw), 2.35vw, 2.1rem); line-height: 1.15; }
 h2 span { color: var(--series); white-space: nowrap; }
 .verdict { font-size: 1.0625rem; }
 

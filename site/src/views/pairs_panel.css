@@ -17,10 +17,5 @@ b {
 }
 
 @media (width < 44rem) {
-  .pairs :global([role="tablist"]) {
-    display: grid;
-    grid-template-columns: auto auto;
-    gap: 0;
-    justify-items: start;
-  }
+  .pairs :global([role="tablist"]) { flex-wrap: wrap; gap: 0 0.75rem; }
 }
