@@ -48,7 +48,7 @@ These hold for any sales, and not just this town's. They're about the answers of
 - **A home** is marked as renovated since just when work was recorded in or after the month of its last sale, and its figures are said to leave the work out just when that was in a later month. Its index has its whole neighborhood's pairs and no others, and starts at that sale. Unless it's so marked, sold in the last quarter or has no chain to that quarter, it's called worth more or less just when its whole range says so.
 - **A drag** can't be begun by any button but the main one, or be taken over, moved or finished by another pointer. An abandoned drag leaves the period as it was.
 
-The claims that read a range take it as given that an estimate lies within its own range, and that the median's growth is above zero. Neither is proved, but the tests' towns bear both out.
+The claims that read a range rest on an estimate lying within its own range, and on the median's growth being above zero. Both are checked on every call, and a figure that broke either would panic and not be shown.
 
 ## What's only tested
 

@@ -53,7 +53,7 @@ fn expect_estimate(found: Estimate?, fit: Fit, from: Int, to: Int, is_one_home: 
   expect is_same(found?.growth, fit.growth(from, to))
   expect is_same(found?.range?.low, range?.0) and is_same(found?.range?.high, range?.1)
 
-  // The claims on a verdict and on an outlook take this as given.
+  // The claims on a verdict and on an outlook rest on this.
   if found is some(estimate) and estimate.range is some(bounds) {
     expect bounds.low <= estimate.growth <= bounds.high
   }

@@ -10,7 +10,11 @@ pub fn dollars(price: Int) -> Text { "${price.with_commas()}" }
 
 pub fn thousands(price: F64) -> Text {
   count = (price / 1000.0).round()
-  if count < 1000.0 { "${count.to_fixed(0)}k" } else { "${((price + 5000.0) / 1e4).floor() / 100.0}m" }
+  if count < 1000.0 {
+    "${count.to_fixed(0)}k"
+  } else {
+    "${((price + 5000.0) / 1e4).floor() / 100.0}m"
+  }
 }
 
 pub fn percent(share: F64) -> Text { "{(100.0 * share).to_fixed(0)}%" }

@@ -15,6 +15,7 @@ const unchanged = Range { low: 0.9995, high: 1.0005 }
 
 // `median` is the median's growth. Either is none if it's missing at an end of the period.
 pub data Comparison { period: Period, median: F64?, index: Estimate? }
+  where if median is some(growth) { growth > 0.0 }
 
 pub table Verdict | is_divergence: Bool {
   no_sales        | false
@@ -49,11 +50,9 @@ pub fn Comparison.verdict(self) -> Verdict {
     result is :too_few_pairs
   }
 
-  // Any other verdict fits the figures. That an estimate lies in its own range is only tested.
+  // Any other verdict fits the figures.
   claim if @median is some(median) and @index is some(estimate) and estimate.range is some(range) {
-    if median > 0.0 and range.low <= estimate.growth <= range.high {
-      is_borne_out(result, median, estimate.growth, range)
-    }
+    is_borne_out(result, median, estimate.growth, range)
   }
 
   median = @median else return :no_sales

@@ -13,6 +13,7 @@ data Scatter { variance: F64, spare_pairs: Int }
 
 // `growth` is the later price as a multiple of the earlier one.
 pub data Estimate { growth: F64, range: Range? }
+  where if range is some(bounds) { bounds.low <= growth <= bounds.high }
 
 // The growths between which the true one lies, 19 times in 20.
 pub data Range { low: F64, high: F64 }

@@ -82,13 +82,10 @@ pub fn Valuation.outlook(self) -> Outlook {
   claim (result is :just_sold) == (is_unchanged and is_recent)
   claim (result is :no_index) == (is_unchanged and not is_recent and not has_value)
 
-  // Any other home has gained or lost just when its whole range says so. That an estimate lies in
-  // its own range is only tested.
+  // Any other home has gained or lost just when its whole range says so.
   claim if is_unchanged and not is_recent and @growth_by(last_quarter) is some(estimate) {
     if estimate.range is some(range) {
-      if range.low <= estimate.growth <= range.high {
-        (result is :more) == (range.low > 1.0) and (result is :less) == (range.high < 1.0)
-      }
+      (result is :more) == (range.low > 1.0) and (result is :less) == (range.high < 1.0)
     } else {
       result is :too_close
     }
