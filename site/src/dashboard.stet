@@ -58,6 +58,8 @@ pub fn split_by(chosen: Facet) { @chosen_facet = chosen }
 pub fn choose_period(chosen: Period) { @brush = Brush(chosen) }
 
 pub fn begin_brush(pointer: Int, button: Int, quarter: Quarter) {
+  claim if button != 0 { identical(@brush, old @brush) }
+
   @brush.press(pointer, button, quarter)
 }
 

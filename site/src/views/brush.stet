@@ -8,6 +8,11 @@ pub view BrushLayer() {
   var hovered: Quarter? = none
 
   fn press(event: PointerEvent) {
+    // No page test can hold another button down, so this is what keeps one from beginning a drag.
+    claim before dashboard.begin_brush(pointer, button, _) {
+      pointer == event.id and button == event.button
+    }
+
     dashboard.begin_brush(event.id, event.button, quarter_at(event.x / event.width))
   }
 
