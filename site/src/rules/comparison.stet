@@ -114,7 +114,7 @@ pub fn divergences(market: Market) -> List<Comparison> {
     }
   }
 
-  candidates.sort_by(it => -(it.gap() else 0.0).abs())
+  candidates.sort_by(it => -(it.gap() else panic("a divergence has both figures")).abs())
   var found = List<Comparison>()
   for candidate in candidates {
     is_new = found.all(other => not other.period.overlaps(candidate.period))

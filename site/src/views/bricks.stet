@@ -19,7 +19,7 @@ pub fn Bins.new(segments: [Segment], period: Period) -> Bins {
   for prices in ends {
     var heights = List.filled(bins.count, Size(0))
     for price in prices { heights[bins.bin_of(price)] += 1 }
-    bins.tallest = max(bins.tallest, heights.max() else 0)
+    bins.tallest = max(bins.tallest, heights.max() else panic("an axis has a bin"))
   }
 
   bins

@@ -87,7 +87,8 @@ view ShiftTable(found: [Shift]) {
     data_table.column("growth", "Same homes"),
   ]
   live table = data_table.table(found.map(row_of), row => row.name, @columns)
-  live widest = found.map(shift => max(shift.before, shift.after)).max() else 1.0
+  live widest =
+    found.map(shift => max(shift.before, shift.after)).max() else panic("the table has no rows")
 
   <div>
     <data_table.Table table={@table} label="The shift in the mix" class="shifts" cards={false}>

@@ -45,7 +45,7 @@ view Divergences() {
       "Drag across the chart, or see where the lines part:"
     }
     for i, comparison in @found key i {
-      gap = comparison.gap() else continue
+      gap = comparison.gap() else panic("a divergence has both figures")
       <button
         class="small"
         aria-pressed={comparison.period == dashboard.period}
