@@ -61,3 +61,27 @@ test "the widest divergences are one click away" {
   expect headline(tab) == "The median fell 28.6%. The same homes rose 0.6%."
   expect tab.texts(css(".divergences [aria-pressed=true]")) == ["2022 Q1 to 2023 Q1 −29.1"]
 }
+
+fn verdict_at(query: Str) -> Text { open_tab("/?{query}").texts(css(".verdict"))[0] }
+
+const hidden = "Values moved, but a change in which homes were selling hid that from the median."
+
+// The ranges are +1.3% to +3.1% and −3.6% to −0.4%, while the medians fell 0.6% and rose 0.9%.
+test "a median that points away from the index's whole range isn't a fair guide" {
+  expect verdict_at("from=2020Q2&to=2020Q3") == hidden
+  expect verdict_at("homes=heights&from=2025Q1&to=2026Q3") == hidden
+}
+
+test "a median that held steady isn't a fair guide to homes that rose" {
+  tab = open_tab("/?homes=detached&from=2024Q2&to=2024Q4")
+  expect headline(tab).starts_with("The median held steady.")
+  expect figures(tab)[2] == "+1.0% to +3.7%"
+  expect tab.has_text(css(".verdict"), hidden)
+}
+
+test "the two can agree from either side of zero, if the range takes it in" {
+  tab = open_tab("/?from=2022Q2&to=2023Q3")
+  expect headline(tab) == "The median fell 1.1%. The same homes rose 0.5%."
+  expect figures(tab)[2] == "−0.3% to +1.2%"
+  expect tab.has_text(css(".verdict"), "The two roughly agree")
+}
