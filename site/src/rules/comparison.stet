@@ -55,6 +55,11 @@ pub fn Comparison.verdict(self) -> Verdict {
     is_borne_out(result, median, estimate.growth, range)
   }
 
+  // Nobody is told to go by a median that didn't take a direction which the index is sure of.
+  claim if result is :agree and @median is some(median) and @index?.range is some(range) {
+    (range.low <= 1.0005 or median > 1.0005) and (range.high >= 0.9995 or median < 0.9995)
+  }
+
   median = @median else return :no_sales
   estimate = @index else return :no_index
   range = estimate.range else return :too_few_pairs
@@ -85,7 +90,8 @@ spec fn is_borne_out(verdict: Verdict, median: F64, index: F64, range: Range) ->
   fell = range.high < 0.9995
   is_wide = range.high > range.low * 1.1
   is_near = (median < index * 1.03 and index < median * 1.03) or range.low <= median <= range.high
-  if verdict.is_divergence == is_near { return false }
+  is_astray = (rose and median <= 1.0005) or (fell and median >= 0.9995)
+  if verdict.is_divergence == (is_near and not is_astray) { return false }
 
   match verdict {
     :no_sales | :no_index => false

@@ -29,6 +29,7 @@ fn are_words_true(comparison: Comparison) -> Bool {
   if words.contains("hardly changed") { return index.abs() <= 2.0 and median != 0.0 }
   if words.contains("too few to say which way") { return not has_moved }
   if words.contains("too few pairs here") { return high - low >= 0.09 * (100.0 + low) }
+  if (low > 0.0 and median <= 0.0) or (high < 0.0 and median >= 0.0) { return false }
   words.contains("roughly agree") and (median - index).abs() <= 0.05 * (100.0 + high)
 }
 
