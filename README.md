@@ -21,7 +21,6 @@ It's written in Stet, whose pages are experimental, and has only been tried in C
 The brief doesn't settle these, and the claims permit each of them.
 
 - **Should a verdict allow for renovation?** It blames the whole gap between the lines on different homes selling, but renovated homes raise the median too. From 2020 Q1 to 2025 Q4 the town's gap is 8.8 points, and it would be about 3 without the work. The verdict could name both causes, or the median could leave renovated homes out.
-- **Is the median "a fair guide" when it points the wrong way?** From 2020 Q2 to 2020 Q3 it fell 0.6%, while the same homes rose by 1.3% to 3.1%. That's within 3%, so the two are said to agree. Agreeing could also require the same direction.
 - **May a home be valued in a quarter that the chart leaves blank?** A home's index starts at its own last sale. So a home on The Wharf gets a worth even while the chart, started in 2019 Q1, has no index for The Wharf. It could use the chart's start instead, and give no answer.
 
 ## The rules
@@ -38,6 +37,7 @@ Where the brief is silent, the page decides as follows.
 - The index is the unweighted repeat-sales regression of Bailey, Muth and Nourse. Its 95% ranges assume that all pairs stray from it independently and by about as much.
 - The median has every sale of the selected homes, including renovated ones and those that sold once. So its gap from the index also has some renovation and some chance in it.
 - A period compares its first quarter with its last. The two changes agree if they're within 3% of each other, or the median's is inside the index's range. If that range is over 10% wide, the page says instead that the pairs are too few.
+- But if the index's whole range, as it's printed, is on one side of zero, the two agree only if the median's printed change is on that side too. A median that held steady is on neither side. Such a period is a divergence like any other.
 - Otherwise, values are said to have moved only if the whole range, as it's printed, is on one side of zero. They're said to have hardly changed only if the index moved by under 2% and its range is at most 10% wide. Whenever the page says neither, it says that it can't tell which way they went.
 - The mix is said to have hardly changed only if no group's share of the sales rose or fell by two points.
 - A home is valued by its whole neighborhood's index, starting from its last sale, whatever is selected.
@@ -53,7 +53,7 @@ These hold for any sales, and not just this town's. Except where it says otherwi
 - **The index.** A quarter has a value just when a chain of unrenovated pairs joins it to the starting quarter, and a change has an estimate just when both ends have values. The regression is given each pair of the selected homes that's unrenovated, chained and spans two quarters, once, and no other. The proof stops there, and what the regression makes of them is only tested.
 - **The lists.** If a period has an estimate, the two lists behind it have each of those pairs once, inside the period or outside it. If it has none, they're empty. The other two have exactly the renovated and the unusable pairs that touch the period.
 - **The mix.** Each group that had a sale is there once, with just its own sales. Its index keeps the same rules, with the pairs of just the selected homes in that group, and the main index's start. That takes each home's id to be its place in the list, which is proved of the town.
-- **A period's verdict** is made from that period's median and index. It says that one is missing just when it is, and otherwise follows the thresholds above. One that says the median exaggerated, understated, hid or reversed a move has figures that show it. That different homes were the cause is never checked.
+- **A period's verdict** is made from that period's median and index. It says that one is missing just when it is, and otherwise follows the thresholds above. It never calls the median a fair guide when the index is sure of a direction that the median didn't take. One that says the median exaggerated, understated, hid or reversed a move has figures that show it. That different homes were the cause is never checked.
 - **A home** is marked as renovated since just when work was recorded in or after the month of its last sale, and its figures are said to leave the work out just when that was in a later month. Its index has its whole neighborhood's pairs and no others, and starts at that sale. Unless it's so marked, sold in the last quarter or has no chain to that quarter, it's called worth more or less just when its whole range says so.
 - **A drag** can't be begun by any button but the main one, or be taken over, moved or finished by another pointer. An abandoned drag leaves the period as it was. The chart is proved to pass on which button was pressed.
 

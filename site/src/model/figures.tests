@@ -154,15 +154,23 @@ pub fn View.figures(self) -> List<Text> {
   ]
 }
 
+fn View.is_divergence(self, from: Int, to: Int) -> Bool {
+  median = @median_growth(from, to) else return false
+  index = @fit.growth(from, to) else return false
+  (low, high) = @fit.range(from, to) else return false
+  for sign in ["+", "−"] {
+    is_sure = change(low).starts_with(sign) and change(high).starts_with(sign)
+    if is_sure and not change(median).starts_with(sign) { return true }
+  }
+
+  max(median / index, index / median) >= 1.03 and (median < low or median > high)
+}
+
 pub fn View.divergences(self) -> List<Text> {
   var left = List<(Int, Int, F64)>(), picked = List<(Int, Int, F64)>()
   for to in quarters {
     for from in max(to - 4, 0)..to {
-      median = @median_growth(from, to) else continue
-      index = @fit.growth(from, to) else continue
-      (low, high) = @fit.range(from, to) else continue
-      is_apart = max(median / index, index / median) >= 1.03 and (median < low or median > high)
-      if is_apart { left.push((from, to, 100.0 * (median - index))) }
+      if @is_divergence(from, to) and @gap(from, to) is some(gap) { left.push((from, to, gap)) }
     }
   }
 

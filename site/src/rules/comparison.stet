@@ -65,12 +65,14 @@ pub fn Comparison.verdict(self) -> Verdict {
   range = estimate.range else return :too_few_pairs
   index = estimate.growth
   is_vague = range.high > range.low * vague
+  (rose, fell) = (range.low > unchanged.high, range.high < unchanged.low)
 
-  if (median < index * close and index < median * close) or range.has(median) {
+  is_near = (median < index * close and index < median * close) or range.has(median)
+  is_astray = (rose and median <= unchanged.high) or (fell and median >= unchanged.low)
+  if is_near and not is_astray {
     return if is_vague { :too_few_pairs } else { :agree }
   }
 
-  (rose, fell) = (range.low > unchanged.high, range.high < unchanged.low)
   (median_move, index_move) = ((median - 1.0).abs(), (index - 1.0).abs())
   is_opposite = (median < 1.0) != (index < 1.0)
   if (rose or fell) and median_move < flat and median_move < index_move { return :hidden }

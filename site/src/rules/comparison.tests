@@ -1,3 +1,4 @@
+import ../views/wording { movement }
 import ./samples { hamlet }
 import ./selection { Selection }
 
@@ -44,9 +45,28 @@ test "values aren't said to have hardly changed if the index moved by 2% or more
     and verdict(9.0, -1.9, margin: 4.2) == :only_mix
 }
 
+test "if the index is sure of a direction, the two only agree when the median takes it too" {
+  for sign in [1.0, -1.0] {
+    expect verdict(sign * 0.06, sign * 2.0) == :agree
+    expect [0.04, 0.0, -0.6].all(median => verdict(sign * median, sign * 2.0) == :hidden)
+    expect verdict(sign * -1.5, sign * 1.2) == :only_mix
+    expect verdict(sign * -0.6, sign * 2.0, margin: 1.96) == :agree
+  }
+}
+
 test "a period is compared only if both of its ends have figures" {
   market = Market(hamlet(), Selection {}, 0)
   expect compare(market, first_step).gap()?.to_fixed(1) == "302.5"
   expect compare(market, Period { from: 0, to: 2 }).verdict() == :no_index
   expect compare(market, Period { from: 0, to: 3 }).verdict() == :no_sales
+}
+
+// Real medians can differ by exactly 0.05%, as $500,000 and $500,250 do.
+test "a median on the very edge of holding steady agrees just when it's printed as a move" {
+  for last in [499_749.0, 499_750.0, 500_250.0, 500_251.0] {
+    (median, growth) = (last / 500_000.0, if last > 500_000.0 { 1.02 } else { 0.98 })
+    index = Estimate { growth, range: Range { low: growth - 0.01, high: growth + 0.01 } }
+    found = Comparison { period: first_step, median, index }.verdict()
+    expect (found is :agree) == (movement(median) != "held steady")
+  }
 }
