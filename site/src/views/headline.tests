@@ -65,6 +65,8 @@ test "the widest divergences are one click away" {
 fn verdict_at(query: Str) -> Text { open_tab("/?{query}").texts(css(".verdict"))[0] }
 
 const hidden = "Values moved, but a change in which homes were selling hid that from the median."
+const overstated = "Values did move, but a change in which homes were selling exaggerated it."
+const without_them = "Renovated homes are part of the gap. Without them, the median"
 
 // The ranges are +1.3% to +3.1% and −3.6% to −0.4%, while the medians fell 0.6% and rose 0.9%.
 test "a median that points away from the index's whole range isn't a fair guide" {
@@ -76,7 +78,7 @@ test "a median that held steady isn't a fair guide to homes that rose" {
   tab = open_tab("/?homes=detached&from=2024Q2&to=2024Q4")
   expect headline(tab).starts_with("The median held steady.")
   expect figures(tab)[2] == "+1.0% to +3.7%"
-  expect tab.has_text(css(".verdict"), hidden)
+  expect tab.texts(css(".verdict")) == ["{hidden} {without_them} rose 2.3%."]
 }
 
 test "the two can agree from either side of zero, if the range takes it in" {
@@ -84,4 +86,25 @@ test "the two can agree from either side of zero, if the range takes it in" {
   expect headline(tab) == "The median fell 1.1%. The same homes rose 0.5%."
   expect figures(tab)[2] == "−0.3% to +1.2%"
   expect tab.has_text(css(".verdict"), "The two roughly agree")
+}
+
+test "a gap that's partly renovation says so, and the figures still have every sale" {
+  tab = open_tab("/?from=2020Q1&to=2025Q4")
+  expect headline(tab) == "The median rose 40.3%. The same homes rose 31.5%."
+  expect figures(tab)[3] == "+8.8 points"
+  expect tab.texts(css(".verdict")) == ["{overstated} {without_them} rose 34.9%."]
+}
+
+// Without them, the median is 2.04 points nearer, then 1.95 nearer, and then further off.
+test "renovated homes are only named if the median is two points nearer without them" {
+  expect verdict_at("from=2024Q1&to=2025Q4").ends_with("{without_them} rose 6.8%.")
+  expect verdict_at("from=2021Q1&to=2024Q2") == overstated
+  expect verdict_at("from=2025Q4&to=2026Q4").ends_with("values hardly changed.")
+}
+
+test "an end of the period that has only renovated sales is named" {
+  tab = open_tab("/?homes=northgate-medium-condo&from=2019Q1&to=2023Q2")
+  expect figures(tab)[0].ends_with("→ $475,000")
+  expect tab.texts(css(".verdict"))
+    == ["{overstated} Every home sold in 2023 Q2 had been renovated."]
 }
