@@ -2,7 +2,9 @@
 // page tests come from here. README.md says how to print them.
 import ../rules/homes { Home, HomeSize, HomeType, Neighborhood, Sale }
 import ../town/town { make_homes }
-import ./plain { Fit, Resale, middle, prices_of, quarters, reached_from, resales_of }
+import ./plain {
+  Fit, Resale, middle, prices_of, quarters, reached_from, resales_of, unrenovated_prices_of,
+}
 import ./writing { change, dollars, month_name, moved, percent, quarter_name, signed, thousands }
 
 // A group's name in the address, and its label, for each of the three ways to split the homes.
@@ -164,6 +166,32 @@ fn View.is_divergence(self, from: Int, to: Int) -> Bool {
   }
 
   max(median / index, index / median) >= 1.03 and (median < low or median > high)
+}
+
+// What the verdict on a period goes on to say about renovation.
+pub fn View.renovation(self, from: Int, to: Int) -> Text {
+  if not @is_divergence(from, to) { return "" }
+  ends = [from, to].map(quarter => middle(unrenovated_prices_of(@homes, quarter)))
+  [some(first), some(last)] = ends else {
+    quarter = if ends[1] is none { to } else { from }
+    return " Every home sold in {quarter_name(quarter)} had been renovated."
+  }
+
+  (some(all_first), some(all_last), some(index)) =
+    (@median(from), @median(to), @fit.growth(from, to)) else panic("a divergence has its figures")
+  growth = F64(last) / F64(first)
+  (before, after) = (F64(all_last) / F64(all_first) - index, growth - index)
+
+  // On one side of the index, the gain can be exactly two points, so whole numbers decide.
+  is_nearer = if before * after > 0.0 {
+    after.abs() < before.abs()
+      and 50 * (all_last * first - last * all_first).abs() >= all_first * first
+  } else {
+    before.abs() - after.abs() >= 0.02
+  }
+
+  if not is_nearer { return "" }
+  " Renovated homes are part of the gap. Without them, the median {moved(growth)}."
 }
 
 pub fn View.divergences(self) -> List<Text> {

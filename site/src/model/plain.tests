@@ -43,6 +43,20 @@ pub fn prices_of(homes: [Home], from: Int, to: Int) -> List<Int> {
   prices
 }
 
+// The prices of a quarter's sales, but for those of homes that had been renovated by then.
+pub fn unrenovated_prices_of(homes: [Home], quarter: Int) -> List<Int> {
+  var prices = List<Int>()
+  for home in homes {
+    for sale in home.history.sales {
+      if sale.month / 3 == quarter and home.history.renovations.all(it => it > sale.month) {
+        prices.push(sale.price)
+      }
+    }
+  }
+
+  prices
+}
+
 pub fn middle(prices: [Int]) -> Int? {
   if prices.is_empty() { return none }
   sorted = prices.sorted()

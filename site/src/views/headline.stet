@@ -1,7 +1,8 @@
 // Says what happened in the period, in words and in figures.
 import ../dashboard
-import ../rules/comparison { Comparison, Verdict }
+import ../rules/comparison { Comparison, Verdict, compare }
 import ../rules/market { Market }
+import ../rules/period { Period }
 import ./wording { dollars, movement, percent_change, signed }
 
 pub table explain(verdict: Verdict) -> Str {
@@ -15,6 +16,10 @@ pub table explain(verdict: Verdict) -> Str {
   :opposite      => "Different homes were selling, and that sent the median the wrong way."
   :overstated    => "Values did move, but a change in which homes were selling exaggerated it."
   :understated   => "Values moved further than the median shows, since different homes were selling."
+}
+
+pub fn verdict_words(market: Market, period: Period) -> Text {
+  explain(compare(market, period).verdict())
 }
 
 pub view Headline() {
@@ -39,7 +44,7 @@ pub view Headline() {
         }
       </span>
     </h2>
-    <p class="verdict">{explain(comparison.verdict())}</p>
+    <p class="verdict">{verdict_words(dashboard.market, comparison.period)}</p>
   </header>
   <Figures market={dashboard.market} comparison={comparison}/>
 }

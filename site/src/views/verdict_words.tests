@@ -1,12 +1,17 @@
 // Reads each verdict's sentence against the figures beside it, rounded as the page prints them.
+import ../model/figures { View }
+import ../rules/bookmark { Bookmark, Parameters }
 import ../rules/calendar { all_quarters }
 import ../rules/comparison { Comparison, Verdict, compare }
 import ../rules/market { Market }
 import ../rules/period { Period }
 import ../rules/selection { Facet, Selection }
 import ../town/town { make_homes }
-import ./headline { explain }
+import ./headline { explain, verdict_words }
 import ./wording { percent_change }
+
+const periods: List<Period> =
+  all_quarters.flat_map(to => all_quarters[..to].map(from => Period { from, to }))
 
 fn printed(growth: F64) -> F64 {
   percent_change(growth).replace("−", "-").replace("%", "").to_float() else panic("not a number")
@@ -38,7 +43,6 @@ test "every period's verdict fits its figures, for the town, each group and a th
   homes = make_homes()
   groups = Facet.all.flat_map(facet => facet.groups())
   thin = Selection { groups: [:neighborhood(:heights), :home_type(:townhouse)] }
-  periods = all_quarters.flat_map(to => all_quarters[..to].map(from => Period { from, to }))
   var seen = Set<Verdict>()
   for selection in [Selection {}, thin] + groups.map(group => Selection { groups: [group] }) {
     for start in [0, 14] {
@@ -50,4 +54,24 @@ test "every period's verdict fits its figures, for the town, each group and a th
   }
 
   expect Verdict.all.filter(verdict => not seen.has(verdict)) == []
+}
+
+// The last three have periods in which the median comes exactly two points nearer.
+test "every period's verdict names renovation just as the plain model does" {
+  set_time_limit(120s)
+  homes = each(
+    "",
+    "wharf",
+    "heights-condo",
+    "northgate-medium-condo",
+    "northgate-detached",
+    "heights-medium",
+    "large",
+  )
+  selection = Bookmark.read(Parameters { homes, from: "", to: "", start: "" }).selection
+  (market, model) = (Market(make_homes(), selection, 0), View("homes={homes}"))
+  for period in periods {
+    expect verdict_words(market, period)
+      == "{explain(compare(market, period).verdict())}{model.renovation(period.from, period.to)}"
+  }
 }
