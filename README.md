@@ -20,7 +20,6 @@ It's written in Stet, whose pages are experimental, and has only been tried in C
 
 The brief doesn't settle these, and the claims permit each of them.
 
-- **Should a verdict allow for renovation?** It blames the whole gap between the lines on different homes selling, but renovated homes raise the median too. From 2020 Q1 to 2025 Q4 the town's gap is 8.8 points, and it would be about 3 without the work. The verdict could name both causes, or the median could leave renovated homes out.
 - **May a home be valued in a quarter that the chart leaves blank?** A home's index starts at its own last sale. So a home on The Wharf gets a worth even while the chart, started in 2019 Q1, has no index for The Wharf. It could use the chart's start instead, and give no answer.
 
 ## The rules
@@ -39,6 +38,7 @@ Where the brief is silent, the page decides as follows.
 - A period compares its first quarter with its last. The two changes agree if they're within 3% of each other, or the median's is inside the index's range. If that range is over 10% wide, the page says instead that the pairs are too few.
 - But if the index's whole range, as it's printed, is on one side of zero, the two agree only if the median's printed change is on that side too. A median that held steady is on neither side. Such a period is a divergence like any other.
 - Otherwise, values are said to have moved only if the whole range, as it's printed, is on one side of zero. They're said to have hardly changed only if the index moved by under 2% and its range is at most 10% wide. Whenever the page says neither, it says that it can't tell which way they went.
+- A sale is renovated if its home has a renovation recorded in or before its month. If leaving those sales out brings the median's change at least 2 points nearer the index's, before rounding, a divergence's verdict goes on to say so, and quotes that change. If an end of the period has only renovated sales, it names that end instead, or the later one if both do. Renovation never changes which verdict is chosen, or the median that's drawn and quoted elsewhere.
 - The mix is said to have hardly changed only if no group's share of the sales rose or fell by two points.
 - A home is valued by its whole neighborhood's index, starting from its last sale, whatever is selected.
 - A drag belongs to the mouse or finger that began it. Escape or the right button abandons it.
@@ -54,6 +54,7 @@ These hold for any sales, and not just this town's. Except where it says otherwi
 - **The lists.** If a period has an estimate, the two lists behind it have each of those pairs once, inside the period or outside it. If it has none, they're empty. The other two have exactly the renovated and the unusable pairs that touch the period.
 - **The mix.** Each group that had a sale is there once, with just its own sales. Its index keeps the same rules, with the pairs of just the selected homes in that group, and the main index's start. That takes each home's id to be its place in the list, which is proved of the town.
 - **A period's verdict** is made from that period's median and index. It says that one is missing just when it is, and otherwise follows the thresholds above. It never calls the median a fair guide when the index is sure of a direction that the median didn't take. One that says the median exaggerated, understated, hid or reversed a move has figures that show it. That different homes were the cause is never checked.
+- **Renovation in a verdict.** The median without renovated homes has every other sale of the selected homes in its quarter, once, and no renovated one. Its change is quoted just when the verdict is a divergence and it's 2 points nearer, allowing for a float's rounding. An end is said to have only renovated sales just when it has and the verdict is a divergence.
 - **A home** is marked as renovated since just when work was recorded in or after the month of its last sale, and its figures are said to leave the work out just when that was in a later month. Its index has its whole neighborhood's pairs and no others, and starts at that sale. Unless it's so marked, sold in the last quarter or has no chain to that quarter, it's called worth more or less just when its whole range says so.
 - **A drag** can't be begun by any button but the main one, or be taken over, moved or finished by another pointer. An abandoned drag leaves the period as it was. The chart is proved to pass on which button was pressed.
 
@@ -63,7 +64,7 @@ The claims that read a range rest on an estimate lying within its own range, and
 
 - The index's numbers: the fit, its ranges and the pairs' weights. They're checked against cases worked by hand, the least-squares conditions, the town's true prices, and a plain model on random towns.
 - The mix's shares and typical prices, the suggested periods and starting quarter, the address, and which quarters a drag covers.
-- Which verdict is chosen if the figures bear out two, and the sentence for each verdict and outlook. A test reads the verdict's sentence against the printed figures for every period, in the whole town and in each group. Another does the same for the sentence about the mix.
+- Which verdict is chosen if the figures bear out two, and the sentence for each verdict and outlook. A test reads the verdict's sentence against the printed figures for every period, in the whole town and in each group. Another does the same for the sentence about the mix, and a third compares the sentence about renovation with the plain model's.
 - All that's drawn, the controls, and that the page otherwise passes the right things to the rules. The page tests read figures, lists and drawings back in Chromium or a simulated browser.
 
 A page test can't hold the right button down. So the browser's menu is tested by sending its event during a drag.
@@ -76,6 +77,7 @@ site/src/model has a plain model, which takes the town's raw sales and shares no
 
     stet eval -v site/src/model/figures.tests 'View("homes=heights").tally()'
     stet eval -v site/src/model/figures.tests 'View("from=2022Q1&to=2023Q1").mix_rows(2)'
+    stet eval -v site/src/model/figures.tests 'View("").renovation(4, 27)'
     stet eval -v site/src/model/figures.tests 'Lookup("20 Spindle Way").worth()'
 
 figures.tests has a method for each part of the page. A position on a chart follows from those figures and the chart's axis.

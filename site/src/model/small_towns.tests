@@ -9,7 +9,7 @@ import ../rules/period { Period }
 import ../rules/regression { Estimate }
 import ../rules/selection { Facet, Selection }
 import ../rules/valuation { value }
-import ./plain { Fit, middle, prices_of, resales_of }
+import ./plain { Fit, middle, prices_of, resales_of, unrenovated_prices_of }
 
 // Everything happens in these few quarters, so that pairs often share one.
 const busy: List<Quarter> = [0, 1, 2, 15, 30, 31]
@@ -72,6 +72,17 @@ test "the index, its ranges and its counts agree with the model" (seed: u32) {
     for from in busy {
       expect_estimate(market.index.change(from, to), fit, from, to, false)
     }
+  }
+}
+
+test "the median without renovated homes agrees with the model" (seed: u32) {
+  var rng = random.new(seed)
+  town = any_town(edit rng)
+  market = Market(town, Selection { groups: [:size(:small), :size(:large)] }, 0)
+  homes = town.filter(home => home.size != :medium)
+  for quarter in busy {
+    expect market.unrenovated_median(quarter).map(it => Int(it))
+      == middle(unrenovated_prices_of(homes, quarter))
   }
 }
 

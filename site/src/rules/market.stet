@@ -8,8 +8,9 @@ import ./pairs { Pair, pairs_of }
 import ./price_index { PriceIndex, Role, is_usable }
 import ./selection { Selection }
 
-// A sale, as it's filed under its quarter.
-pub data Deal { home_id: Size, price: Price }
+// A sale, as it's filed under its quarter. It's renovated if its home had a renovation recorded in
+// or before its month.
+pub data Deal { home_id: Size, price: Price, is_renovated: Bool }
 
 pub type Market {
   pub readonly home_count: Size,
@@ -50,13 +51,15 @@ pub fn Market.new(homes: [Home], selection: Selection, start: Quarter) -> Market
 }
 
 pub spec fn deals_in(quarter: Quarter, homes: [Home]) -> [Deal] {
-  homes.flat_map(home => deals_among(home.history.sales, home.id, quarter))
+  homes.flat_map(home => deals_among(home.history.sales, home, quarter))
 }
 
-spec fn deals_among(sales: [Sale], home_id: Size, quarter: Quarter) -> [Deal] {
-  sales
-    .filter(sale => quarter * 3 <= sale.month < quarter * 3 + 3)
-    .map(sale => Deal { home_id, price: sale.price })
+spec fn deals_among(sales: [Sale], home: Home, quarter: Quarter) -> [Deal] {
+  sales.filter(sale => quarter * 3 <= sale.month < quarter * 3 + 3).map(sale => Deal {
+    home_id: home.id,
+    price: sale.price,
+    is_renovated: any month in home.history.renovations { month <= sale.month },
+  })
 }
 
 // The median is the ordinary one, so it has every sale, paired or not and renovated or not.
@@ -72,10 +75,11 @@ fn deals_by_quarter(homes: [Home]) -> List<List<Deal>> {
       invariant every quarter: Quarter {
         deals[quarter]
           == deals_in(quarter, homes[..done])
-            + deals_among(home.history.sales[..filed], home.id, quarter)
+            + deals_among(home.history.sales[..filed], home, quarter)
       }
 
-      deals[sale.quarter()].push(Deal { home_id: home.id, price: sale.price })
+      is_renovated = home.history.renovations.any(month => month <= sale.month)
+      deals[sale.quarter()].push(Deal { home_id: home.id, price: sale.price, is_renovated })
     }
   }
 
@@ -117,6 +121,66 @@ pub fn Market.median_growth(self, from: Quarter, to: Quarter) -> F64? {
   }
 
   F64(try @medians[to]) / F64(try @medians[from])
+}
+
+// The median of a quarter's sales that weren't renovated, if it had any.
+pub fn Market.unrenovated_median(self, quarter: Quarter) -> Price? {
+  claim (result is none) == @deals[quarter].all(deal => deal.is_renovated)
+
+  median(@deals[quarter].filter(deal => not deal.is_renovated).map(deal => deal.price))
+}
+
+// From the raw records: that median has each sale that a selected home had in the quarter before
+// any renovation of it, once, and no other.
+pub proof fn only_renovated_sales_are_left_out(
+  homes: [Home],
+  selection: Selection,
+  start: Quarter,
+  quarter: Quarter,
+) {
+  spec admitted = homes.filter(home => selection.admits(home))
+
+  claim if Market(homes, selection, start) returns market {
+    market.unrenovated_median(quarter)
+      == median(admitted.flat_map(home => prices_before_work(home.history.sales, home, quarter)))
+  }
+
+  homes_are_marked(admitted, quarter, admitted.size)
+}
+
+spec fn prices_before_work(sales: [Sale], home: Home, quarter: Quarter) -> [Price] {
+  sales
+    .filter(
+      sale => sale.month / 3 == quarter
+        and home.history.renovations.all(month => sale.month < month)
+    )
+    .map(sale => sale.price)
+}
+
+spec fn unmarked_prices(deals: [Deal]) -> [Price] {
+  deals.filter(deal => not deal.is_renovated).map(deal => deal.price)
+}
+
+// The deals that aren't marked are the sales before any work, among the first `count` homes.
+proof fn homes_are_marked(homes: [Home], quarter: Quarter, count: Int) {
+  require 0 <= count <= homes.size
+  decreases count
+  claim unmarked_prices(deals_in(quarter, homes[..count]))
+    == homes[..count].flat_map(home => prices_before_work(home.history.sales, home, quarter))
+
+  if count == 0 { return }
+  homes_are_marked(homes, quarter, count - 1)
+  sales_are_marked(homes[count - 1], quarter, homes[count - 1].history.sales.size)
+}
+
+// The same, among one home's first `count` sales.
+proof fn sales_are_marked(home: Home, quarter: Quarter, count: Int) {
+  require 0 <= count <= home.history.sales.size
+  decreases count
+  claim unmarked_prices(deals_among(home.history.sales[..count], home, quarter))
+    == prices_before_work(home.history.sales[..count], home, quarter)
+
+  if count > 0 { sales_are_marked(home, quarter, count - 1) }
 }
 
 // The price that stands for 100 when the median is drawn beside the index. That's the median of

@@ -1,3 +1,4 @@
+import ../town/town { make_homes }
 import ./samples { hamlet }
 import ./selection { Group }
 
@@ -11,6 +12,11 @@ test "the median has every sale, and the index only the pairs that aren't renova
   expect market.index.level(1)?.to_fixed(1) == "110.0"
   expect market.index.level(2) is none
   expect (market.sale_count(), market.pair_count(:used), market.pair_count(:renovated)) == (8, 2, 1)
+}
+
+test "the town's medians without renovated homes, in 2020 Q1 and 2025 Q4" {
+  market = Market(make_homes(), Selection {}, 0)
+  expect market.unrenovated_median(4) == 317_000 and market.unrenovated_median(27) == 427_750
 }
 
 test "groups of one facet add up, and those of different facets narrow each other" {

@@ -12,7 +12,8 @@
 
 h2 { font-size: clamp(min(1.35rem, 6.3vw), 2.35vw, 2.1rem); line-height: 1.15; }
 h2 span { color: var(--series); white-space: nowrap; }
-.verdict { font-size: 1.0625rem; }
+.verdict, .headline::after { grid-area: 3 / 1; font-size: 1.0625rem; }
+.headline::after { content: attr(data-longest); visibility: hidden; }
 
 .figures {
   display: grid;
@@ -30,11 +31,7 @@ h2 span { color: var(--series); white-space: nowrap; }
   h2 span { display: block; }
 }
 
-@media (width < 76rem) {
-  .verdict { min-height: 2lh; }
-}
-
 @media (width < 44rem) {
-  .verdict { min-height: 3lh; font-size: 1rem; }
+  .verdict, .headline::after { font-size: 1rem; }
   .figures { grid-template-columns: 1fr 1fr; }
 }

@@ -1,8 +1,10 @@
 // Says what happened in the period, in words and in figures.
 import ../dashboard
+import ../rules/calendar { quarter_name }
 import ../rules/comparison { Comparison, Verdict, compare }
 import ../rules/market { Market }
 import ../rules/period { Period }
+import ../rules/renovation { Renovation, renovation_behind }
 import ./wording { dollars, movement, percent_change, signed }
 
 pub table explain(verdict: Verdict) -> Str {
@@ -18,14 +20,27 @@ pub table explain(verdict: Verdict) -> Str {
   :understated   => "Values moved further than the median shows, since different homes were selling."
 }
 
-pub fn verdict_words(market: Market, period: Period) -> Text {
-  explain(compare(market, period).verdict())
+fn explain_renovation(renovation: Renovation) -> Text {
+  match renovation {
+    :part_of_gap(growth) =>
+      "Renovated homes are part of the gap. Without them, the median {movement(growth)}."
+    :every_sale_in(quarter) => "Every home sold in {quarter_name(quarter)} had been renovated."
+  }
 }
+
+pub fn verdict_words(market: Market, period: Period) -> Text {
+  words = explain(compare(market, period).verdict())
+  renovation = renovation_behind(market, period) else return words
+  "{words} {explain_renovation(renovation)}"
+}
+
+// The headline always leaves room for this.
+const longest_verdict: Text = "{explain(:unclear)} {explain_renovation(:part_of_gap(2.0))}"
 
 pub view Headline() {
   comparison = dashboard.comparison
 
-  <header class="headline">
+  <header class="headline" data-longest={longest_verdict}>
     <p class="scope">"{comparison.period.name()} · {dashboard.selection.label()}"</p>
     <h2>
       <span class="median">
