@@ -1,20 +1,7 @@
 // Finds a home by its address.
 import widgets/combobox
 import ../dashboard
-import ../rules/homes { Home }
-
-// Returns the ids of the first few homes in whose address each typed word begins a word.
-fn find_homes(homes: [Home], typed: Str) -> List<Size> {
-  wanted = typed.lower_ascii()
-  var found = List<Size>()
-  for home in homes {
-    if found.size == 8 { break }
-    address = " {home.address.lower_ascii()}"
-    if wanted.words().list().all(word => address.contains(" {word}")) { found.push(home.id) }
-  }
-
-  found
-}
+import ../rules/search { find_homes }
 
 pub view HomeSearch() {
   var typed = ""
