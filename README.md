@@ -41,6 +41,7 @@ Where the brief is silent, the page decides as follows.
 - A sale is renovated if its home has a renovation recorded in or before its month. If leaving those sales out brings the median's change at least 2 points nearer the index's, before rounding, a divergence's verdict goes on to say so, and quotes that change. If an end of the period has only renovated sales, it names that end instead, or the later one if both do. Renovation never changes which verdict is chosen, or the median that's drawn and quoted elsewhere.
 - The mix is said to have hardly changed only if no group's share of the sales rose or fell by two points.
 - A home is valued by its whole neighborhood's index, starting from its last sale, whatever is selected.
+- The search lists up to eight homes in whose address each typed word begins a word. Commas and full stops count as spaces, and Rd, Ln, Ct, Yd and Wy stand for Road, Lane, Court, Yard and Way. After an address, or part of one, words may also begin those of its neighborhood or "Alder Bay", in any order. Only the homes whose addresses account for the most words are listed, so "5 Mill" is Mill Lane and not Millside.
 - A drag belongs to the mouse or finger that began it. Escape or the right button abandons it.
 
 ## What's proved
@@ -63,7 +64,8 @@ The claims that read a range rest on an estimate lying within its own range, and
 ## What's only tested
 
 - The index's numbers: the fit, its ranges and the pairs' weights. They're checked against cases worked by hand, the least-squares conditions, the town's true prices, and a plain model on random towns.
-- The mix's shares and typical prices, the suggested periods and starting quarter, the address, and which quarters a drag covers.
+- The mix's shares and typical prices, the suggested periods and starting quarter, the page's address, and which quarters a drag covers.
+- The search. Every home's full address is tried, with and without its neighborhood and the town, and has to list that home first.
 - Which verdict is chosen if the figures bear out two, and the sentence for each verdict and outlook. A test reads the verdict's sentence against the printed figures for every period, in the whole town and in each group. Another does the same for the sentence about the mix, and a third compares the sentence about renovation with the plain model's.
 - All that's drawn, the controls, and that the page otherwise passes the right things to the rules. The page tests read figures, lists and drawings back in Chromium or a simulated browser.
 

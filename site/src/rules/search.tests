@@ -84,3 +84,10 @@ test "words that begin an address's words list just those homes, whatever else t
     }
   }
 }
+
+test "a neighborhood or the town narrows part of an address, but isn't one by itself" {
+  homes = make_homes()
+  expect find_homes(homes, "5 Mill, Millside") == find_homes(homes, "5 Mill")
+  expect find_homes(homes, "5 Ridge, Heights") == find_homes(homes, "5 Ridge Road")
+  expect find_homes(homes, "Millside") == [] and find_homes(homes, "Alder Bay") == []
+}
