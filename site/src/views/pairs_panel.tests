@@ -18,7 +18,18 @@ test "the pairs that weigh most come first" {
   expect first_row(tab)
     == "68 Ropewalk The Wharf · Condo · 1–2 beds | $268,500 Oct 2025 | $257,000 Oct 2026 | −4.3% | +0.6% | 0.35%"
   open_shelf(tab, 2)
-  expect tab.has_text(css(".pairs"), "They carry 12% of the weight")
+  expect tab.has_text(
+    css(".pairs"),
+    "help to tie its quarters together. They carry 12% of the weight",
+  )
+}
+
+test "pairs with no weight are listed, but aren't said to help" {
+  tab = open_tab("/?homes=heights-condo&from=2025Q1&to=2026Q2")
+  open_shelf(tab, 2)
+  expect first_row(tab).starts_with("117 Summit Drive")
+  expect tab.texts(css(".toolbar p"))
+    == ["These lie before or after the period, and carry next to none of the weight."]
 }
 
 test "renovated pairs are counted and listed apart" {
