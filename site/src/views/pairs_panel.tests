@@ -1,5 +1,11 @@
 import test_tabs { BrowserTab, css, open_tab, role }
 import ../reading { choose_period, table_rows }
+import ../rules/calendar { all_quarters }
+import ../rules/homes { HomeSize, Neighborhood }
+import ../rules/market { Market }
+import ../rules/period { Period }
+import ../rules/selection { Group, Selection }
+import ../town/town { make_homes }
 
 with test_tabs
 
@@ -66,4 +72,29 @@ test "with no estimate, the period's pairs are all unusable" {
   expect tab.has_text(css(".pairs"), "The index has no estimate for this period")
   open_shelf(tab, 4)
   expect first_row(tab).ends_with("none | Not chained")
+}
+
+test "a list is said to carry weight just when some would be printed, in every period of thin markets" {
+  set_time_limit(120s)
+  homes = make_homes()
+  periods = all_quarters.flat_map(to => all_quarters[..to].map(from => Period { from, to }))
+  var seen = Set<Bool>()
+  for neighborhood in Neighborhood.all {
+    for size in HomeSize.all {
+      groups: List<Group> = [:neighborhood(neighborhood), :size(size), :home_type(:condo)]
+      market = Market(homes, Selection { groups }, 0)
+      for period in periods {
+        for shelf in [Shelf.inside, Shelf.outside] {
+          found = exhibits(shelf, market, period)
+          if found.is_empty() { continue }
+          (words, has_weight) = (describe(shelf, found), found.sum(it => it.influence) >= 0.005)
+          expect words.contains("next to none") != has_weight and not words.contains(" 0%")
+          expect words.contains("help") == (shelf is :outside and has_weight)
+          seen.add(has_weight)
+        }
+      }
+    }
+  }
+
+  expect seen.size == 2
 }
