@@ -15,6 +15,7 @@ const queries: List<Text> = [
   "from=2022Q1&to=2023Q1",
   "homes=heights",
   "homes=heights-condo",
+  "homes=heights-condo&from=2025Q1&to=2026Q2",
   "homes=heights-townhouse",
   "homes=heights-millside-large-detached",
   "homes=millside&from=2024Q4&to=2025Q2",
@@ -77,7 +78,9 @@ test "the lists of pairs are the model's" {
     tab.click(css(".pairs [role=tab]:nth-child({shelf + 1})"))
     expect table_rows(tab, ".pair-rows") == rows
     if shelf < 2 {
-      expect tab.has_text(css(".pairs"), "They carry {model.weight(shelf)} of")
+      weight = model.weight(shelf)
+      words = if weight == "0%" { "and carry next to none of" } else { "They carry {weight} of" }
+      expect tab.has_text(css(".pairs"), words)
       tab.click(role(:button, "Change"))
       expect table_rows(tab, ".pair-rows") == model.pair_rows(shelf, is_by_change: true)
     }

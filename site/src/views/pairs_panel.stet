@@ -45,6 +45,8 @@ fn describe(shelf: Shelf, found: [Exhibit]) -> Text {
   weight = percent(found.sum(exhibit => exhibit.influence))
   match shelf {
     :inside => "These homes were bought, held or sold in the period. They carry {weight} of the estimate's weight."
+    :outside if weight == "0%" =>
+      "These lie before or after the period, and carry next to none of the weight."
     :outside => "These lie before or after the period, but help to tie its quarters together. They carry {weight} of the weight."
     :renovated => "A renovation was recorded between these sales, so they aren't the same home twice. The index leaves them out."
     :unusable => "These were sold twice in one quarter, or no chain of pairs connects them to the starting quarter."
