@@ -35,6 +35,7 @@ Where the brief is silent, the page decides as follows.
 - A sale is renovated if its home has a renovation recorded in or before its month. If leaving those sales out brings the median's change at least 2 points nearer the index's, before rounding, a divergence's verdict goes on to say so, and quotes that change. If an end of the period has only renovated sales, it names that end instead, or the later one if both do. Renovation never changes which verdict is chosen, or the median that's drawn and quoted elsewhere.
 - Pairs from outside the period are said to help only if their share of the weight would print as more than 0%. They're listed either way.
 - The mix is said to have hardly changed only if no group's share of the sales rose or fell by two points.
+- If none of the selected homes has sold, the mix and the pairs are left out.
 - A home is valued by its whole neighborhood's index, starting from its last sale, whatever is selected and wherever the chart starts. That sale's quarter is the starting quarter of the home's index, so rule 3 holds even when the chart has no index for that neighborhood.
 - The search lists up to eight homes in whose address each typed word begins a word. Commas and full stops count as spaces, and Rd, Ln, Ct, Yd and Wy stand for Road, Lane, Court, Yard and Way. After an address, or part of one, words may also begin those of its neighborhood or "Alder Bay", in any order. Only the homes whose addresses account for the most words are listed, so "5 Mill" is Mill Lane and not Millside.
 - A drag belongs to the mouse or finger that began it. Escape or the right button abandons it.

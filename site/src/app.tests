@@ -1,4 +1,4 @@
-import test_tabs { BoundingBox, BrowserTab, css, open_tab }
+import test_tabs { BoundingBox, BrowserTab, css, open_tab, role }
 import ./reading { path_levels, plotted, shapes, style_percent }
 
 with test_tabs
@@ -99,6 +99,18 @@ test "a selection with no sales says so, and offers a way back" {
   expect tab.is_visible("No home like that has sold") and tally(tab) == "0 0 0 0 0 0 0"
   tab.click("Show all homes")
   expect tally(tab).starts_with("5,070 ")
+}
+
+test "with no sales the mix and the pairs are left out, and come back as they were" {
+  tab = open_tab("/")
+  tab.click(css(".pairs [role=tab]:nth-child(3)"))
+  for group in ["The Wharf", "4+ beds", "Detached"] { tab.click(role(:button, group)) }
+  headings = ["Which homes were selling", "The pairs behind the estimate"]
+  expect tab.is_visible("No home like that has sold")
+  expect headings.all(heading => not tab.has_text(css("main"), heading))
+  tab.click("Show all homes")
+  expect headings.all(heading => tab.has_text(css("main"), heading))
+  expect tab.texts(css(".pairs [aria-selected=true]")) == ["Excluded for renovation 81"]
 }
 
 test "on a phone the page fits, and neighborhoods are buttons" {

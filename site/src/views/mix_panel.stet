@@ -13,6 +13,7 @@ import ./wording { percent, percent_change, thousands }
 pub view MixPanel() {
   live found = shifts(dashboard.market, dashboard.segments, dashboard.period)
 
+  if dashboard.market.sale_count() == 0 { return }
   <section class="panel mix">
     <header>
       <h2>"Which homes were selling"</h2>

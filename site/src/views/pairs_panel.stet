@@ -14,6 +14,7 @@ pub view PairsPanel() {
   live counts = Shelf.all.map(it => pairs_on(it, dashboard.market, @period).size)
   live found = exhibits(@shelf, dashboard.market, @period)
 
+  if dashboard.market.sale_count() == 0 { return }
   <section class="panel pairs">
     <h2>"The pairs behind the estimate " <small>{@period.name()}</small></h2>
     <tabs.Tabs
