@@ -98,3 +98,29 @@ test "a list is said to carry weight just when some would be printed, in every p
 
   expect seen.size == 2
 }
+
+// A line is 21 pixels. The priciest homes have the longest figures.
+test "on a phone a pair takes four lines, with each of its figures in the clear" {
+  set_time_limit(120s)
+  tab = open_tab("/?from=2023Q1&to=2026Q4")
+  open_shelf(tab, each(1..=4))
+  for _ in 0..2 { tab.click(role(:button, "Sold for")) }
+  on_desktop = table_rows(tab, ".pair-rows")
+  tab.resize(390, 800)
+  expect on_desktop.size == 10 and table_rows(tab, ".pair-rows") == on_desktop
+  for position in 1..=10 {
+    row = ".pair-rows tbody tr:nth-child({position})"
+    parts = tab.bounding_boxes(css("{row} :is(.link, .swatch, td + td)"))
+    (top, bottom) = (parts[0].y, parts[3].y + parts[3].height)
+    expect parts.size == 7 and bottom - top <= 4.0 * 21.0
+    expect tab.bounding_box(css(row)).height < 110.0
+    for part in parts {
+      expect 0.0 < part.height <= 22.0 and part.x >= 0.0 and part.x + part.width <= 390.0
+    }
+
+    // The swatch's box is the whole of its line, so it's left out.
+    for i, figure in parts[2..] {
+      expect not figure.overlaps(parts[0]) and parts[2..2 + i].all(it => not it.overlaps(figure))
+    }
+  }
+}
