@@ -111,7 +111,6 @@ proof fn pairs_follow_homes(homes: [Home], selection: Selection, group: Group, c
   if count == 0 { return }
   pairs_follow_homes(homes, selection, group, count - 1)
   last = homes[count - 1]
-  prove every pair in pairs_of(last) { is_in(group, pair.home_id, homes) == group.has(last) }
   prove pairs_of(last).filter(pair => is_in(group, pair.home_id, homes))
     == if group.has(last) { pairs_of(last) } else { [] }
 }
