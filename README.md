@@ -4,7 +4,7 @@ The median house price in Alder Bay jumped 17% in a year. Is any given house wor
 
 - **Click** neighborhoods, sizes and property types to rebuild both lines.
 - **Drag** across the chart, or pick a suggested period. The page says what moved, shows how the mix of homes shifted, and lists the pairs behind the estimate with the weight of each.
-- **Type an address,** or click one in the list, to see that home's record and its likely worth today.
+- **Type an address,** such as "5 Ridge Rd, The Heights", or click one in the list, to see that home's record and its likely worth today.
 - **Click The Wharf** to see a market that has no index until you move the starting quarter.
 
 The page's address keeps the selection, the period and the starting quarter, so a view can be sent on.
@@ -62,6 +62,7 @@ The claims that read a range rest on an estimate lying within its own range, and
 - The index's numbers: the fit, its ranges and the pairs' weights. They're checked against cases worked by hand, the least-squares conditions, the town's true prices, and a plain model on random towns.
 - The mix's shares and typical prices, the suggested periods and starting quarter, the page's address, and which quarters a drag covers.
 - The search. Every home's full address is tried, with and without its neighborhood and the town, and has to list that home first.
+- That the claims' line between a move and none, 0.05%, is where the printed figures round to 0.0%.
 - Which verdict is chosen if the figures bear out two, and the sentence for each verdict and outlook. A test reads the verdict's sentence against the printed figures for every period, in the whole town and in each group. Another does the same for the sentence about the mix, and a third compares the sentence about renovation with the plain model's.
 - All that's drawn, the controls, and that the page otherwise passes the right things to the rules. The page tests read figures, lists and drawings back in Chromium or a simulated browser.
 
