@@ -31,13 +31,13 @@ Where the brief is silent, the page decides as follows.
 - The median has every sale of the selected homes, including renovated ones and those that sold once. So its gap from the index also has some renovation and some chance in it.
 - A period compares its first quarter with its last. The two changes agree if they're within 3% of each other, or the median's is inside the index's range. If that range is over 10% wide, the page says instead that the pairs are too few.
 - But if the index's whole range, as it's printed, is on one side of zero, the two agree only if the median's printed change is on that side too. A median that held steady is on neither side. Such a period is a divergence like any other.
-- Otherwise, values are said to have moved only if the whole range, as it's printed, is on one side of zero. They're said to have hardly changed only if the index moved by under 2% and its range is at most 10% wide. Whenever the page says neither, it says that it can't tell which way they went.
+- In a divergence, values are said to have moved only if the whole range, as it's printed, is on one side of zero. They're said to have hardly changed only if the index moved by under 2% and its range is at most 10% wide. Whenever the page says neither, it says that it can't tell which way they went.
 - A sale is renovated if its home has a renovation recorded in or before its month. If leaving those sales out brings the median's change at least 2 points nearer the index's, before rounding, a divergence's verdict goes on to say so, and quotes that change. If an end of the period has only renovated sales, it names that end instead, or the later one if both do. Renovation never changes which verdict is chosen, or the median that's drawn and quoted elsewhere.
 - Pairs from outside the period are said to help only if their share of the weight would print as more than 0%. They're listed either way.
 - The mix is said to have hardly changed only if no group's share of the sales rose or fell by two points.
 - If none of the selected homes has sold, the mix and the pairs are left out.
 - A home is valued by its whole neighborhood's index, starting from its last sale, whatever is selected and wherever the chart starts. That sale's quarter is the starting quarter of the home's index, so rule 3 holds even when the chart has no index for that neighborhood.
-- The search lists up to eight homes in whose address each typed word begins a word. Commas and full stops count as spaces, and Rd, Ln, Ct, Yd and Wy stand for Road, Lane, Court, Yard and Way. After an address, or part of one, words may also begin those of its neighborhood or "Alder Bay", in any order. Only the homes whose addresses account for the most words are listed, so "5 Mill" is Mill Lane and not Millside.
+- The search lists up to eight homes in whose address each typed word begins a word. Commas and full stops count as spaces, and Rd, Ln, Ct, Yd and Wy stand for Road, Lane, Court, Yard and Way. After an address, or part of one, words may also begin those of its neighborhood or "Alder Bay", in any order. Only the homes whose addresses account for the most words are listed, so "5 Mill" is Mill Lane and not Millside. A home's full address always lists it first, and finds nothing with another neighborhood after it.
 - A drag belongs to the mouse or finger that began it. Escape or the right button abandons it.
 
 ## What's proved
