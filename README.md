@@ -40,6 +40,28 @@ Where the brief is silent, the page decides as follows.
 - The search lists up to eight homes in whose address each typed word begins a word. Commas and full stops count as spaces, and Rd, Ln, Ct, Yd and Wy stand for Road, Lane, Court, Yard and Way. After an address, or part of one, words may also begin those of its neighborhood or "Alder Bay", in any order. Only the homes whose addresses account for the most words are listed, so "5 Mill" is Mill Lane and not Millside. A home's full address always lists it first, and finds nothing with another neighborhood after it.
 - A drag belongs to the mouse or finger that began it. Escape or the right button abandons it.
 
+### Your entries
+
+On a home's sheet you can enter a sale, a renovation, or a correction, which is a different price for a sale in the town's records. **The homes and the calendar are fixed:** you can't add a home, or use a month before Jan 2019 or after Dec 2026.
+
+These always hold.
+
+- Every figure is what it would be if the records had always had the entries, in whatever order they were made. So the three rules above hold with them.
+- Removing an entry leaves every figure as if it had never been made.
+- A file is taken whole or not at all. A downloaded file, opened where there are no entries, gives just the same entries.
+
+And these are the rules for making them.
+
+- A price is whole dollars, from $10,000 to $10,000,000, with or without "$" and commas. Commas have to be in the right places, since "43100,50" isn't $4,310,050, and cents are refused even if they're ".00".
+- Counting the records, a home can't get a second sale, a second renovation or a second correction in one month. An entered sale can't be corrected. To change an entry, remove it and make it again. There can be 5,000 in all.
+- A refusal says why, keeps what was typed, and changes nothing. An entry never moves the selection, the period or the starting quarter.
+- A home's record and the lists of pairs mark each entry "Entered", or "Corrected" with the old price. The headline counts the entries of the selected homes, and a home's sheet those of its whole neighborhood.
+- An entered or corrected price is marked "Check this price" while it's more than double, or less than half, the home's sale price just before or just after it. Those may be entries too. It still counts.
+- Entries are kept in the browser, and its other tabs follow. The page's address doesn't carry them. If they can't be saved, or what was saved can't be read, the page says so.
+- A file is CSV in UTF-8, and begins with the header `address,entry,year,month,price`. Case, spaces round a field, blank lines and empty fields at the end of a line don't matter. A line of only commas is blank.
+- An address in a file has to be whole and in order. It may have the search's punctuation and short forms, and be followed by whole words of its own neighborhood and the town.
+- A line is skipped if it gives the same entry as one that's there or an earlier line, even a refused one, or the same sale or renovation as the records. A correction to the recorded price is refused, and not skipped. If any line is refused, the page gives the first ten, with their reasons and line numbers.
+
 ## What's proved
 
 These hold for any sales, and not just this town's. Except where it says otherwise, they're about the answers of the functions in rules/, and don't rule out a panic in place of an answer.
