@@ -9,6 +9,7 @@ pub type Quarter = Int where 0 <= it < quarter_count
 
 pub const last_quarter: Quarter = quarter_count - 1
 pub const all_quarters: List<Quarter> = List.filled_by(quarter_count, i => Quarter(i))
+pub const all_months: List<Month> = List.filled_by(month_count, i => Month(i))
 
 const month_names = [
   "Jan", "Feb", "Mar", "Apr", "May", "Jun", "Jul", "Aug", "Sep", "Oct", "Nov", "Dec",

@@ -43,6 +43,10 @@ pub fn History.new(sales: [Sale], renovations: [Month]) -> History {
   History { sales: sales.sorted_by(sale => sale.month), renovations }
 }
 
+pub fn History.sale_in(self, month: Month) -> Sale? {
+  @sales.first_where(sale => sale.month == month)
+}
+
 pub data Home {
   key id: Size,
   address: Text,

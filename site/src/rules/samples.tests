@@ -1,6 +1,7 @@
-// Small homes and pairs for the other tests to work by hand.
+// Small homes, pairs and entries for the other tests to work by hand.
 import ./calendar { Month, Quarter }
 import ./homes { History, Home, Price, Sale }
+import ./ledger { EnteredPrice, Entry, Ledger, Spot }
 import ./pairs { Pair, pairs_of }
 
 // Each sale is a month and a price.
@@ -34,4 +35,25 @@ pub fn hamlet() -> List<Home> {
     Home { ..home_with([(2, 120), (6, 300)], [4]), id: 3, size: :small, home_type: :condo },
     Home { ..home_with([(5, 900)]), id: 4, neighborhood: :heights, size: :large },
   ]
+}
+
+pub fn sale(month: Month, price: EnteredPrice, home_id: Size = 0) -> Entry {
+  Entry { spot: Spot { home_id, kind: :sale, month }, price }
+}
+
+pub fn renovation(month: Month, home_id: Size = 0) -> Entry {
+  Entry { spot: Spot { home_id, kind: :renovation, month }, price: none }
+}
+
+pub fn correction(month: Month, price: EnteredPrice, home_id: Size = 0) -> Entry {
+  Entry { spot: Spot { home_id, kind: :correction, month }, price }
+}
+
+pub fn ledger_of(records: [Home], entries: [Entry]) -> Ledger {
+  var ledger = Ledger()
+  for entry in entries {
+    ledger.add(records, entry) catch refusal { panic("refused: {refusal}") }
+  }
+
+  ledger
 }
