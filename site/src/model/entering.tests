@@ -1,0 +1,37 @@
+// A slow, plain model of entries, written from their ticket. It edits the records as each entry is
+// made, as a clerk would.
+import ../rules/homes { History, Home, Price, Sale }
+
+// `kind` is "sale", "renovation" or "correction", and a renovation's price is 0.
+pub data Note { address: Text, kind: Text, month: Int, price: Int = 0 }
+
+pub fn month_of(year: Int, month: Int) -> Int { (year - 2019) * 12 + month - 1 }
+
+pub fn with_notes(town: [Home], notes: [Note]) -> List<Home> {
+  town.map(home => {
+    var sales = home.history.sales, renovations = home.history.renovations
+    for note in notes.filter(note => note.address == home.address) {
+      if note.kind == "renovation" {
+        renovations.push(note.month)
+        continue
+      }
+
+      if note.kind == "correction" { sales.retain(sale => sale.month != note.month) }
+      sales.push(Sale { month: note.month, price: Price(note.price) })
+    }
+
+    Home { ..home, history: History(sales, renovations) }
+  })
+}
+
+pub fn is_taken(note: Note, town: [Home], notes: [Note]) -> Bool {
+  home = town.first_where(home => home.address == note.address) else return false
+  if note.kind == "correction" {
+    return home.history.sales.any(sale => sale.month == note.month and sale.price != note.price)
+      and not notes.any(it => Note { ..it, price: note.price } == note)
+  }
+
+  history = with_notes([home], notes)[0].history
+  months = if note.kind == "sale" { history.sales.map(it => it.month) } else { history.renovations }
+  not months.has(note.month)
+}

@@ -1,0 +1,69 @@
+// Compares the rules for entries with the plain model, on a street where clashes are common.
+import random { Rng }
+import ../rules/amendment { amend }
+import ../rules/calendar { Month }
+import ../rules/homes { History, Home, Price, Sale }
+import ../rules/ledger { EnteredPrice, Entry, Kind, Ledger, Spot }
+import ../rules/samples { home_with, ledger_of }
+import ./entering { Note, is_taken, with_notes }
+
+const months: List<Month> = [0, 1, 2, 3, 50, 95]
+
+// Some are exactly double or half of another, and some just beyond that.
+const prices: List<EnteredPrice> = [10_000, 99_999, 100_000, 200_000, 200_001, 400_000, 10_000_000]
+
+fn any_price(edit rng: Rng) -> EnteredPrice { prices[rng.below(prices.size)] }
+
+fn any_street(edit rng: Rng) -> List<Home> {
+  List.filled_by(3, id => {
+    sold = months.filter(_ => rng.chance(0.4))
+    sales = sold.map(month => (month, Price(any_price(edit rng))))
+    renovations = months.filter(_ => rng.chance(0.2))
+    Home { ..home_with(sales, renovations: renovations), id, address: "{id} Test Street" }
+  })
+}
+
+fn any_entry(edit rng: Rng) -> Entry {
+  kind = Kind.all[rng.below(3)]
+  Entry {
+    spot: Spot { home_id: rng.below(3), kind, month: months[rng.below(months.size)] },
+    price: if kind is :renovation { none } else { any_price(edit rng) },
+  }
+}
+
+fn note_of(entry: Entry) -> Note {
+  Spot { home_id, kind, month } = entry.spot
+  Note { address: "{home_id} Test Street", kind: kind.name, month, price: entry.price else 0 }
+}
+
+// The order of a home's renovations means nothing.
+fn histories(homes: [Home]) -> List<History> {
+  homes.map(home => History(home.history.sales, home.history.renovations.sorted()))
+}
+
+test "entries are taken, counted and removed as the model's are, in any order" (seed: u32) {
+  var rng = random.new(seed), ledger = Ledger(), notes = List<Note>()
+  records = any_street(edit rng)
+  for _ in 0..40 {
+    if not notes.is_empty() and rng.chance(0.2) {
+      at = rng.below(notes.size)
+      ledger.remove(ledger.entries()[at].spot)
+      _ = notes.remove(at)
+    } else {
+      entry = any_entry(edit rng)
+      if is_taken(note_of(entry), records, notes) {
+        ledger.add(records, entry)
+        notes.push(note_of(entry))
+      } else {
+        expect ledger.add(records, entry) fails _
+      }
+    }
+
+    expect ledger.entries().map(note_of) == notes
+    expect histories(amend(records, ledger)) == histories(with_notes(records, notes))
+  }
+
+  var shuffled = ledger.entries()
+  rng.shuffle(edit shuffled)
+  expect amend(records, ledger_of(records, shuffled)) == amend(records, ledger)
+}

@@ -1,0 +1,124 @@
+// Writes the entries into the records. Every figure is worked out from the homes that this gives,
+// in which an entry looks like any other record.
+import ./calendar { Month, all_months }
+import ./homes { History, Home, Sale }
+import ./ledger { Kind, Ledger, Spot }
+
+pub fn amend(records: [Home], ledger: Ledger) -> List<Home> {
+  claim result.size == records.size
+  claim every place, home in result {
+    home == Home { ..records[place], history: home.history }
+      and is_amended(home.history, records[place], ledger)
+  }
+
+  claim every place, home in result {
+    if has_entries(home.id, ledger) {
+      home.history == history_of(records[place], ledger)
+    } else {
+      home == records[place]
+    }
+  }
+
+  changed = Set.of(ledger.entries().map(entry => entry.spot.home_id))
+  prove every id: Size { changed.has(id) == has_entries(id, ledger) }
+  records.map(home => {
+    if changed.has(home.id) { Home { ..home, history: history_of(home, ledger) } } else { home }
+  })
+}
+
+spec fn has_entries(home_id: Size, ledger: Ledger) -> Bool {
+  any spot: Spot { spot.home_id == home_id and ledger.has(spot) }
+}
+
+// Whether this history has the home's recorded sales at their corrected prices, its recorded
+// renovations, what was entered for it, and nothing else.
+spec fn is_amended(history: History, home: Home, ledger: Ledger) -> Bool {
+  (every sale: Sale {
+    history.sales.has(sale) == (is_recorded(sale, home, ledger) or is_entered(sale, home, ledger))
+  })
+    and every month: Month {
+      history.renovations.has(month)
+        == (home.history.renovations.has(month)
+          or ledger.has(Spot { home_id: home.id, kind: :renovation, month }))
+    }
+}
+
+spec fn is_recorded(sale: Sale, home: Home, ledger: Ledger) -> Bool {
+  corrected = ledger.price_at(Spot { home_id: home.id, kind: :correction, month: sale.month })
+  any recorded in home.history.sales {
+    recorded.month == sale.month and sale.price == (corrected else recorded.price)
+  }
+}
+
+spec fn is_entered(sale: Sale, home: Home, ledger: Ledger) -> Bool {
+  ledger.price_at(Spot { home_id: home.id, kind: :sale, month: sale.month }) == sale.price
+}
+
+fn history_of(home: Home, ledger: Ledger) -> History {
+  claim is_amended(result, home, ledger)
+
+  History(
+    corrected_sales(home, ledger) + entered_sales(home, ledger),
+    home.history.renovations + months_with(:renovation, home, ledger),
+  )
+}
+
+fn corrected_sales(home: Home, ledger: Ledger) -> List<Sale> {
+  claim every sale: Sale { result.has(sale) == is_recorded(sale, home, ledger) }
+
+  home.history.sales.map(sale => {
+    spot = Spot { home_id: home.id, kind: :correction, month: sale.month }
+    Sale { month: sale.month, price: ledger.price_at(spot) else sale.price }
+  })
+}
+
+fn entered_sales(home: Home, ledger: Ledger) -> List<Sale> {
+  claim every sale: Sale { result.has(sale) == is_entered(sale, home, ledger) }
+
+  months_with(:sale, home, ledger).map(month => {
+    price = ledger.price_at(Spot { home_id: home.id, kind: :sale, month })
+    Sale { month, price: price else panic("a sale has a price") }
+  })
+}
+
+// It goes through the calendar and not the ledger, so the order of the entries can't matter.
+fn months_with(kind: Kind, home: Home, ledger: Ledger) -> List<Month> {
+  claim every month: Month {
+    result.has(month) == ledger.has(Spot { home_id: home.id, kind, month })
+  }
+
+  claim result == all_months.filter(month => ledger.has(Spot { home_id: home.id, kind, month }))
+
+  prove every month: Month { all_months[month] == month }
+  all_months.filter(month => ledger.has(Spot { home_id: home.id, kind, month }))
+}
+
+spec fn have_same_entries(one: Ledger, other: Ledger) -> Bool {
+  every spot: Spot {
+    one.has(spot) == other.has(spot) and one.price_at(spot) == other.price_at(spot)
+  }
+}
+
+// Two ledgers with the same entries give the same homes, however each came to have them.
+pub proof fn only_the_entries_matter(records: [Home], one: Ledger, other: Ledger) {
+  require have_same_entries(one, other)
+  claim amend(records, one) == amend(records, other)
+
+  prove every home in records {
+    if history_of(home, one) returns history {
+      if history_of(home, other) returns same { history == same }
+    }
+  } by {
+    histories_agree(home, one, other)
+  }
+}
+
+proof fn histories_agree(home: Home, one: Ledger, other: Ledger) {
+  require have_same_entries(one, other)
+  claim history_of(home, one) == history_of(home, other)
+
+  prove months_with(:sale, home, one) == months_with(:sale, home, other)
+  prove months_with(:renovation, home, one) == months_with(:renovation, home, other)
+  prove corrected_sales(home, one) == corrected_sales(home, other)
+  prove entered_sales(home, one) == entered_sales(home, other)
+}
