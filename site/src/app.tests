@@ -1,9 +1,7 @@
 import test_tabs { BoundingBox, BrowserTab, css, open_tab, role }
-import ./reading { path_levels, plotted, shapes, style_percent }
+import ./reading { path_levels, plotted, shapes, style_percent, tally }
 
 with test_tabs
-
-fn tally(tab: BrowserTab) -> Text { tab.texts(css(".tally dd")).join(" ") }
 
 test "the chart opens with the whole town's median and index" {
   tab = open_tab("/")

@@ -1,5 +1,7 @@
 // What the person has chosen, and the figures that follow from it.
 import router
+import ./entries
+import ./rules/amendment { amend }
 import ./rules/bookmark { Bookmark, Parameters }
 import ./rules/calendar { Quarter }
 import ./rules/comparison { compare }
@@ -7,9 +9,7 @@ import ./rules/market { Market }
 import ./rules/mix
 import ./rules/period { Brush, Period }
 import ./rules/selection { Facet, Group, Selection }
-import ./town/town
 
-pub var homes = town.make_homes()
 pub var selection = bookmark_in_address().selection
 pub var start = bookmark_in_address().start
 
@@ -18,6 +18,7 @@ var chosen_facet: Facet? = none
 pub var brush = Brush(bookmark_in_address().period)
 pub var open_home_id: Size? = none
 
+pub live homes = amend(entries.records, entries.ledger)
 pub live market = Market(@homes, @selection, @start)
 pub live facet = @chosen_facet else @selection.open_facet()
 pub live segments = mix.segments(@market, @homes, @facet)

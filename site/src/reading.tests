@@ -1,6 +1,6 @@
 // Ways for the page tests to read the page. The figures that those tests expect can be worked out
 // again from the town's raw sales by model/figures.tests, which shares no arithmetic with the page.
-import test_tabs { BrowserTab, css }
+import test_tabs { BrowserTab, css, role }
 
 // One percentage in an element's style, such as its "top".
 pub fn style_percent(tab: BrowserTab, selector: Str, property: Str) -> F64 {
@@ -31,6 +31,26 @@ pub fn path_levels(tab: BrowserTab, selector: Str) -> List<Text> {
     .list()
     .filter_map(point => point.cut(' ').1?.to_float())
     .map(y => level_at(tab, y))
+}
+
+pub fn tally(tab: BrowserTab) -> Text { tab.texts(css(".tally dd")).join(" ") }
+
+pub fn headline(tab: BrowserTab) -> Text { tab.texts(css(".headline h2 span")).join(" ") }
+
+// Opens a home's sheet, in place of any that's open.
+pub fn open_home(tab: BrowserTab, address: Str) {
+  if tab.count(css(".home")) > 0 { tab.click("Close") }
+  tab.type("Is this house worth more?", address)
+  tab.press("enter")
+}
+
+// Makes an entry on the sheet that's open. `month` is such as "Mar 2021".
+pub fn enter(tab: BrowserTab, kind: Str, month: Str, price: Str = "") {
+  tab.type(role(:field, "Entry"), kind)
+  tab.type(role(:field, "Month"), month[..3])
+  tab.type("Year", month[4..])
+  if kind != "Renovation" { tab.type(role(:field, "Price"), price) }
+  tab.click("Add entry")
 }
 
 pub fn choose_period(tab: BrowserTab, from: Str, to: Str) {

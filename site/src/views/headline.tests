@@ -1,9 +1,7 @@
 import test_tabs { BrowserTab, css, open_tab }
-import ../reading { choose_period }
+import ../reading { choose_period, headline }
 
 with test_tabs
-
-fn headline(tab: BrowserTab) -> Text { tab.texts(css(".headline h2 span")).join(" ") }
 
 fn figures(tab: BrowserTab) -> List<Text> { tab.texts(css(".figures dd")) }
 

@@ -6,7 +6,9 @@ import ../rules/calendar { Month, last_quarter, month_name, quarter_name }
 import ../rules/homes { Home }
 import ../rules/pairs { Pair, pairs_of }
 import ../rules/valuation { Outlook, Valuation, value }
+import ./entry_form { EntryForm }
 import ./home_chart { HomeChart }
+import ./storage_notice { StorageNotice }
 import ./tones { tone_of }
 import ./wording { dollars, movement, percent_change, thousands }
 
@@ -47,6 +49,8 @@ pub view HomeSheet(home: Home) {
       <p class="answer">"It has no sale on record, so there's no price to go on."</p>
     }
     <Record home={home}/>
+    <EntryForm home_id={home.id}/>
+    <StorageNotice/>
   </dialog.Sheet>
 }
 

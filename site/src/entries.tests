@@ -1,0 +1,77 @@
+import json
+import test_tabs { css, open_tab }
+import ./reading { enter, open_home, tally }
+
+with test_tabs
+
+const unsaved = "Your entries couldn't be saved in this browser"
+
+test "entries outlast a reload and reach other tabs, but not another browser" {
+  (tab, other) = (open_tab("/"), open_tab("/"))
+  open_home(tab, "8 Weaver Row")
+  enter(tab, "Sale", "Mar 2021", price: "268000")
+  expect tally(other).starts_with("5,070 9,123 ")
+  tab.reload()
+  expect tally(tab).starts_with("5,070 9,123 ")
+  expect tally(open_tab(tab.address(), browser: "friend")).starts_with("5,070 9,122 ")
+}
+
+test "two tabs with the same sheet open keep each other's entries, and can't both fill a month" {
+  tabs = [open_tab("/"), open_tab("/")]
+  for tab in tabs { open_home(tab, "8 Weaver Row") }
+  tabs[1].type("Price", "half typed")
+  enter(tabs[0], "Sale", "Mar 2021", price: "268000")
+  expect tabs[1].value("Price") == "half typed"
+  enter(tabs[1], "Sale", "Mar 2021", price: "286000")
+  expect tabs[1].is_visible("This home already has a sale in Mar 2021.")
+  enter(tabs[1], "Sale", "Nov 2026", price: "371000")
+  for tab in tabs { expect tally(tab).starts_with("5,070 9,124 4,631 ") }
+}
+
+// 8 Weaver Row has the id 456.
+fn saved_sale(
+  home_id: Int = 456,
+  kind: Str = "sale",
+  month: Int = 26,
+  price: Int? = 268_000,
+) -> Text {
+  json.fill(`{"prices":[[{"home_id":?,"kind":?,"month":?},?]]}`, home_id, kind, month, price)
+}
+
+test "an entry is held against another tab's, even before this one has heard of it" {
+  tab = open_tab("/")
+  open_home(tab, "8 Weaver Row")
+  tab.store(:unsent, "entries", saved_sale(), is_heard: false)
+  enter(tab, "Sale", "Mar 2021", price: "286000")
+  expect tab.is_visible("This home already has a sale in Mar 2021.")
+  enter(tab, "Sale", "Nov 2026", price: "371000")
+  expect tally(tab).starts_with("5,070 9,124 4,631 ")
+}
+
+test "an entry that can't be saved still counts, and the page says so until one is" {
+  tab = open_tab("/")
+  open_home(tab, "8 Weaver Row")
+  tab.set_storage_full(true)
+  enter(tab, "Sale", "Mar 2021", price: "268000")
+  expect tab.has_text(css(".home"), unsaved) and tally(tab).starts_with("5,070 9,123 ")
+  tab.set_storage_full(false)
+  enter(tab, "Sale", "Nov 2026", price: "371000")
+  expect not tab.has_text(css(".home"), unsaved)
+  tab.reload()
+  expect tally(tab).starts_with("5,070 9,124 ")
+}
+
+test "saved entries that break the rules aren't counted, and the page says so" {
+  tab = open_tab("/")
+  tab.store(:unsent, "entries", saved_sale())
+  expect tally(tab).starts_with("5,070 9,123 ")
+  for broken in [
+    Text("not JSON"), saved_sale(home_id: 5070), saved_sale(month: 96), saved_sale(price: 9999),
+    saved_sale(price: none), saved_sale(kind: "renovation"), saved_sale(kind: "correction"),
+  ] {
+    tab.store(:unsent, "entries", broken)
+    tab.reload()
+    open_home(tab, "8 Weaver Row")
+    expect tally(tab).starts_with("5,070 9,122 ") and tab.has_text(css(".home"), "couldn't be read")
+  }
+}

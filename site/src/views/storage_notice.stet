@@ -1,0 +1,14 @@
+import ../entries
+
+pub view StorageNotice() {
+  if entries.is_unsaved {
+    <p class="alert danger unsaved" role="alert">
+      "Your entries couldn't be saved in this browser, so your latest changes will be lost when "
+      "this page closes or reloads."
+    </p>
+  } else if entries.is_unreadable {
+    <p class="alert danger unsaved" role="alert">
+      "The entries saved in this browser couldn't be read, so none of them is counted."
+    </p>
+  }
+}
