@@ -24,6 +24,17 @@ pub fn with_notes(town: [Home], notes: [Note]) -> List<Home> {
   })
 }
 
+// `town` has the notes written in.
+pub fn is_doubtful(note: Note, town: [Home]) -> Bool {
+  if note.kind == "renovation" { return false }
+  sales = town.filter(home => home.address == note.address)[0].history.sales
+  before = sales.filter(sale => sale.month < note.month).max_by(sale => sale.month)
+  after = sales.filter(sale => sale.month > note.month).min_by(sale => sale.month)
+  [before, after].filter_map(sale => sale?.price).any(price => {
+    F64(note.price) > 2.0 * F64(price) or F64(note.price) < 0.5 * F64(price)
+  })
+}
+
 pub fn is_taken(note: Note, town: [Home], notes: [Note]) -> Bool {
   home = town.first_where(home => home.address == note.address) else return false
   if note.kind == "correction" {

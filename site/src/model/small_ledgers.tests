@@ -2,10 +2,11 @@
 import random { Rng }
 import ../rules/amendment { amend }
 import ../rules/calendar { Month }
+import ../rules/checking { needs_checking }
 import ../rules/homes { History, Home, Price, Sale }
 import ../rules/ledger { EnteredPrice, Entry, Kind, Ledger, Spot }
 import ../rules/samples { home_with, ledger_of }
-import ./entering { Note, is_taken, with_notes }
+import ./entering { Note, is_doubtful, is_taken, with_notes }
 
 const months: List<Month> = [0, 1, 2, 3, 50, 95]
 
@@ -41,7 +42,9 @@ fn histories(homes: [Home]) -> List<History> {
   homes.map(home => History(home.history.sales, home.history.renovations.sorted()))
 }
 
-test "entries are taken, counted and removed as the model's are, in any order" (seed: u32) {
+test "entries are taken, counted, doubted and removed as the model's are, in any order" (
+  seed: u32,
+) {
   var rng = random.new(seed), ledger = Ledger(), notes = List<Note>()
   records = any_street(edit rng)
   for _ in 0..40 {
@@ -60,7 +63,10 @@ test "entries are taken, counted and removed as the model's are, in any order" (
     }
 
     expect ledger.entries().map(note_of) == notes
-    expect histories(amend(records, ledger)) == histories(with_notes(records, notes))
+    (homes, model) = (amend(records, ledger), with_notes(records, notes))
+    expect histories(homes) == histories(model)
+    expect ledger.entries().map(entry => needs_checking(entry.spot, homes))
+      == notes.map(note => is_doubtful(note, model))
   }
 
   var shuffled = ledger.entries()

@@ -5,6 +5,7 @@ import ../rules/comparison { Comparison, Verdict, compare }
 import ../rules/market { Market }
 import ../rules/period { Period }
 import ../rules/renovation { Renovation, renovation_behind }
+import ./marks { Includes }
 import ./wording { dollars, movement, percent_change, signed }
 
 pub table explain(verdict: Verdict) -> Str {
@@ -60,6 +61,7 @@ pub view Headline() {
       </span>
     </h2>
     <p class="verdict">{verdict_words(dashboard.market, comparison.period)}</p>
+    <Includes selection={dashboard.selection}/>
   </header>
   <Figures market={dashboard.market} comparison={comparison}/>
 }

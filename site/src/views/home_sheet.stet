@@ -2,12 +2,16 @@
 import icons { Icon }
 import widgets/dialog
 import ../dashboard
+import ../entries
 import ../rules/calendar { Month, last_quarter, month_name, quarter_name }
 import ../rules/homes { Home }
+import ../rules/ledger { Spot }
 import ../rules/pairs { Pair, pairs_of }
+import ../rules/selection { Selection }
 import ../rules/valuation { Outlook, Valuation, value }
 import ./entry_form { EntryForm }
 import ./home_chart { HomeChart }
+import ./marks { Includes, Marks, entry_for_sale }
 import ./storage_notice { StorageNotice }
 import ./tones { tone_of }
 import ./wording { dollars, movement, percent_change, thousands }
@@ -48,6 +52,7 @@ pub view HomeSheet(home: Home) {
     } else {
       <p class="answer">"It has no sale on record, so there's no price to go on."</p>
     }
+    <Includes selection={Selection { groups: [:neighborhood(home.neighborhood)] }}/>
     <Record home={home}/>
     <EntryForm home_id={home.id}/>
     <StorageNotice/>
@@ -87,18 +92,24 @@ view Neighbors(home: Home, valuation: Valuation) {
   </p>
 }
 
-data Entry { month: Month, text: Text, note: Text = "" }
+// `entry` is none if it's as the town's records have it.
+data Event { month: Month, text: Text, note: Text = "", entry: Spot? }
 
 // The home's sales and renovations, oldest first.
-fn entries(home: Home) -> List<Entry> {
+fn events(home: Home) -> List<Event> {
   pairs = pairs_of(home)
-  var found = home.history.renovations.map(month => Entry { month, text: "Renovated" })
+  var found = home.history.renovations.map(month => {
+    spot = Spot { home_id: home.id, kind: :renovation, month }
+    Event { month, text: "Renovated", entry: if entries.ledger.has(spot) { spot } else { none } }
+  })
+
   for i, sale in home.history.sales {
     note = if i == 0 { "" } else { describe(pairs[i - 1]) }
-    found.push(Entry { month: sale.month, text: "Sold for {dollars(sale.price)}", note })
+    entry = entry_for_sale(home.id, sale.month)
+    found.push(Event { month: sale.month, text: "Sold for {dollars(sale.price)}", note, entry })
   }
 
-  found.sorted_by(entry => entry.month)
+  found.sorted_by(event => event.month)
 }
 
 fn describe(pair: Pair) -> Text {
@@ -109,11 +120,16 @@ fn describe(pair: Pair) -> Text {
 
 view Record(home: Home) {
   <ol class="record">
-    for i, entry in entries(home) key i {
+    for i, event in events(home) key i {
       <li>
-        <time>{month_name(entry.month)}</time>
+        <time>{month_name(event.month)}</time>
         " "
-        <div><strong>{entry.text}</strong> " " <small>{entry.note}</small></div>
+        <div>
+          <strong>{event.text}</strong>
+          if event.entry is some(spot) { " " <Marks spot={spot}/> }
+          " "
+          <small>{event.note}</small>
+        </div>
       </li>
     }
   </ol>

@@ -5,6 +5,7 @@ import ../rules/comparison { divergences }
 import ../rules/period { Period }
 import ./chart { Chart }
 import ./headline { Headline }
+import ./marks { Includes }
 import ./quarter_select { QuarterSelect }
 import ./wording { signed }
 
@@ -29,6 +30,7 @@ pub view Overview() {
       <div class="empty">
         <h2>"No home like that has sold"</h2>
         <p>"Choose more neighborhoods, sizes or property types."</p>
+        <Includes selection={dashboard.selection}/>
         <button on.click={dashboard.clear_selection()}>"Show all homes"</button>
       </div>
     }

@@ -9,6 +9,7 @@
 .toolbar p { flex: 1 1 20rem; }
 small { display: block; font-size: 0.75rem; font-weight: 400; color: var(--muted-foreground); }
 .link { font-weight: 600; }
+.marked { justify-content: end; max-width: 11rem; margin-left: auto; }
 .pages { margin-top: 0.6rem; }
 
 /* At this width the table's rows become cards. Each is four lines: two for the home and two for
@@ -42,4 +43,5 @@ small { display: block; font-size: 0.75rem; font-weight: 400; color: var(--muted
 
   .pair-rows :global(td:nth-child(-n + 3)::before) { min-width: 3.6rem; }
   .sale small { display: inline; }
+  .marked { justify-content: start; margin-left: 0; }
 }

@@ -5,6 +5,7 @@ import ../dashboard
 import ../rules/calendar { Month, month_name }
 import ../rules/evidence { Exhibit }
 import ../rules/price_index { Role }
+import ./marks { Marks, entry_for_sale }
 import ./tones { tone_of }
 import ./wording { dollars, percent_change }
 
@@ -107,8 +108,8 @@ view Cell(row: PairRow, field: Str) {
       <button class="link" on.click={dashboard.open_home(row.home_id)}>{row.address}</button>
       <small class="swatch tone-{row.tone}">{row.details}</small>
     }
-    "bought_for" => <Sale month={row.bought} price={row.bought_for}/>
-    "sold_for" => <Sale month={row.sold} price={row.sold_for}/>
+    "bought_for" => <Sale home_id={row.home_id} month={row.bought} price={row.bought_for}/>
+    "sold_for" => <Sale home_id={row.home_id} month={row.sold} price={row.sold_for}/>
     "growth" => <strong>{percent_change(row.growth)}</strong>
     "index_growth" => if row.index_growth is some(growth) {
       {percent_change(growth)}
@@ -120,6 +121,7 @@ view Cell(row: PairRow, field: Str) {
   }
 }
 
-view Sale(month: Month, price: Int) {
+view Sale(home_id: Size, month: Month, price: Int) {
   <span class="sale">{dollars(price)} " " <small>{month_name(month)}</small></span>
+  if entry_for_sale(home_id, month) is some(spot) { <div class="marked"><Marks spot={spot}/></div> }
 }

@@ -1,0 +1,47 @@
+// Shows which figures come from entries.
+import ../dashboard
+import ../entries
+import ../rules/calendar { Month }
+import ../rules/checking { included_in, needs_checking }
+import ../rules/ledger { Kind, Spot }
+import ../rules/selection { Selection }
+import ./wording { dollars }
+
+// The entry that gave a sale its price, if one did.
+pub fn entry_for_sale(home_id: Size, month: Month) -> Spot? {
+  spots = [Kind.sale, Kind.correction].map(kind => Spot { home_id, kind, month })
+  spots.first_where(spot => entries.ledger.has(spot))
+}
+
+pub fn recorded_price(correction: Spot) -> Text {
+  sale = entries.records[correction.home_id].history.sale_in(correction.month)
+  dollars((sale else panic("only a recorded sale can be corrected")).price)
+}
+
+pub view Marks(spot: Spot) {
+  <span class="marks">
+    <span class="badge primary">
+      if spot.kind is :correction { "Corrected from {recorded_price(spot)}" } else { "Entered" }
+    </span>
+    if needs_checking(spot, dashboard.homes) { " " <CheckBadge/> }
+  </span>
+}
+
+pub view CheckBadge() {
+  <span class="badge warning">"Check this price"</span>
+}
+
+pub view Includes(selection: Selection) {
+  live found = included_in(selection, dashboard.homes, entries.ledger)
+
+  if @found.entries == 0 { return }
+  <p class="includes">
+    "Includes {@found.entries.with_commas()} of your entries."
+    if @found.to_check > 0 {
+      " "
+      <strong class="warning">
+        "{@found.to_check.with_noun("price needs", "prices need")} checking."
+      </strong>
+    }
+  </p>
+}
