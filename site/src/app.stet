@@ -1,5 +1,8 @@
 import site
+import widgets/dialog
 import ./dashboard
+import ./entries
+import ./views/entries_panel { EntriesPanel }
 import ./views/filters { Filters }
 import ./views/home_search { HomeSearch }
 import ./views/home_sheet { HomeSheet }
@@ -9,6 +12,8 @@ import ./views/overview { Overview }
 import ./views/pairs_panel { PairsPanel }
 
 const config = site.Config { base: "./" }
+
+claim before entries.remove_all() { dialog.confirm returned true }
 
 view Page() {
   <div class="page" on.keydown.escape={dashboard.cancel_brush()}>
@@ -24,8 +29,10 @@ view Page() {
       <Overview/>
       <MixPanel/>
       <PairsPanel/>
+      <EntriesPanel/>
       <Method/>
     </main>
     if dashboard.open_home_id is some(id) { <HomeSheet key={id} home={dashboard.homes[id]}/> }
+    <dialog.ConfirmDialog/>
   </div>
 }

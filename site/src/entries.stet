@@ -31,3 +31,5 @@ pub fn add(entry: Entry) {
 }
 
 pub fn remove(spot: Spot) { @saved.change(it => it.remove(spot)) }
+
+pub fn remove_all() { @saved.change(it => it = Ledger()) }

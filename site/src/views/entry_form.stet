@@ -33,6 +33,13 @@ pub view EntryForm(home_id: Size) {
 
   <form class="entry-form" aria-label="Add to its record" on.submit={submit()}>
     <h3>"Add to its record"</h3>
+    // The answer goes above the fields, since the button is at the very end of the sheet.
+    if @answer is some(:refused(reason)) { <p class="danger" role="alert">{reason}</p> }
+    <p class="muted" role="status">
+      if @answer is some(:taken(spot)) and entries.ledger.has(spot) {
+        "Added the {spot.kind.name} in {month_name(spot.month)}."
+      }
+    </p>
     <div class="fields">
       <label class="kind">
         "Entry"
@@ -53,18 +60,12 @@ pub view EntryForm(home_id: Size) {
         </select>
       </label>
       if @kind is not :renovation {
-        <label class="price">
+        <label>
           "Price"
           <input inputmode="numeric" autocomplete="off" value={edit @price}/>
         </label>
       }
       <button class="primary">"Add entry"</button>
     </div>
-    if @answer is some(:refused(reason)) { <p class="danger" role="alert">{reason}</p> }
-    <p class="muted" role="status">
-      if @answer is some(:taken(spot)) and entries.ledger.has(spot) {
-        "Added the {spot.kind.name} in {month_name(spot.month)}."
-      }
-    </p>
   </form>
 }

@@ -11,7 +11,7 @@ import ../rules/selection { Selection }
 import ../rules/valuation { Outlook, Valuation, value }
 import ./entry_form { EntryForm }
 import ./home_chart { HomeChart }
-import ./marks { Includes, Marks, entry_for_sale }
+import ./marks { Includes, Marks, RemoveButton, entry_for_sale }
 import ./storage_notice { StorageNotice }
 import ./tones { tone_of }
 import ./wording { dollars, movement, percent_change, thousands }
@@ -44,18 +44,24 @@ pub view HomeSheet(home: Home) {
         <Icon name={icons.x}/>
       </button>
     </header>
+    <div>
+      <p class="answer">
+        if @found is some(valuation) {
+          {answer(valuation.outlook())}
+        } else {
+          "It has no sale on record, so there's no price to go on."
+        }
+      </p>
+      <Includes selection={Selection { groups: [:neighborhood(home.neighborhood)] }}/>
+    </div>
     if @found is some(valuation) {
-      <p class="answer">{answer(valuation.outlook())}</p>
       <Worth valuation={valuation}/>
       <HomeChart home={home} valuation={valuation}/>
       <Neighbors home={home} valuation={valuation}/>
-    } else {
-      <p class="answer">"It has no sale on record, so there's no price to go on."</p>
     }
-    <Includes selection={Selection { groups: [:neighborhood(home.neighborhood)] }}/>
     <Record home={home}/>
-    <EntryForm home_id={home.id}/>
     <StorageNotice/>
+    <EntryForm home_id={home.id}/>
   </dialog.Sheet>
 }
 
@@ -119,8 +125,8 @@ fn describe(pair: Pair) -> Text {
 }
 
 view Record(home: Home) {
-  <ol class="record">
-    for i, event in events(home) key i {
+  <ol class="record" tabindex="-1">
+    for event in events(home) key (event.month, event.text) {
       <li>
         <time>{month_name(event.month)}</time>
         " "
@@ -130,6 +136,7 @@ view Record(home: Home) {
           " "
           <small>{event.note}</small>
         </div>
+        if event.entry is some(spot) { <RemoveButton spot={spot}/> }
       </li>
     }
   </ol>

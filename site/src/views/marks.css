@@ -1,2 +1,3 @@
 .marks { display: inline-flex; flex-wrap: wrap; gap: 0.2rem; justify-content: inherit; }
-.includes { font-size: 0.875rem; }
+.badge { white-space: normal; }
+.includes { margin-top: 0.2rem; font-size: 0.875rem; }

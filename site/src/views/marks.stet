@@ -1,7 +1,8 @@
-// Shows which figures come from entries.
+// Shows which figures come from entries, and lets one be removed.
+import icons { Icon }
 import ../dashboard
 import ../entries
-import ../rules/calendar { Month }
+import ../rules/calendar { Month, month_name }
 import ../rules/checking { included_in, needs_checking }
 import ../rules/ledger { Kind, Spot }
 import ../rules/selection { Selection }
@@ -44,4 +45,17 @@ pub view Includes(selection: Selection) {
       </strong>
     }
   </p>
+}
+
+pub view RemoveButton(spot: Spot) {
+  address = entries.records[spot.home_id].address
+
+  <button
+    class="ghost icon small"
+    title="Remove"
+    aria-label="Remove the {spot.kind.name} of {address} in {month_name(spot.month)}"
+    on.click={entries.remove(spot)}
+  >
+    <Icon name={icons.trash_2}/>
+  </button>
 }

@@ -1,0 +1,1 @@
+.unsaved { margin-block: 0.5rem; }
