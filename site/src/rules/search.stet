@@ -12,11 +12,15 @@ table spelled_out(word: Str) -> Str {
   else => word
 }
 
+fn words_of(typed: Str) -> List<Text> {
+  plain = typed.lower_ascii().replace(",", " ").replace(".", " ")
+  plain.words().list().map(word => Text(spelled_out(word)))
+}
+
 // Returns the ids of the first few homes whose addresses account for the most of the typed words.
 // So "5 Mill" finds Mill Lane, and not the rest of Millside.
 pub fn find_homes(homes: [Home], typed: Str) -> List<Size> {
-  plain = typed.lower_ascii().replace(",", " ").replace(".", " ")
-  words = plain.words().list().map(word => Text(spelled_out(word)))
+  words = words_of(typed)
   var found = List<Size>(), best = 0
   for home in homes {
     if found.size == most_listed and best == words.size { break }
@@ -36,4 +40,31 @@ fn words_in_address(home: Home, words: [Text]) -> Size? {
   if count == 0 { return none }
   place = " {home.neighborhood.label.lower_ascii()} alder bay"
   if words[count..].all(word => place.contains(" {word}")) { count } else { none }
+}
+
+// Finds a home by its whole address, where nobody is there to choose from a list.
+pub type Directory { by_first_word: Map<Text, List<Listing>> }
+
+// `place` has the words that may follow the address.
+data Listing { id: Size, address: List<Text>, place: List<Text> }
+
+pub fn Directory.new(homes: [Home]) -> Directory {
+  var by_first_word = Map<Text, List<Listing>>()
+  for home in homes {
+    (address, place) = (words_of(home.address), words_of("{home.neighborhood.label} Alder Bay"))
+    by_first_word.get_or_insert(address[0], []).push(Listing { id: home.id, address, place })
+  }
+
+  Directory { by_first_word }
+}
+
+pub fn Directory.find(self, typed: Str) -> Size? {
+  words = words_of(typed)
+  for listing in try @by_first_word.get(try words.first()) {
+    count = listing.address.size
+    if words.size < count or words[..count] != listing.address { continue }
+    if words[count..].all(word => listing.place.has(word)) { return listing.id }
+  }
+
+  none
 }

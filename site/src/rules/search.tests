@@ -91,3 +91,32 @@ test "a neighborhood or the town narrows part of an address, but isn't one by it
   expect find_homes(homes, "5 Ridge, Heights") == find_homes(homes, "5 Ridge Road")
   expect find_homes(homes, "Millside") == [] and find_homes(homes, "Alder Bay") == []
 }
+
+test "the directory finds every home by its whole address, however the search would take it" {
+  set_time_limit(120s)
+  homes = make_homes()
+  directory = Directory(homes)
+  for home in homes {
+    for address in [home.address, shortened(home.address), home.address.upper_ascii()] {
+      for ending in endings(home) { expect directory.find("{address}{ending}") == home.id }
+    }
+  }
+}
+
+test "the directory never guesses from part of an address, or from one in another place" {
+  homes = make_homes()
+  directory = Directory(homes)
+  for home in some_of(homes) {
+    for size in 0..home.address.size {
+      for ending in endings(home) {
+        expect directory.find("{home.address[..size]}{ending}") is none
+      }
+    }
+
+    expect directory.find(home.address.cut(' ').1 else "") is none
+    others = Neighborhood.all.filter(it => it != home.neighborhood).map(it => Text(it.label))
+    for ending in others + ["A", "2", "East"] {
+      expect directory.find("{home.address} {ending}") is none
+    }
+  }
+}
