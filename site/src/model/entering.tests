@@ -46,3 +46,22 @@ pub fn is_taken(note: Note, town: [Home], notes: [Note]) -> Bool {
   months = if note.kind == "sale" { history.sales.map(it => it.month) } else { history.renovations }
   not months.has(note.month)
 }
+
+// The town's own sales and renovations, as a file might repeat them.
+pub fn recorded_notes(town: [Home]) -> List<Note> {
+  town.flat_map(home => {
+    address = home.address
+    home.history.sales.map(it => Note { address, kind: "sale", month: it.month, price: it.price })
+      + home.history.renovations.map(month => Note { address, kind: "renovation", month })
+  })
+}
+
+pub fn file_of(notes: [Note]) -> Text {
+  var text = "address,entry,year,month,price\n"
+  for note in notes {
+    text.add("{note.address},{note.kind},{2019 + note.month / 12},{note.month % 12 + 1},")
+    text.add(if note.price == 0 { "\n" } else { "{note.price}\n" })
+  }
+
+  text
+}
