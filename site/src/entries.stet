@@ -1,7 +1,9 @@
 // The town's records, and the entries that this browser keeps beside them.
 import json
 import storage
+import ./rules/entry_file { read_lines }
 import ./rules/homes { Home }
+import ./rules/intake { Taken, take_lines }
 import ./rules/ledger { Entry, Ledger, Spot }
 import ./town/town
 
@@ -33,3 +35,9 @@ pub fn add(entry: Entry) {
 pub fn remove(spot: Spot) { @saved.change(it => it.remove(spot)) }
 
 pub fn remove_all() { @saved.change(it => it = Ledger()) }
+
+pub fn add_file(text: Str) -> Taken {
+  homes = @records
+  lines = read_lines(text, homes)
+  @saved.change(it => take_lines(edit it, homes, lines))
+}

@@ -1,6 +1,6 @@
 // Ways for the page tests to read the page. The figures that those tests expect can be worked out
 // again from the town's raw sales by model/figures.tests, which shares no arithmetic with the page.
-import test_tabs { BrowserTab, css, role }
+import test_tabs { BrowserTab, becomes_true, css, role }
 
 // One percentage in an element's style, such as its "top".
 pub fn style_percent(tab: BrowserTab, selector: Str, property: Str) -> F64 {
@@ -51,6 +51,14 @@ pub fn enter(tab: BrowserTab, kind: Str, month: Str, price: Str = "") {
   tab.type("Year", month[4..])
   if kind != "Renovation" { tab.type(role(:field, "Price"), price) }
   tab.click("Add entry")
+}
+
+// Returns what the page says of the file.
+pub fn open_file(tab: BrowserTab, contents: [u8]) -> List<Text> {
+  tab.add_file("entries.csv", "text/csv", contents)
+  tab.type("Open a file", "entries.csv")
+  expect becomes_true(10s, () => tab.count(css(".outcome p")) > 0)
+  tab.texts(css(".outcome :is(p, li)"))
 }
 
 pub fn choose_period(tab: BrowserTab, from: Str, to: Str) {

@@ -6,7 +6,9 @@ import ../dashboard
 import ../entries
 import ../rules/calendar { Month, month_name }
 import ../rules/checking { needs_checking }
+import ../rules/entry_file { header }
 import ../rules/ledger { Entry, Kind, Spot }
+import ./entry_files { FileButtons, FileOutcome, forget_outcome }
 import ./marks { CheckBadge, RemoveButton, recorded_price }
 import ./storage_notice { StorageNotice }
 import ./tones { tone_of }
@@ -21,7 +23,9 @@ action ask_to_remove_all() {
     accept: "Remove them all",
     is_destructive: true,
   )
-  if is_sure { entries.remove_all() }
+  if not is_sure { return }
+  entries.remove_all()
+  forget_outcome()
 }
 
 pub view EntriesPanel() {
@@ -31,15 +35,18 @@ pub view EntriesPanel() {
     <header>
       <h2>"Your entries"</h2>
       <div class="row">
+        <FileButtons/>
         <button class="small" disabled={count == 0} on.click={ask_to_remove_all()}>
           "Remove all"
         </button>
       </div>
     </header>
     <StorageNotice/>
+    <FileOutcome/>
     if count == 0 {
       <p class="muted">
-        "You have none yet. Look up a home to enter a sale, a renovation or a correction."
+        "You have none yet. Look up a home to enter a sale, a renovation or a correction, or open "
+        "a CSV file whose header is {header.join(", ")}."
       </p>
     } else {
       <EntriesTable/>

@@ -1,5 +1,6 @@
-// Why an entry is refused, in words.
-import ../rules/calendar { month_name }
+// Why an entry or a line of a file is refused, in words.
+import ../rules/calendar { first_year, last_year, month_name }
+import ../rules/entry_file { Fault, header }
 import ../rules/ledger { Refusal, highest_price, lowest_price, most_entries }
 import ../rules/typed_price { BadPrice }
 import ./wording { dollars }
@@ -19,5 +20,20 @@ pub fn explain_price(problem: BadPrice) -> Text {
     :missing => "It needs a price."
     :not_dollars => "A price has to be in whole dollars, such as $431,000."
     :out_of_range => "A price has to be from {dollars(lowest_price)} to {dollars(highest_price)}."
+  }
+}
+
+pub fn explain_fault(fault: Fault) -> Text {
+  match fault {
+    :not_csv(kind) => "The file can't be read from here on, since {kind.message()}."
+    :no_header => "The file has to begin with the header {header.join(",")}."
+    :extra_fields => "It has more than five fields. A field that has a comma needs quotes round it."
+    :unknown_address => "That isn't the whole address of any home."
+    :unknown_kind => "The entry has to be a sale, a renovation or a correction."
+    :unknown_month =>
+      "The year has to be from {first_year} to {last_year}, and the month from 1 to 12."
+    :priced_renovation => "A renovation can't have a price."
+    :bad_price(problem) => explain_price(problem)
+    :refused(refusal) => explain_refusal(refusal)
   }
 }
