@@ -135,6 +135,7 @@ main { display: grid; grid-template-columns: minmax(0, 1fr); gap: 1rem; }
 .gridline span {
   position: absolute;
   translate: 0 -50%;
+  white-space: nowrap;
   font-size: 0.75rem;
   color: var(--muted-foreground);
 }

@@ -4,6 +4,7 @@ import ./entries
 import ./rules/amendment { amend }
 import ./rules/bookmark { Bookmark, Parameters }
 import ./rules/calendar { Quarter }
+import ./rules/checking { included_in }
 import ./rules/comparison { compare }
 import ./rules/market { Market }
 import ./rules/mix
@@ -20,6 +21,7 @@ pub var open_home_id: Size? = none
 
 pub live homes = amend(entries.records, entries.ledger)
 pub live market = Market(@homes, @selection, @start)
+pub live included = included_in(@selection, @homes, entries.ledger)
 pub live facet = @chosen_facet else @selection.open_facet()
 pub live segments = mix.segments(@market, @homes, @facet)
 pub live period = @brush.shown()

@@ -1,6 +1,5 @@
 // Finds the entered prices that look like slips, and counts the entries behind a figure. `homes`
 // has the entries written in, and each home at the place that its id gives.
-import ./calendar { Month }
 import ./homes { History, Home, Price }
 import ./ledger { Ledger, Spot }
 import ./selection { Selection }
@@ -11,12 +10,11 @@ pub fn needs_checking(spot: Spot, homes: [Home]) -> Bool {
   spec sales = homes[spot.home_id].history.sales
 
   claim result
-    == (spot.kind is not :renovation
-      and any later in 1..sales.size {
-        (a, b) = (sales[later - 1], sales[later])
-        (a.month == spot.month or b.month == spot.month)
-          and (a.price > 2 * b.price or b.price > 2 * a.price)
-      })
+    == (spot.kind is not :renovation and any later in 1..sales.size {
+      (a, b) = (sales[later - 1], sales[later])
+      (a.month == spot.month or b.month == spot.month)
+        and (a.price > 2 * b.price or b.price > 2 * a.price)
+    })
 
   if spot.kind is :renovation { return false }
   history = homes[spot.home_id].history
@@ -36,10 +34,9 @@ pub fn included_in(selection: Selection, homes: [Home], ledger: Ledger) -> Inclu
 
   claim result.entries
     == ledger.entries().count(entry => selection.admits(homes[entry.spot.home_id]))
-  claim result.to_check
-    == ledger.entries().count(entry => {
-      selection.admits(homes[entry.spot.home_id]) and needs_checking(entry.spot, homes)
-    })
+  claim result.to_check == ledger.entries().count(entry => {
+    selection.admits(homes[entry.spot.home_id]) and needs_checking(entry.spot, homes)
+  })
 
   own = ledger.entries().filter(entry => selection.admits(homes[entry.spot.home_id]))
   Included { entries: own.size, to_check: own.count(entry => needs_checking(entry.spot, homes)) }

@@ -6,16 +6,19 @@ import ../rules/period { Period }
 import ./plot { Scale }
 
 const bins_per_tick = 8
+const log_bins = 64
 
 // Both ends of the period share these, so that their histograms can be compared.
 pub type Bins { pub readonly scale: Scale, count: Size, tallest: Size }
 
 pub fn Bins.new(segments: [Segment], period: Period) -> Bins {
   ends = [period.from, period.to].map(quarter => segments.flat_map(it => it.prices[quarter]))
-  scale = Scale.around(ends.flat_map(prices => prices.map(price => F64(price))), 20_000.0)
+  scale = Scale.fitting(ends.flat_map(prices => prices.map(price => F64(price))), 20_000.0)
+
+  count = if scale.is_log { log_bins } else { (scale.ticks.size - 1) * bins_per_tick }
 
   // The least height keeps a few sales from being drawn as towers.
-  var bins = Bins { scale, count: (scale.ticks().size - 1) * bins_per_tick, tallest: 12 }
+  var bins = Bins { scale, count, tallest: 12 }
   for prices in ends {
     var heights = List.filled(bins.count, Size(0))
     for price in prices { heights[bins.bin_of(price)] += 1 }
@@ -25,10 +28,11 @@ pub fn Bins.new(segments: [Segment], period: Period) -> Bins {
   bins
 }
 
-pub fn Bins.x_of(self, price: F64) -> F64 { 100.0 - @scale.y_of(price) }
+pub fn Bins.x_of(self, price: F64) -> F64 { @scale.along(price, 100.0) }
 
+// A log scale can end on a price, which then goes in the last bin.
 fn Bins.bin_of(self, price: Price) -> Int {
-  ((F64(price) - @scale.low) * F64(bins_per_tick) / @scale.step).floor().to_int_clamped()
+  min(@scale.along(F64(price), F64(@count)).floor().to_int_clamped(), @count - 1)
 }
 
 // Returns an SVG path for each segment, which has a brick for each of its sales in the quarter.

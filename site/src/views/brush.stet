@@ -2,7 +2,7 @@
 import ../dashboard
 import ../rules/calendar { Quarter, quarter_name }
 import ./plot { quarter_at, x_of }
-import ./wording { dollars }
+import ./wording { dollars, tenths }
 
 pub view BrushLayer() {
   var hovered: Quarter? = none
@@ -66,7 +66,7 @@ view Readout(quarter: Quarter) {
       </p>
       <p class="key index">
         if market.index.level(quarter) is some(level) {
-          "Index {level.to_fixed(1)}, with {market.pairs_at(quarter).with_noun("pair", "pairs")}"
+          "Index {tenths(level)}, with {market.pairs_at(quarter).with_noun("pair", "pairs")}"
         } else {
           "No index value"
         }

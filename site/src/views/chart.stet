@@ -5,12 +5,13 @@ import ../rules/market { Market }
 import ./brush { BrushLayer }
 import ./plot { Scale, band_between, column_width, line_through, x_of }
 import ./ribbon { Ribbon }
-import ./wording { thousands }
+import ./wording { brief }
 
 // Each list has an item for each quarter, with 100 for the starting quarter's level.
 data Series { medians: List<F64?>, levels: List<F64?>, ranges: List<(F64, F64)?>, scale: Scale }
 
-fn series_of(market: Market, base_price: F64) -> Series {
+// The records alone always get an even scale, even where a thin market's range is very wide.
+fn series_of(market: Market, base_price: F64, has_entries: Bool = false) -> Series {
   index = market.index
   medians = market.medians.map(median => median.map(price => 100.0 * F64(price) / base_price))
   levels = all_quarters.map(quarter => index.level(quarter))
@@ -19,12 +20,18 @@ fn series_of(market: Market, base_price: F64) -> Series {
   })
 
   bounds = ranges.filter_map(range => range).flat_map(((low, high)) => [low, high])
-  scale = Scale.around((medians + levels).filter_map(value => value) + bounds, 5.0)
+  values = (medians + levels).filter_map(value => value)
+  scale = if has_entries {
+    Scale.fitting(values, 5.0, bounds: bounds)
+  } else {
+    Scale.around(values + bounds, 5.0)
+  }
+
   Series { medians, levels, ranges, scale }
 }
 
 pub view Chart(base_price: F64) {
-  live series = series_of(dashboard.market, base_price)
+  live series = series_of(dashboard.market, base_price, has_entries: dashboard.included.entries > 0)
 
   <figure class="chart">
     <div class="brushable">
@@ -40,16 +47,19 @@ pub view Chart(base_price: F64) {
         "Mix of sales by {dashboard.facet.label.lower_ascii()} (darker is pricier)"
       </span>
       if @series.levels.has(none) { <span class="key hatched">"No index value"</span> }
+      <ScaleNote scale={@series.scale} ranges={@series.ranges}/>
     </figcaption>
   </figure>
 }
 
 view Plot(series: Series, base_price: F64) {
   <div class="plot" role="img" aria-label="The median price and the same-home index, by quarter">
-    for i, tick in series.scale.ticks() key i {
+    for i, tick in series.scale.ticks key i {
       <div class="gridline" class.base={tick == 100.0} style.top="{series.scale.y_of(tick)}%">
-        <span class="level">{tick.to_fixed(0)}</span>
-        <span class="price">{thousands(base_price * tick / 100.0)}</span>
+        <span class="level">
+          {if series.scale.is_log { brief(tick) } else { tick.to_fixed(0) }}
+        </span>
+        <span class="price">{series.scale.price_label(base_price * tick / 100.0)}</span>
       </div>
     }
     for quarter in all_quarters if series.levels[quarter] is none {
@@ -81,6 +91,16 @@ view Dots(name: Literal, values: [F64?], scale: Scale) {
       style.top="{scale.y_of(value)}%"
     ></i>
   }
+}
+
+pub view ScaleNote(scale: Scale, ranges: [(F64, F64)?] = []) {
+  if not scale.is_log { return }
+  <span class="scale-note muted">
+    "The figures are far apart, so this is a log scale."
+    if ranges.filter_map(it => it).any(((low, high)) => not scale.has(low) or not scale.has(high)) {
+      " The range goes off the chart."
+    }
+  </span>
 }
 
 pub view Years() {

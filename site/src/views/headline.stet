@@ -6,7 +6,7 @@ import ../rules/market { Market }
 import ../rules/period { Period }
 import ../rules/renovation { Renovation, renovation_behind }
 import ./marks { Includes }
-import ./wording { dollars, movement, percent_change, signed }
+import ./wording { dollars, movement, percent_change, signed, tenths }
 
 pub table explain(verdict: Verdict) -> Str {
   :no_sales      => "Nothing sold in one of those two quarters. Try another period, or more homes."
@@ -61,7 +61,7 @@ pub view Headline() {
       </span>
     </h2>
     <p class="verdict">{verdict_words(dashboard.market, comparison.period)}</p>
-    <Includes selection={dashboard.selection}/>
+    <Includes found={dashboard.included}/>
   </header>
   <Figures market={dashboard.market} comparison={comparison}/>
 }
@@ -69,7 +69,7 @@ pub view Headline() {
 view Figures(market: Market, comparison: Comparison) {
   (from, to) = (comparison.period.from, comparison.period.to)
   medians = [from, to].map(quarter => market.medians[quarter].map(it => dollars(it)) else "none")
-  levels = [from, to].map(quarter => market.index.level(quarter)?.to_fixed(1) else "none")
+  levels = [from, to].map(quarter => market.index.level(quarter).map(tenths) else "none")
 
   <dl class="figures">
     <div><dt>"Median price"</dt><dd>{medians.join(" → ")}</dd></div>

@@ -2,6 +2,7 @@
 import ../dashboard
 import ../rules/calendar { Quarter, quarter_name }
 import ./bricks { Bins }
+import ./chart { ScaleNote }
 import ./tones { tone_of }
 import ./wording { thousands }
 
@@ -12,11 +13,13 @@ pub view Histograms() {
     <Histogram bins={@bins} quarter={dashboard.period.from}/>
     <Histogram bins={@bins} quarter={dashboard.period.to}/>
     <div class="axis" aria-hidden="true">
-      for i, tick in @bins.scale.ticks() key i {
-        <span style.left="{@bins.x_of(tick)}%">{thousands(tick)}</span>
+      for i, tick in @bins.scale.ticks key i {
+        <span style.left="{@bins.x_of(tick)}%">{@bins.scale.price_label(tick)}</span>
       }
     </div>
-    <figcaption class="note">"Each brick is one sale."</figcaption>
+    <figcaption class="note">
+      "Each brick is one sale. " <ScaleNote scale={@bins.scale}/>
+    </figcaption>
   </figure>
 }
 

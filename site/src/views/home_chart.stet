@@ -3,9 +3,8 @@ import ../rules/calendar { Month, all_quarters, month_count }
 import ../rules/homes { Home }
 import ../rules/pairs { pairs_of }
 import ../rules/valuation { Valuation }
-import ./chart { Years }
+import ./chart { ScaleNote, Years }
 import ./plot { Scale, band_between, line_through }
-import ./wording { thousands }
 
 // Each list has an item for each quarter, in dollars.
 data Track { worths: List<F64?>, ranges: List<(F64, F64)?>, scale: Scale }
@@ -21,22 +20,36 @@ fn track_of(home: Home, valuation: Valuation) -> Track {
 
   bounds = ranges.filter_map(range => range).flat_map(((low, high)) => [low, high])
   prices = home.history.sales.map(sale => F64(sale.price))
-  scale = Scale.around(worths.filter_map(it => it) + bounds + prices, 10_000.0)
+  scale = Scale.fitting(worths.filter_map(it => it) + prices, 10_000.0, bounds: bounds)
   Track { worths, ranges, scale }
 }
 
 fn x_of_month(month: Month) -> F64 { 100.0 * (F64(month) + 0.5) / F64(month_count) }
 
+// On a phone, a renovation's label is this many months wide.
+const label_months = 28
+
+// The renovations that have room for a label.
+fn labeled(renovations: [Month]) -> List<Month> {
+  var found = List<Month>()
+  for month in renovations.sorted() {
+    if found.all(earlier => month - earlier >= label_months) { found.push(month) }
+  }
+
+  found
+}
+
 pub view HomeChart(home: Home, valuation: Valuation) {
   live track = track_of(home, valuation)
 
   scale = @track.scale
+  with_labels = labeled(home.history.renovations)
 
   <figure class="chart home-chart">
     <div class="plot" role="img" aria-label="This home's sales, and its neighborhood's index">
-      for i, tick in scale.ticks() key i {
+      for i, tick in scale.ticks key i {
         <div class="gridline" style.top="{scale.y_of(tick)}%">
-          <span class="level">{thousands(tick)}</span>
+          <span class="level">{scale.price_label(tick)}</span>
         </div>
       }
       <svg viewBox="0 0 100 100" preserveAspectRatio="none">
@@ -54,7 +67,9 @@ pub view HomeChart(home: Home, valuation: Valuation) {
         }
       </svg>
       for i, month in home.history.renovations key i {
-        <div class="renovation" style.left="{x_of_month(month)}%"><span>"Renovated"</span></div>
+        <div class="renovation" style.left="{x_of_month(month)}%">
+          if with_labels.has(month) { <span>"Renovated"</span> }
+        </div>
       }
       for i, sale in home.history.sales key i {
         <i
@@ -68,6 +83,7 @@ pub view HomeChart(home: Home, valuation: Valuation) {
     <figcaption class="legend">
       <span class="key sale">"Its sales"</span>
       <span class="key index">"Its last price, moved by the index"</span>
+      <ScaleNote scale={scale} ranges={@track.ranges}/>
     </figcaption>
   </figure>
 }

@@ -4,6 +4,7 @@ import widgets/dialog
 import ../dashboard
 import ../entries
 import ../rules/calendar { Month, last_quarter, month_name, quarter_name }
+import ../rules/checking { included_in }
 import ../rules/homes { Home }
 import ../rules/ledger { Spot }
 import ../rules/pairs { Pair, pairs_of }
@@ -28,6 +29,8 @@ table answer(outlook: Outlook) -> Str {
 
 pub view HomeSheet(home: Home) {
   live found = value(home, dashboard.homes)
+  live neighborhood = Selection { groups: [:neighborhood(home.neighborhood)] }
+  live included = included_in(@neighborhood, dashboard.homes, entries.ledger)
 
   <dialog.Sheet
     side={:right}
@@ -52,7 +55,7 @@ pub view HomeSheet(home: Home) {
           "It has no sale on record, so there's no price to go on."
         }
       </p>
-      <Includes selection={Selection { groups: [:neighborhood(home.neighborhood)] }}/>
+      <Includes found={@included}/>
     </div>
     if @found is some(valuation) {
       <Worth valuation={valuation}/>

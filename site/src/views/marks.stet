@@ -3,9 +3,8 @@ import icons { Icon }
 import ../dashboard
 import ../entries
 import ../rules/calendar { Month, month_name }
-import ../rules/checking { included_in, needs_checking }
+import ../rules/checking { Included, needs_checking }
 import ../rules/ledger { Kind, Spot }
-import ../rules/selection { Selection }
 import ./wording { dollars }
 
 // The entry that gave a sale its price, if one did.
@@ -32,16 +31,14 @@ pub view CheckBadge() {
   <span class="badge warning">"Check this price"</span>
 }
 
-pub view Includes(selection: Selection) {
-  live found = included_in(selection, dashboard.homes, entries.ledger)
-
-  if @found.entries == 0 { return }
+pub view Includes(found: Included) {
+  if found.entries == 0 { return }
   <p class="includes">
-    "Includes {@found.entries.with_commas()} of your entries."
-    if @found.to_check > 0 {
+    "Includes {found.entries.with_commas()} of your entries."
+    if found.to_check > 0 {
       " "
       <strong class="warning">
-        "{@found.to_check.with_noun("price needs", "prices need")} checking."
+        "{found.to_check.with_noun("price needs", "prices need")} checking."
       </strong>
     }
   </p>

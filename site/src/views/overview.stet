@@ -30,7 +30,7 @@ pub view Overview() {
       <div class="empty">
         <h2>"No home like that has sold"</h2>
         <p>"Choose more neighborhoods, sizes or property types."</p>
-        <Includes selection={dashboard.selection}/>
+        <Includes found={dashboard.included}/>
         <button on.click={dashboard.clear_selection()}>"Show all homes"</button>
       </div>
     }
