@@ -2,6 +2,7 @@
 // page tests come from here. README.md says how to print them.
 import ../rules/homes { Home, HomeSize, HomeType, Neighborhood, Sale }
 import ../town/town { make_homes }
+import ./entering { Note, is_doubtful, with_notes }
 import ./plain {
   Fit, Resale, middle, prices_of, quarters, reached_from, resales_of, unrenovated_prices_of,
 }
@@ -21,6 +22,7 @@ fn group_names(home: Home) -> List<Text> {
 // One view of the dashboard. `homes` has only the selected ones.
 pub type View {
   town: List<Home>,
+  notes: List<Note>,
   homes: List<Home>,
   resales: List<Resale>,
   fit: Fit,
@@ -30,9 +32,9 @@ pub type View {
 }
 
 // The query is as in the page's address, such as "homes=heights-condo&from=2022Q1&to=2023Q1".
-pub fn View.new(query: Str) -> View {
+pub fn View.new(query: Str, notes: [Note] = []) -> View {
   chosen = parameter(query, "homes").split('-').list()
-  town = make_homes()
+  town = with_notes(make_homes(), notes)
   var homes = town
   for i, groups in facets {
     if groups.any(((name, _)) => chosen.has(name)) {
@@ -43,7 +45,7 @@ pub fn View.new(query: Str) -> View {
   resales = resales_of(homes)
   start = quarter_in(query, "start") else 0
   (from, to) = (quarter_in(query, "from") else 27, quarter_in(query, "to") else 31)
-  View { town, homes, fit: Fit(resales, start), resales, start, from, to }
+  View { town, notes, homes, fit: Fit(resales, start), resales, start, from, to }
 }
 
 fn parameter(query: Str, name: Str) -> Text {
@@ -141,6 +143,21 @@ pub fn View.headline(self) -> List<Text> {
     @fit.growth(@from, @to).map(it => "The same homes {moved(it)}.")
       else "The index has no answer.",
   ]
+}
+
+pub fn View.includes(self) -> List<Text> {
+  own = @homes.flat_map(home => {
+    @notes.filter(note => note.address == home.address).map(note => is_doubtful(note, [home]))
+  })
+
+  if own.is_empty() { return [] }
+  checking = match own.count(it => it) {
+    0 => Text("")
+    1 => " 1 price needs checking."
+    count => " {count.with_commas()} prices need checking."
+  }
+
+  ["Includes {own.size.with_commas()} of your entries.{checking}"]
 }
 
 fn View.gap(self, from: Int, to: Int) -> F64? {
@@ -290,19 +307,28 @@ fn View.pair_row(self, resale: Resale, influence: F64?) -> Text {
 
   [
     "{home.address} {home.neighborhood.label} · {home.home_type.label} · {home.size.label}",
-    "{dollars(resale.bought.price)} {month_name(resale.bought.month)}",
-    "{dollars(resale.sold.price)} {month_name(resale.sold.month)}",
+    "{dollars(resale.bought.price)} {month_name(resale.bought.month)}{@marks(home, resale.bought)}",
+    "{dollars(resale.sold.price)} {month_name(resale.sold.month)}{@marks(home, resale.sold)}",
     change(resale.growth()),
     @fit.growth(resale.from, resale.to).map(change) else "none",
     influence.map(it => "{(100.0 * it).to_fixed(2)}%") else reason,
   ].join(" | ")
 }
 
+fn View.marks(self, home: Home, sale: Sale) -> Text {
+  note = @notes.first_where(
+    it => it.address == home.address and it.month == sale.month and it.kind != "renovation"
+  ) else return ""
+  recorded = make_homes()[home.id].history.sales.first_where(it => it.month == sale.month)
+  origin = recorded.map(it => " Corrected from {dollars(it.price)}") else " Entered"
+  if is_doubtful(note, [home]) { "{origin} Check this price" } else { origin }
+}
+
 // A home that has sold, and its neighborhood's index from the quarter of its last sale.
 pub type Lookup { home: Home, last: Sale, fit: Fit }
 
-pub fn Lookup.new(address: Str) -> Lookup {
-  town = make_homes()
+pub fn Lookup.new(address: Str, notes: [Note] = []) -> Lookup {
+  town = with_notes(make_homes(), notes)
   home = town.first_where(home => home.address == address) else panic("no such home")
   last = home.history.sales.last() else panic("it has never sold")
   neighbors = town.filter(other => other.neighborhood == home.neighborhood)

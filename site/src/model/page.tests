@@ -1,6 +1,9 @@
 // Compares the page with the plain model, in each view that the other page tests take figures from.
+import random
 import test_tabs { css, open_tab, role }
-import ../reading { path_levels, plotted, shapes, table_rows }
+import ../reading { open_file, open_home, path_levels, plotted, shapes, table_rows }
+import ../town/town { make_homes }
+import ./entering { Note, file_of, is_taken }
 import ./figures { Lookup, View }
 import ./plain { quarters }
 import ./writing { quarter_name }
@@ -95,4 +98,62 @@ test "a home's worth and its record are the model's" {
   expect tab.texts(css(".worth dd")) == model.worth()
   expect tab.has_text(css(".neighbors"), model.neighbors())
   expect tab.texts(css(".record li")) == model.record()
+}
+
+// One entry each for as many homes. One price in fifty is the lowest or the highest allowed.
+fn any_notes(count: Int) -> List<Note> {
+  var rng = random.new(14), homes = make_homes(), notes = List<Note>()
+  rng.shuffle(edit homes)
+  for home in homes[..count] {
+    loop {
+      kind = ["sale", "renovation", "correction"][rng.below(3)]
+      usual = (home.history.sales.first()?.price else 400_000) + 500 * rng.below(100)
+      price = if rng.chance(0.02) { [10_000, 10_000_000][rng.below(2)] } else { usual }
+      month = rng.below(96)
+      note = Note {
+        address: home.address,
+        kind,
+        month,
+        price: if kind == "renovation" { 0 } else { price },
+      }
+
+      if kind != "correction" and rng.chance(0.95) { continue }
+      if is_taken(note, [home], []) {
+        notes.push(note)
+        break
+      }
+    }
+  }
+
+  notes
+}
+
+test "with entries, up to the most that there can be, the page is the model's" {
+  set_time_limit(300s)
+  (count, query) = each(
+    (5000, ""),
+    (1000, "homes=wharf&from=2020Q1&to=2024Q1"),
+    (1000, "homes=heights-townhouse&start=2023Q1"),
+  )
+  notes = any_notes(count)
+  (tab, model) = (open_tab("/?{query}"), View(query, notes: notes))
+  expect open_file(tab, file_of(notes)) == ["Added {count.with_commas()} entries. Skipped 0."]
+  tab.reload()
+  expect tab.texts(css(".tally dd")) == model.tally()
+  expect tab.texts(css(".headline h2 span")) == model.headline()
+  expect tab.texts(css(".includes")) == model.includes()
+  expect tab.texts(css(".figures dd")) == model.figures()
+  expect tab.texts(css(".divergences button")) == model.divergences()
+  expect tab.texts(css(".gaps > *")) == model.gaps()
+  tab.click(css(".mix [role=tab]:nth-child(3)"))
+  expect table_rows(tab, ".shifts") == model.mix_rows(2)
+  expect tab.texts(css(".histogram > p")) == model.histograms()
+  expect tab.texts(css(".pairs [role=tab] b")) == model.pair_counts()
+  for shelf in 0..3 {
+    tab.click(css(".pairs [role=tab]:nth-child({shelf + 1})"))
+    expect table_rows(tab, ".pair-rows") == model.pair_rows(shelf)
+  }
+
+  open_home(tab, "20 Spindle Way")
+  expect tab.texts(css(".worth dd")) == Lookup("20 Spindle Way", notes: notes).worth()
 }
