@@ -31,17 +31,24 @@ spec fn has_entries(home_id: Size, ledger: Ledger) -> Bool {
 }
 
 // Whether this history has the home's recorded sales at their corrected prices, its recorded
-// renovations, what was entered for it, and nothing else.
+// renovations, what was entered for it, and nothing else. Each sale is there once.
 spec fn is_amended(history: History, home: Home, ledger: Ledger) -> Bool {
   (every sale: Sale {
     history.sales.has(sale) == (is_recorded(sale, home, ledger) or is_entered(sale, home, ledger))
   })
+    and (every month: Month {
+      sales_in(month, history.sales)
+        == sales_in(month, home.history.sales)
+          + Int(ledger.has(Spot { home_id: home.id, kind: :sale, month }))
+    })
     and every month: Month {
       history.renovations.has(month)
         == (home.history.renovations.has(month)
           or ledger.has(Spot { home_id: home.id, kind: :renovation, month }))
     }
 }
+
+spec fn sales_in(month: Month, sales: [Sale]) -> Int { sales.count(sale => sale.month == month) }
 
 spec fn is_recorded(sale: Sale, home: Home, ledger: Ledger) -> Bool {
   corrected = ledger.price_at(Spot { home_id: home.id, kind: :correction, month: sale.month })
@@ -65,6 +72,9 @@ fn history_of(home: Home, ledger: Ledger) -> History {
 
 fn corrected_sales(home: Home, ledger: Ledger) -> List<Sale> {
   claim every sale: Sale { result.has(sale) == is_recorded(sale, home, ledger) }
+  claim every month: Month {
+    sales_in(month, result) == sales_in(month, home.history.sales)
+  }
 
   home.history.sales.map(sale => {
     spot = Spot { home_id: home.id, kind: :correction, month: sale.month }
@@ -74,6 +84,9 @@ fn corrected_sales(home: Home, ledger: Ledger) -> List<Sale> {
 
 fn entered_sales(home: Home, ledger: Ledger) -> List<Sale> {
   claim every sale: Sale { result.has(sale) == is_entered(sale, home, ledger) }
+  claim every month: Month {
+    sales_in(month, result) == Int(ledger.has(Spot { home_id: home.id, kind: :sale, month }))
+  }
 
   months_with(:sale, home, ledger).map(month => {
     price = ledger.price_at(Spot { home_id: home.id, kind: :sale, month })
@@ -84,12 +97,12 @@ fn entered_sales(home: Home, ledger: Ledger) -> List<Sale> {
 // It goes through the calendar and not the ledger, so the order of the entries can't matter.
 fn months_with(kind: Kind, home: Home, ledger: Ledger) -> List<Month> {
   claim every month: Month {
-    result.has(month) == ledger.has(Spot { home_id: home.id, kind, month })
+    result.count_of(month) == Int(ledger.has(Spot { home_id: home.id, kind, month }))
   }
 
   claim result == all_months.filter(month => ledger.has(Spot { home_id: home.id, kind, month }))
 
-  prove every month: Month { all_months[month] == month }
+  prove every month: Month { all_months.count_of(month) == 1 }
   all_months.filter(month => ledger.has(Spot { home_id: home.id, kind, month }))
 }
 
@@ -121,4 +134,11 @@ proof fn histories_agree(home: Home, one: Ledger, other: Ledger) {
   prove months_with(:renovation, home, one) == months_with(:renovation, home, other)
   prove corrected_sales(home, one) == corrected_sales(home, other)
   prove entered_sales(home, one) == entered_sales(home, other)
+}
+
+// However it's entered, no sale is counted twice, and no home gets a second one in a month.
+pub proof fn no_month_has_two_sales(records: [Home], ledger: Ledger, id: Size, month: Month) {
+  require id < records.size and records[id].id == id and ledger.fits(records)
+  require sales_in(month, records[id].history.sales) <= 1
+  claim if amend(records, ledger) returns homes { sales_in(month, homes[id].history.sales) <= 1 }
 }

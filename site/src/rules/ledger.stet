@@ -97,3 +97,27 @@ spec fn is_allowed(home: Home, entry: Entry) -> Bool {
     :correction => not sold.is_empty() and entry.price != sold[0].price
   }
 }
+
+// Removing an entry leaves the ledger as if it had never been made, whatever was entered since.
+pub proof fn removing_undoes_adding(ledger: Ledger, records: [Home], entry: Entry, later: Entry) {
+  require entry.spot.home_id < records.size and later.spot.home_id < records.size
+  claim if with_entry(ledger, records, entry) returns once {
+    if with_entry(once, records, later) returns twice {
+      without(twice, entry.spot) == with_entry(ledger, records, later)
+    }
+  }
+}
+
+spec fn with_entry(ledger: Ledger, records: [Home], entry: Entry) -> Ledger fails Refusal {
+  require entry.spot.home_id < records.size
+
+  var changed = ledger
+  changed.add(records, entry)
+  changed
+}
+
+spec fn without(ledger: Ledger, spot: Spot) -> Ledger {
+  var changed = ledger
+  changed.remove(spot)
+  changed
+}

@@ -7,6 +7,12 @@ test "each home has its own address, and its place in the list as its id" {
   for i, home in homes { expect home.id == i }
 }
 
+test "no home has two sales on record in one month, so a correction can mean only one" {
+  for home in make_homes() {
+    expect Set.of(home.history.sales.map(sale => sale.month)).size == home.history.sales.size
+  }
+}
+
 // The sales are made up, so here the right answer is known. Some of the Wharf's quarters have only
 // about 25 pairs, and chance alone puts those 3% out, so it's held to its own ranges instead.
 test "each neighborhood's index finds the true prices, and its ranges are honest" {
