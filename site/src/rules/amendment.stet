@@ -117,12 +117,11 @@ pub proof fn only_the_entries_matter(records: [Home], one: Ledger, other: Ledger
   require have_same_entries(one, other)
   claim amend(records, one) == amend(records, other)
 
-  prove every home in records {
-    if history_of(home, one) returns history {
-      if history_of(home, other) returns same { history == same }
-    }
-  } by {
-    histories_agree(home, one, other)
+  spec homes = amend(records, one)
+  spec others = amend(records, other)
+  prove every place in 0..records.size { homes[place] == others[place] } by {
+    prove has_entries(records[place].id, one) == has_entries(records[place].id, other)
+    if has_entries(records[place].id, one) { histories_agree(records[place], one, other) }
   }
 }
 
