@@ -5,9 +5,10 @@ The median house price in Alder Bay jumped 17% in a year. Is any given house wor
 - **Click** neighborhoods, sizes and property types to rebuild both lines.
 - **Drag** across the chart, or pick a suggested period. The page says what moved, shows how the mix of homes shifted, and lists the pairs behind the estimate with the weight of each.
 - **Type an address,** such as "5 Ridge Rd, The Heights", or click one in the list, to see that home's record and its likely worth today.
+- **Enter what the records lack** on a home's sheet: a private sale, a renovation or a corrected price. "Your entries" lists them, downloads them as CSV and opens a colleague's file.
 - **Click The Wharf** to see a market that has no index until you move the starting quarter.
 
-The page's address keeps the selection, the period and the starting quarter, so a view can be sent on.
+The page's address keeps the selection, the period and the starting quarter, so a view can be sent on. Your entries stay in your browser, so send those as a file.
 
 It's written in Stet, whose pages are experimental, and has only been tried in Chromium. It has no server. Running it needs Node 22.15 or later.
 
@@ -57,10 +58,11 @@ And these are the rules for making them.
 - A refusal says why, keeps what was typed, and changes nothing. An entry never moves the selection, the period or the starting quarter.
 - A home's record and the lists of pairs mark each entry "Entered", or "Corrected" with the old price. The headline counts the entries of the selected homes, and a home's sheet those of its whole neighborhood.
 - An entered or corrected price is marked "Check this price" while it's more than double, or less than half, the home's sale price just before or just after it. Those may be entries too. It still counts.
-- Entries are kept in the browser, and its other tabs follow. The page's address doesn't carry them. If they can't be saved, or what was saved can't be read, the page says so.
+- Entries are kept in the browser, and its other tabs follow. The page's address doesn't carry them. If they can't be saved, or what was saved can't be read, the sheet and the panel say so. Ones that can't be saved still count until the page is reloaded.
+- A drawing goes over to a log scale, and says so, if one thing in it is over ten times another. The main chart does that only while the selected homes have entries. A range that's over ten times beyond the lines may then go off the chart. An index or a percentage of 100,000 or more is written as a spreadsheet would write it, such as 3.3e15. Renovations that are close together on a home's chart share one label.
 - A file is CSV in UTF-8, and begins with the header `address,entry,year,month,price`. Case, spaces round a field, blank lines and empty fields at the end of a line don't matter. A line of only commas is blank.
 - An address in a file has to be whole and in order. It may have the search's punctuation and short forms, and be followed by whole words of its own neighborhood and the town.
-- A line is skipped if it gives the same entry as one that's there or an earlier line, even a refused one, or the same sale or renovation as the records. A correction to the recorded price is refused, and not skipped. If any line is refused, the page gives the first ten, with their reasons and line numbers.
+- A line is skipped if it gives the same entry as one that's there or an earlier line, even a refused one, or the same sale or renovation as the records. A correction to the recorded price is refused, and not skipped. If any line is refused, the page gives the first ten, with their reasons and line numbers. It can't read past a quote that's never closed.
 
 ## What's proved
 
@@ -75,6 +77,10 @@ These hold for any sales, and not just this town's. Except where it says otherwi
 - **A period's verdict** is made from that period's median and index. It says that one is missing just when it is, and otherwise follows the thresholds above. It never calls the median a fair guide when the index is sure of a direction that the median didn't take. One that says the median exaggerated, understated, hid or reversed a move has figures that show it. That different homes were the cause is never checked.
 - **Renovation in a verdict.** The median without renovated homes has every other sale of the selected homes in its quarter, once, and no renovated one. Its change is quoted just when the verdict is a divergence and it's 2 points nearer, allowing for a float's rounding. An end is said to have only renovated sales just when it has and the verdict is a divergence.
 - **A home** is marked as renovated since just when work was recorded in or after the month of its last sale, and its figures are said to leave the work out just when that was in a later month. Its index has its whole neighborhood's pairs and no others, and starts at that sale. Unless it's so marked, sold in the last quarter or has no chain to that quarter, it's called worth more or less just when its whole range says so.
+- **An entry** is taken just when the home's record allows it, its month has no entry of that kind, and there are fewer than 5,000. It goes at the end of the list, and a refusal changes nothing. Removing one leaves the others and their order as they were. "Remove all" only follows a yes.
+- **The homes with entries** have their recorded sales at the corrected prices, their recorded renovations, what was entered for them, and nothing else. Each sale is there once, and no month gets a second. The same entries give the same homes, whatever their order and whatever was removed on the way. So all of the above holds with entries. That the page works every figure out from these homes is only tested.
+- **A price needs checking** just when it's over double or under half the sale next to it, and the counts of a selection's entries and of those prices are exact.
+- **A file's lines** are taken whole or not at all. If they're taken, each was an entry that's now in the list or was already on record, the counts of added and skipped are right, and no earlier entry has changed. Reading the lines from the file, and which ones are refused, are only tested.
 - **A drag** can't be begun by any button but the main one, or be taken over, moved or finished by another pointer. An abandoned drag leaves the period as it was. The chart is proved to pass on which button was pressed.
 
 The claims that read a range rest on an estimate lying within its own range, and on the median's growth being above zero. Both are checked on every call, and a figure that broke either would panic and not be shown.
@@ -84,6 +90,9 @@ The claims that read a range rest on an estimate lying within its own range, and
 - The index's numbers: the fit, its ranges and the pairs' weights. They're checked against cases worked by hand, the least-squares conditions, the town's true prices, and a plain model on random towns.
 - The mix's shares and typical prices, the suggested periods and starting quarter, the page's address, and which quarters a drag covers.
 - The search. Every home's full address is tried, with and without its neighborhood and the town, and has to list that home first.
+- Reading a typed price, an address in a file, and CSV. That a downloaded file gives back the same entries, and which lines are skipped or refused, are checked on random ledgers, the second against a plain model.
+- Keeping entries through a reload, in two tabs, and when storage is full or damaged. What was saved is checked against the rules each time that it's read. Two tabs that save within a few milliseconds of each other could lose one of the changes, since a browser has no lock on its storage.
+- The page with 5,000 entries, against the plain model, and its drawings with the highest and lowest prices.
 - That the claims' line between a move and none, 0.05%, is where the printed figures round to 0.0%.
 - Which verdict is chosen if the figures bear out two, and the sentence for each verdict and outlook. A test reads the verdict's sentence against the printed figures for every period, in the whole town and in each group. Another does the same for the sentence about the mix, and a third compares the sentence about renovation with the plain model's.
 - All that's drawn, the controls, and that the page otherwise passes the right things to the rules. The page tests read figures, lists and drawings back in Chromium or a simulated browser.
@@ -105,6 +114,6 @@ figures.tests has a method for each part of the page. A position on a chart foll
 
 ## The code
 
-In site/src, rules/ has the rules, with no vars or views, and town/ makes up the sales. dashboard.stet has the state, and views/ draws it. model/ is only for tests.
+In site/src, rules/ has the rules, with no vars or views, and town/ makes up the sales. entries.stet keeps the entries, dashboard.stet has the rest of the state, and views/ draws it. saved/ records the form that entries are kept in, so run `stet accept` after changing that. They name a home by its id, so the town's homes have to keep their order. model/ is only for tests.
 
-The page uses Stet's look, data tables, tabs, combobox, dialog and icons. It leaves out two parts that might have fitted. The range slider announces a bare number where a quarter's name is needed, and lets its two ends meet, so the keyboard picks a period with two selects. Tooltips belong to an element, whereas the chart's readout follows the pointer from quarter to quarter.
+The page uses Stet's look, data tables, tabs, combobox, dialog, file button and icons. It leaves out three parts that might have fitted. The range slider announces a bare number where a quarter's name is needed, and lets its two ends meet, so the keyboard picks a period with two selects. Tooltips belong to an element, whereas the chart's readout follows the pointer from quarter to quarter. Toasts go away by themselves, whereas a refusal has to stay beside what was typed, or be read against a file line by line.
