@@ -6,6 +6,7 @@ The median house price in Alder Bay jumped 17% in a year. Is any given house wor
 - **Drag** across the chart, or pick a suggested period. The page says what moved, shows how the mix of homes shifted, and lists the pairs behind the estimate with the weight of each.
 - **Type an address,** such as "5 Ridge Rd, The Heights", or click one in the list, to see that home's record and its likely worth today.
 - **Enter what the records lack** on a home's sheet: a private sale, a renovation or a corrected price. "Your entries" lists them, downloads them as CSV and opens a colleague's file.
+- **Set aside a sale that wasn't at market,** such as one between relatives. It stays on the home's record, and the figures are worked out without it.
 - **Click The Wharf** to see a market that has no index until you move the starting quarter.
 
 The page's address keeps the selection, the period and the starting quarter, so a view can be sent on. Your entries stay in your browser, so send those as a file.
@@ -16,6 +17,10 @@ It's written in Stet, whose pages are experimental, and has only been tried in C
     stet test
     stet prove
     stet release        # writes the site to site/dist
+
+## A question for the owner
+
+**Should the sales on either side of one that's set aside form a pair?** The figures are to be worked out without that sale, which could mean that they do. But it did happen, so they aren't consecutive, and the brief says that only consecutive sales form a pair. The page keeps the brief's rule. So setting aside a sale between two others takes away both of its pairs, and makes no new one. To pair them, rule 1 would have to say "consecutive market sales".
 
 ## The rules
 
@@ -43,21 +48,26 @@ Where the brief is silent, the page decides as follows.
 
 ### Your entries
 
-On a home's sheet you can enter a sale, a renovation, or a correction, which is a different price for a sale in the town's records. **The homes and the calendar are fixed:** you can't add a home, or use a month before Jan 2019 or after Dec 2026.
+On a home's sheet you can enter a sale, a renovation, a correction or a "Set aside". A correction is a different price for a sale in the town's records, and a "Set aside" says that one of those wasn't at market. **The homes and the calendar are fixed:** you can't add a home, or use a month before Jan 2019 or after Dec 2026.
 
 These always hold.
 
 - Every figure is what it would be if the records had always had the entries, in whatever order they were made. So the three rules above hold with them.
 - Removing an entry leaves every figure as if it had never been made.
+- No figure depends on the price of a sale that's set aside.
 - A file is taken whole or not at all. A downloaded file, opened where there are no entries, gives just the same entries.
+- Entries that an earlier version of the page saved or downloaded still open, and give the same figures.
 
 And these are the rules for making them.
 
-- A price is whole dollars, from $10,000 to $10,000,000, with or without "$" and commas. Commas have to be in the right places, since "43100,50" isn't $4,310,050, and cents are refused even if they're ".00".
+- A price is whole dollars, from $10,000 to $10,000,000, with or without "$" and commas. Commas have to be in the right places, since "43100,50" isn't $4,310,050. It may end in ".00", but other cents are refused.
 - Counting the records, a home can't get a second sale, a second renovation or a second correction in one month. An entered sale can't be corrected. To change an entry, remove it and make it again. There can be 5,000 in all.
+- A "Set aside" has a month and no price, and is `set aside` in a file. It's refused if the records have no sale then, or that sale is already set aside. An entered sale is removed instead. A sale can be both corrected and set aside, in either order, and its month still can't get another sale.
 - A refusal says why, keeps what was typed, and changes nothing. An entry never moves the selection, the period or the starting quarter.
 - A home's record and the lists of pairs mark each entry "Entered", or "Corrected" with the old price. The headline counts the entries of the selected homes, and a home's sheet those of its whole neighborhood.
 - An entered or corrected price is marked "Check this price" while it's more than double, or less than half, the home's sale price just before or just after it. Those may be entries too. It still counts.
+- A sale that's set aside stays on the home's record with its price, marked "Set aside". It's left out of the medians, the mix, the index, the drawings, the lists of pairs and the counts of sales and pairs, and the sentences about those don't count it as a sale. No pair reaches across it. "Check this price" never marks it, and looks past it to the next sale that isn't set aside.
+- A home's worth, and whether it's been renovated since, go by its latest sale that isn't set aside. If a later one is, the sheet says so, and calls the one that it goes by the "last market sale". If all of them are, it says that there's no market sale to go on.
 - Entries are kept in the browser, and its other tabs follow. The page's address doesn't carry them. If they can't be saved, or what was saved can't be read, the sheet and the panel say so. Ones that can't be saved still count until the page is reloaded.
 - A drawing goes over to a log scale, and says so, if one thing in it is over ten times another. The main chart does that only while the selected homes have entries. A range that's over ten times beyond the lines may then go off the chart. An index or a percentage of 100,000 or more is written as a spreadsheet would write it, such as 3.3e15. Renovations that are close together on a home's chart share one label.
 - A file is CSV in UTF-8, and begins with the header `address,entry,year,month,price`. Case, spaces round a field, blank lines and empty fields at the end of a line don't matter. A line of only commas is blank.
