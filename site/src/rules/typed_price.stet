@@ -7,7 +7,8 @@ pub type BadPrice = missing | not_dollars | out_of_range
 pub fn read_price(typed: Str) -> EnteredPrice {
   text = unicode.trim(typed)
   if text.is_empty() { fail BadPrice.missing }
-  groups = (text.strip_prefix("$") else text).trim().split(',').list()
+  amount = (text.strip_prefix("$") else text).trim()
+  groups = (amount.strip_suffix(".00") else amount).split(',').list()
   if not groups.all(group => not group.is_empty() and group.bytes.all(it => it.is_digit())) {
     fail BadPrice.not_dollars
   }

@@ -21,6 +21,12 @@ test "a home's first sale gives it a worth, and makes no pair" {
   expect tab.is_visible("Added the sale in Mar 2021.") and tab.value("Price") == ""
 }
 
+test "a price may be typed as a spreadsheet shows it" {
+  tab = sheet_of("8 Weaver Row")
+  enter(tab, "Sale", "Mar 2021", price: "$268,000.00")
+  expect tab.texts(css(".record strong")) == ["Sold for $268,000"]
+}
+
 test "a sale between two others makes two pairs of one" {
   tab = sheet_of("20 Spindle Way")
   enter(tab, "Sale", "Jun 2020", price: "300000")
