@@ -125,7 +125,8 @@ view Cell(row: EntryRow, field: Str) {
     }
     "entry" => "{row.entry}"
     "price" => {
-      "{row.price}"
+      // As bare text, this would leave the badge first in its cell, and the table pulls that left.
+      <span class="price">{row.price}</span>
       if row.kind is :correction { " " <small>"was {recorded_price(row.spot())}"</small> }
       if not row.warning.is_empty() { " " <CheckBadge/> }
     }

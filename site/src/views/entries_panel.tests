@@ -96,3 +96,15 @@ test "the panel, the marks and the sheet fit a phone" {
   tab.click(css(".entries .link", text: "19 Weaver Row"))
   expect [".home", ".record", ".fields"].filter(it => tab.overflows_horizontally(css(it))) == []
 }
+
+test "the mark on a price to check stands clear of it" {
+  tab = open_tab("/")
+  open_home(tab, "20 Spindle Way")
+  enter(tab, "Sale", "Jun 2025", price: "$10,000,000")
+  tab.click("Close")
+  for width in [390, 1008, 1280] {
+    tab.resize(width, 800)
+    price = tab.bounding_box(css(".entry-rows .price"))
+    expect tab.bounding_box(css(".entry-rows .badge")).x >= price.x + price.width + 3.0
+  }
+}
