@@ -1,6 +1,6 @@
 import json
 import test_tabs { css, open_tab }
-import ./reading { enter, open_home, tally }
+import ./reading { enter, open_file, open_home, tally }
 
 with test_tabs
 
@@ -74,4 +74,23 @@ test "saved entries that break the rules aren't counted, and the page says so" {
     open_home(tab, "8 Weaver Row")
     expect tally(tab).starts_with("5,070 9,122 ") and tab.has_text(css(".home"), "couldn't be read")
   }
+}
+
+// The page wrote these, and showed the figures below, before a sale could be set aside.
+const old_saved = `{"prices":[[{"home_id":518,"kind":"sale","month":77},440000],[{"home_id":511,"kind":"correction","month":95},34450],[{"home_id":432,"kind":"renovation","month":63},null]]}`
+const old_download = "address,entry,year,month,price\r\n20 Spindle Way,sale,2025,6,440000\r\n19 Weaver Row,correction,2026,12,34450\r\n3 Dye Street,renovation,2024,4,\r\n"
+
+test "entries that an earlier version saved or downloaded give the same figures" {
+  tab = open_tab("/?homes=millside")
+  if each(true, false) {
+    tab.store(:unsent, "entries", old_saved)
+    tab.reload()
+  } else {
+    expect open_file(tab, old_download) == ["Added 3 entries. Skipped 0."]
+  }
+
+  expect tally(tab) == "1,100 1,973 1,018 936 75 7 0"
+  expect tab.texts(css(".figures dd"))
+    == ["$339,000 → $360,000", "138.6 → 134.6", "−6.4% to +0.8%", "+9.1 points"]
+  expect tab.texts(css(".includes")) == ["Includes 3 of your entries. 1 price needs checking."]
 }
