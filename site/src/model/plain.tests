@@ -11,9 +11,12 @@ pub fn Resale.growth(self) -> F64 { F64(@sold.price) / F64(@bought.price) }
 pub fn resales_of(homes: [Home]) -> List<Resale> {
   var resales = List<Resale>()
   for home in homes {
+    // A sale that's set aside takes its turn like any other, but has no price to pair.
+    turns = home.history.sales.map(sale => (sale.month, some(sale)))
+      + home.history.set_aside.map(month => (month, none))
     var previous: Sale? = none
-    for sold in home.history.sales {
-      if previous is some(bought) {
+    for (_, next) in turns.sorted_by(turn => turn.0) {
+      if previous is some(bought) and next is some(sold) {
         resales.push(Resale {
           home_id: home.id,
           bought,
@@ -24,7 +27,7 @@ pub fn resales_of(homes: [Home]) -> List<Resale> {
         })
       }
 
-      previous = sold
+      previous = next
     }
   }
 

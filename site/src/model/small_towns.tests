@@ -29,6 +29,7 @@ fn any_town(edit rng: Rng) -> List<Home> {
       Sale { month: any_month(edit rng), price: Price(100 + rng.below(100)) }
     })
 
+    set_aside = List.filled_by(rng.below(4) / 3, _ => any_month(edit rng))
     Home {
       id,
       address: "{id} Test Street",
@@ -38,6 +39,7 @@ fn any_town(edit rng: Rng) -> List<Home> {
       history: History(
         sales,
         List.filled_by(rng.below(4) / 2 + rng.below(6) / 5, _ => any_month(edit rng)),
+        set_aside: set_aside.filter(month => sales.all(sale => sale.month != month)),
       ),
     }
   })

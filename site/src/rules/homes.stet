@@ -30,17 +30,23 @@ pub data Sale { month: Month, price: Price }
 
 pub fn Sale.quarter(self) -> Quarter { quarter_of(@month) }
 
-// One home's sales, oldest first, and the months in which a renovation was recorded.
-pub type History { pub readonly sales: List<Sale>, pub readonly renovations: List<Month> }
+// One home's sales, oldest first, and the months in which a renovation was recorded. A sale that's
+// set aside isn't among `sales`. Only its month is kept, so no figure can depend on its price.
+pub type History {
+  pub readonly sales: List<Sale>,
+  pub readonly renovations: List<Month>,
+  pub readonly set_aside: List<Month>,
+}
   claim every later in 0..@sales.size {
     every earlier in 0..later { @sales[earlier].month <= @sales[later].month }
   }
 
 // The sales may come in any order. Two in the same month keep the order that they came in.
-pub fn History.new(sales: [Sale], renovations: [Month]) -> History {
+pub fn History.new(sales: [Sale], renovations: [Month], set_aside: [Month] = []) -> History {
   claim is_permutation(result.sales, sales) and result.renovations == renovations
+  claim result.set_aside == set_aside
 
-  History { sales: sales.sorted_by(sale => sale.month), renovations }
+  History { sales: sales.sorted_by(sale => sale.month), renovations, set_aside }
 }
 
 pub fn History.sale_in(self, month: Month) -> Sale? {

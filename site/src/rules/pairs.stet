@@ -1,6 +1,7 @@
-// Pairs each sale of a home with that home's next sale.
+// Pairs each sale of a home with that home's next sale. One that's set aside is in no pair. But it
+// did happen, so the sales on either side of it aren't consecutive, and make no pair either.
 import ./calendar { Month, Quarter }
-import ./homes { Home, Sale }
+import ./homes { History, Home, Sale }
 
 // Only this file can make a Pair, so there's no other way for two sales to reach the index.
 pub type Pair {
@@ -35,15 +36,17 @@ fn is_renovated_between(renovations: [Month], bought: Sale, sold: Sale) -> Bool 
 pub fn pairs_of(home: Home) -> List<Pair> {
   spec sales = home.history.sales
 
-  // There's one pair for each sale but the last, and it ends at the sale that came next.
-  claim result.size == max(sales.size - 1, 0)
-  claim every i, pair in result {
-    pair.home_id == home.id and pair.bought == sales[i] and pair.sold == sales[i + 1]
-  }
+  // There's one pair for each sale and the one that came next, unless that one is set aside.
+  claim result.map(pair => (pair.bought, pair.sold)) == consecutive(home.history, sales.size)
+  claim every pair in result { pair.home_id == home.id }
 
-  // No pair skips over a sale.
+  // No pair skips over a sale, even one that's set aside.
   claim every pair in result {
     every sale in sales { not (pair.bought.month < sale.month < pair.sold.month) }
+  }
+
+  claim every pair in result {
+    every month in home.history.set_aside { not (pair.bought.month < month < pair.sold.month) }
   }
 
   // A pair is marked if a renovation falls within it, and never otherwise.
@@ -56,9 +59,19 @@ pub fn pairs_of(home: Home) -> List<Pair> {
   var pairs = List<Pair>()
   for i in 1..home.history.sales.size {
     (bought, sold) = (home.history.sales[i - 1], home.history.sales[i])
+    if home.history.set_aside.any(month => bought.month < month < sold.month) { continue }
     is_renovated = is_renovated_between(home.history.renovations, bought, sold)
     pairs.push(Pair { home_id: home.id, bought, sold, is_renovated })
   }
 
   pairs
+}
+
+// The neighbors among the first `count` sales that have no sale set aside between them.
+spec fn consecutive(history: History, count: Int) -> [(Sale, Sale)] {
+  require count <= history.sales.size
+
+  range_list(1, count)
+    .map(later => (history.sales[later - 1], history.sales[later]))
+    .filter(((a, b)) => history.set_aside.all(month => month <= a.month or b.month <= month))
 }

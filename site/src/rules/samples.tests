@@ -5,14 +5,14 @@ import ./ledger { EnteredPrice, Entry, Ledger, Spot }
 import ./pairs { Pair, pairs_of }
 
 // Each sale is a month and a price.
-pub fn home_with(sales: [(Month, Price)], renovations: [Month] = []) -> Home {
+pub fn home_with(sales: [(Month, Price)], renovations: [Month] = [], set_aside: [Month] = []) -> Home {
   Home {
     id: 0,
     address: "1 Test Street",
     neighborhood: :millside,
     size: :medium,
     home_type: :detached,
-    history: History(sales.map(((month, price)) => Sale { month, price }), renovations),
+    history: History(sales.map(((month, price)) => Sale { month, price }), renovations, set_aside: set_aside),
   }
 }
 
