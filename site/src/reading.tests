@@ -49,7 +49,7 @@ pub fn enter(tab: BrowserTab, kind: Str, month: Str, price: Str = "") {
   tab.type(role(:field, "Entry"), kind)
   tab.type(role(:field, "Month"), month[..3])
   tab.type("Year", month[4..])
-  if kind != "Renovation" { tab.type(role(:field, "Price"), price) }
+  if kind is "Sale" | "Correction" { tab.type(role(:field, "Price"), price) }
   tab.click("Add entry")
 }
 

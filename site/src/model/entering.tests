@@ -1,8 +1,9 @@
-// A slow, plain model of entries, written from their ticket. It edits the records as each entry is
+// A slow, plain model of entries, written from their tickets. It edits the records as each entry is
 // made, as a clerk would.
 import ../rules/homes { History, Home, Price, Sale }
 
-// `kind` is "sale", "renovation" or "correction", and a renovation's price is 0.
+// `kind` is "sale", "renovation", "correction" or "set aside". The second and last have a price
+// of 0.
 pub data Note { address: Text, kind: Text, month: Int, price: Int = 0 }
 
 pub fn month_of(year: Int, month: Int) -> Int { (year - 2019) * 12 + month - 1 }
@@ -10,24 +11,29 @@ pub fn month_of(year: Int, month: Int) -> Int { (year - 2019) * 12 + month - 1 }
 pub fn with_notes(town: [Home], notes: [Note]) -> List<Home> {
   town.map(home => {
     var sales = home.history.sales, renovations = home.history.renovations
+    var aside = home.history.set_aside
     for note in notes.filter(note => note.address == home.address) {
       if note.kind == "renovation" {
         renovations.push(note.month)
         continue
       }
 
-      if note.kind == "correction" { sales.retain(sale => sale.month != note.month) }
+      if note.kind != "sale" { sales.retain(sale => sale.month != note.month) }
+      if note.kind == "set aside" { aside.push(note.month) }
+      if aside.has(note.month) { continue }
       sales.push(Sale { month: note.month, price: Price(note.price) })
     }
 
-    Home { ..home, history: History(sales, renovations) }
+    Home { ..home, history: History(sales, renovations, set_aside: aside.sorted()) }
   })
 }
 
 // `town` has the notes written in.
 pub fn is_doubtful(note: Note, town: [Home]) -> Bool {
   if note.kind == "renovation" { return false }
-  sales = town.filter(home => home.address == note.address)[0].history.sales
+  history = town.filter(home => home.address == note.address)[0].history
+  if history.set_aside.has(note.month) { return false }
+  sales = history.sales
   before = sales.filter(sale => sale.month < note.month).max_by(sale => sale.month)
   after = sales.filter(sale => sale.month > note.month).min_by(sale => sale.month)
   [before, after].filter_map(sale => sale?.price).any(price => {
@@ -37,13 +43,18 @@ pub fn is_doubtful(note: Note, town: [Home]) -> Bool {
 
 pub fn is_taken(note: Note, town: [Home], notes: [Note]) -> Bool {
   home = town.first_where(home => home.address == note.address) else return false
-  if note.kind == "correction" {
+  if note.kind is "correction" | "set aside" {
     return home.history.sales.any(sale => sale.month == note.month and sale.price != note.price)
       and not notes.any(it => Note { ..it, price: note.price } == note)
   }
 
   history = with_notes([home], notes)[0].history
-  months = if note.kind == "sale" { history.sales.map(it => it.month) } else { history.renovations }
+  months = if note.kind == "sale" {
+    history.sales.map(it => it.month) + history.set_aside
+  } else {
+    history.renovations
+  }
+
   not months.has(note.month)
 }
 

@@ -27,21 +27,32 @@ fn any_street(edit rng: Rng) -> List<Home> {
 }
 
 fn any_entry(edit rng: Rng) -> Entry {
-  kind = Kind.all[rng.below(3)]
+  kind = Kind.all[rng.below(4)]
   Entry {
     spot: Spot { home_id: rng.below(3), kind, month: months[rng.below(months.size)] },
-    price: if kind is :renovation { none } else { any_price(edit rng) },
+    price: if kind is :renovation | :set_aside { none } else { any_price(edit rng) },
   }
 }
 
 fn note_of(entry: Entry) -> Note {
   Spot { home_id, kind, month } = entry.spot
-  Note { address: "{home_id} Test Street", kind: kind.name, month, price: entry.price else 0 }
+  Note {
+    address: "{home_id} Test Street",
+    kind: kind.label.lower_ascii(),
+    month,
+    price: entry.price else 0,
+  }
 }
 
 // The order of a home's renovations means nothing.
 fn histories(homes: [Home]) -> List<History> {
-  homes.map(home => History(home.history.sales, home.history.renovations.sorted()))
+  homes.map(
+    home => History(
+      home.history.sales,
+      home.history.renovations.sorted(),
+      set_aside: home.history.set_aside,
+    )
+  )
 }
 
 test "entries are taken, counted, doubted and removed as the model's are, in any order" (

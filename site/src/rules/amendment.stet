@@ -1,5 +1,5 @@
 // Writes the entries into the records. Every figure is worked out from the homes that this gives,
-// in which an entry looks like any other record.
+// in which an entry looks like any other record, and a sale that's set aside has no price.
 import ./calendar { Month, all_months }
 import ./homes { History, Home, Sale }
 import ./ledger { Kind, Ledger, Spot }
@@ -31,15 +31,23 @@ spec fn has_entries(home_id: Size, ledger: Ledger) -> Bool {
 }
 
 // Whether this history has the home's recorded sales at their corrected prices, its recorded
-// renovations, what was entered for it, and nothing else. Each sale is there once.
+// renovations, what was entered for it, and nothing else. Each sale is there once, and one that's
+// set aside is there only as a month.
 spec fn is_amended(history: History, home: Home, ledger: Ledger) -> Bool {
   (every sale: Sale {
-    history.sales.has(sale) == (is_recorded(sale, home, ledger) or is_entered(sale, home, ledger))
+    history.sales.has(sale)
+      == ((is_recorded(sale, home, ledger) and not is_set_aside(sale.month, home, ledger))
+        or is_entered(sale, home, ledger))
   })
     and (every month: Month {
       sales_in(month, history.sales)
-        == sales_in(month, home.history.sales)
+        == (if is_set_aside(month, home, ledger) { 0 } else { sales_in(month, home.history.sales) })
           + Int(ledger.has(Spot { home_id: home.id, kind: :sale, month }))
+    })
+    and (every month: Month {
+      history.set_aside.has(month)
+        == (home.history.set_aside.has(month)
+          or (is_set_aside(month, home, ledger) and sales_in(month, home.history.sales) > 0))
     })
     and every month: Month {
       history.renovations.has(month)
@@ -57,6 +65,10 @@ spec fn is_recorded(sale: Sale, home: Home, ledger: Ledger) -> Bool {
   }
 }
 
+spec fn is_set_aside(month: Month, home: Home, ledger: Ledger) -> Bool {
+  ledger.has(Spot { home_id: home.id, kind: :set_aside, month })
+}
+
 spec fn is_entered(sale: Sale, home: Home, ledger: Ledger) -> Bool {
   ledger.price_at(Spot { home_id: home.id, kind: :sale, month: sale.month }) == sale.price
 }
@@ -65,9 +77,25 @@ fn history_of(home: Home, ledger: Ledger) -> History {
   claim is_amended(result, home, ledger)
 
   History(
-    corrected_sales(home, ledger) + entered_sales(home, ledger),
+    market_sales(home, ledger) + entered_sales(home, ledger),
     home.history.renovations + months_with(:renovation, home, ledger),
+    set_aside: home.history.set_aside + set_aside_sales(home, ledger).map(sale => sale.month),
   )
+}
+
+fn market_sales(home: Home, ledger: Ledger) -> List<Sale> {
+  corrected_sales(home, ledger)
+    .filter(sale => not ledger.has(Spot { home_id: home.id, kind: :set_aside, month: sale.month }))
+}
+
+// `home` is as the town's records have it. These prices are only for its sheet's record to show.
+pub fn set_aside_sales(home: Home, ledger: Ledger) -> List<Sale> {
+  claim every sale: Sale {
+    result.has(sale) == (is_recorded(sale, home, ledger) and is_set_aside(sale.month, home, ledger))
+  }
+
+  corrected_sales(home, ledger)
+    .filter(sale => ledger.has(Spot { home_id: home.id, kind: :set_aside, month: sale.month }))
 }
 
 fn corrected_sales(home: Home, ledger: Ledger) -> List<Sale> {

@@ -5,18 +5,19 @@ import ./ledger { Ledger, Spot }
 import ./selection { Selection }
 
 // Whether the entry there is a price that's out of line with the sale just before or after it.
+// Sales that are set aside aren't in `sales`, so they're neither marked nor compared with.
 pub fn needs_checking(spot: Spot, homes: [Home]) -> Bool {
   require spot.home_id < homes.size
   spec sales = homes[spot.home_id].history.sales
 
   claim result
-    == (spot.kind is not :renovation and any later in 1..sales.size {
+    == (spot.kind is :sale | :correction and any later in 1..sales.size {
       (a, b) = (sales[later - 1], sales[later])
       (a.month == spot.month or b.month == spot.month)
         and (a.price > 2 * b.price or b.price > 2 * a.price)
     })
 
-  if spot.kind is :renovation { return false }
+  if not spot.kind.has_price { return false }
   history = homes[spot.home_id].history
   for later in 1..history.sales.size {
     (a, b) = (history.sales[later - 1], history.sales[later])

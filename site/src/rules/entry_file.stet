@@ -17,7 +17,7 @@ pub type Fault =
   | unknown_address
   | unknown_kind
   | unknown_month
-  | priced_renovation
+  | unwanted_price(Kind)
   | bad_price(BadPrice)
   | refused(Refusal)
 
@@ -26,6 +26,8 @@ pub type Reading = entry(Entry) | unreadable(Fault)
 // `number` counts from 1, and counts the header and blank lines too.
 pub data Line { number: Size, reading: Reading }
 
+fn word_for(kind: Kind) -> Text { kind.name.replace("_", " ") }
+
 pub fn write_file(ledger: Ledger, records: [Home]) -> Text {
   var writer = csv.Writer.for_people(',')
   writer.write_row(header)
@@ -33,7 +35,13 @@ pub fn write_file(ledger: Ledger, records: [Home]) -> Text {
     Spot { home_id, kind, month } = entry.spot
     price = entry.price.map(price => Text("{price}")) else ""
     year = year_of(quarter_of(month))
-    writer.write_row([records[home_id].address, kind.name, "{year}", "{month % 12 + 1}", price])
+    writer.write_row([
+      records[home_id].address,
+      word_for(kind),
+      "{year}",
+      "{month % 12 + 1}",
+      price,
+    ])
   }
 
   writer.take_text()
@@ -79,12 +87,12 @@ fn read_entry(fields: [Text], directory: Directory) -> Entry {
   padded = fields + List.filled(header.size - fields.size, Text(""))
   [address, name, year, number, price] = padded else panic("the header has five fields")
   home_id = directory.find(address) else fail Fault.unknown_address
-  kind = Kind.from_name(name) else fail Fault.unknown_kind
+  kind = Kind.all.first_where(it => word_for(it) == name) else fail Fault.unknown_kind
   (some(y), some(m)) =
     (year.parse_digits(10), number.parse_digits(10)) else fail Fault.unknown_month
   spot = Spot { home_id, kind, month: month_of(y, m) else fail Fault.unknown_month }
-  if kind is :renovation {
-    if not price.is_empty() { fail Fault.priced_renovation }
+  if not kind.has_price {
+    if not price.is_empty() { fail Fault.unwanted_price(kind) }
     return Entry { spot, price: none }
   }
 

@@ -1,4 +1,4 @@
-import ./samples { correction, home_with, ledger_of, renovation, sale }
+import ./samples { correction, home_with, ledger_of, renovation, sale, set_aside }
 
 const records: List<Home> = [
   Home { ..home_with([(1, 282_000)]), address: "5 Ridge Road", neighborhood: :heights },
@@ -14,13 +14,14 @@ fn readings(text: Str) -> List<(Size, Reading)> {
 fn reading_of(line: Str) -> Reading { read_lines("{heading}\n{line}", records)[0].reading }
 
 test "entries are written in the order that they were made, and read back" {
-  entries = [sale(95, 10_000_000, home_id: 1), renovation(0), correction(1, 10_000)]
+  entries = [sale(95, 10_000_000, home_id: 1), renovation(0), correction(1, 10_000), set_aside(1)]
   text = write_file(ledger_of(records, entries), records)
   expect text.lines() == [
     heading,
     "8 Weaver Row,sale,2026,12,10000000",
     "5 Ridge Road,renovation,2019,1,",
     "5 Ridge Road,correction,2019,2,10000",
+    "5 Ridge Road,set aside,2019,2,",
   ]
   expect readings(text).map(it => it.1) == entries.map(entry => Reading.entry(entry))
 }
@@ -65,7 +66,9 @@ test "a line that isn't an entry says what's wrong with it" {
     ("8 Weaver Row,sale,2021,3,", :bad_price(:missing)),
     ("8 Weaver Row,correction,2021,3,9999", :bad_price(:out_of_range)),
     ("8 Weaver Row,sale,2021,3,26800,000", :extra_fields),
-    ("8 Weaver Row,renovation,2021,3,0", :priced_renovation),
+    ("8 Weaver Row,renovation,2021,3,0", :unwanted_price(:renovation)),
+    ("5 Ridge Road,set aside,2019,2,282000", :unwanted_price(:set_aside)),
+    ("5 Ridge Road,set_aside,2019,2,", :unknown_kind),
     (`8 Weaver Row,sale,2021,3,"268000`, :not_csv(:unclosed_quote)),
   ] {
     expect reading_of(line) == :unreadable(fault)

@@ -79,6 +79,6 @@ fn is_known(entry: Entry, ledger: Ledger, records: [Home]) -> Bool {
   match spot.kind {
     :sale => history.sales.any(sale => sale.month == spot.month and entry.price == sale.price)
     :renovation => history.renovations.has(spot.month)
-    :correction => false
+    :correction | :set_aside => false
   }
 }

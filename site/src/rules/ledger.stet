@@ -10,24 +10,29 @@ pub const highest_price = 10_000_000
 
 pub type EnteredPrice = Price where lowest_price <= it <= highest_price
 
-pub table Kind | label: Str {
-  sale         | "Sale"
-  renovation   | "Renovation"
-  correction   | "Correction"
+pub table Kind | label: Str   | noun: Str    | has_price: Bool {
+  sale         | "Sale"       | "sale"       | true
+  renovation   | "Renovation" | "renovation" | false
+  correction   | "Correction" | "correction" | true
+  set_aside    | "Set aside"  | "set-aside"  | false
 }
 
 // A home has room for one entry of each kind in each month.
 pub data Spot { home_id: Size, kind: Kind, month: Month }
 
-pub data Entry { spot: Spot, price: EnteredPrice? }
-  where (price is none) == (spot.kind is :renovation)
+pub data Entry { spot: Spot, price: EnteredPrice? } where (price is not none) == spot.kind.has_price
 
-pub type Refusal = second(Spot) | nothing_to_correct(Month) | same_price | too_many
+pub type Refusal =
+  | second(Spot)
+  | nothing_to_correct(Month)
+  | nothing_to_set_aside(Month)
+  | same_price
+  | too_many
 
 // The entries are in the order that they were made.
 pub type Ledger { prices: Map<Spot, EnteredPrice?> }
   claim @prices.size <= 5000
-  claim every spot, price in @prices { (price is none) == (spot.kind is :renovation) }
+  claim every spot, price in @prices { (price is none) == (spot.kind is :renovation | :set_aside) }
 
 pub Ledger is Json
 
@@ -85,6 +90,7 @@ fn clash(home: Home, entry: Entry) -> Refusal? {
       sale = home.history.sale_in(month) else return some(:nothing_to_correct(month))
       if entry.price == sale.price { Refusal.same_price } else { none }
     }
+    :set_aside if home.history.sale_in(month) is none => Refusal.nothing_to_set_aside(month)
     else => none
   }
 }
@@ -95,6 +101,7 @@ spec fn is_allowed(home: Home, entry: Entry) -> Bool {
     :sale => sold.is_empty()
     :renovation => every month in home.history.renovations { month != entry.spot.month }
     :correction => not sold.is_empty() and entry.price != sold[0].price
+    :set_aside => not sold.is_empty()
   }
 }
 

@@ -1,5 +1,5 @@
 import json
-import ./samples { correction, home_with, ledger_of, renovation, sale }
+import ./samples { correction, home_with, ledger_of, renovation, sale, set_aside }
 
 const records: List<Home> = [
   home_with([(1, 282_000), (68, 416_000)], renovations: [34]),
@@ -33,6 +33,13 @@ test "a correction is a different price for a sale in the records, and not for a
   expect ledger.add(records, correction(5, 310_000)) fails :nothing_to_correct(5)
 }
 
+test "a sale in the records can be set aside once, and its month still can't get another" {
+  var ledger = ledger_of(records, [sale(5, 300_000), set_aside(68)])
+  expect ledger.add(records, set_aside(68)) fails :second(_)
+  expect ledger.add(records, sale(68, 420_000)) fails :second(_)
+  expect ledger.add(records, set_aside(each(5, 34, 67))) fails :nothing_to_set_aside(_)
+}
+
 test "there can be 5,000 entries, and no more" {
   street = List.filled_by(53, id => Home { ..home_with([]), id })
   var ledger =
@@ -44,7 +51,7 @@ test "there can be 5,000 entries, and no more" {
 }
 
 test "a saved ledger keeps its order, and fits only records that allow it" {
-  entries = [sale(9, 10_000_000, home_id: 1), renovation(5), correction(1, 10_000)]
+  entries = [sale(9, 10_000_000, home_id: 1), renovation(5), correction(1, 10_000), set_aside(1)]
   ledger = json.decode<Ledger>(json.encode(ledger_of(records, entries)))
   expect ledger.entries() == entries and ledger.fits(records)
   expect not ledger.fits(records[..1]) and not ledger.fits([home_with([]), records[1]])

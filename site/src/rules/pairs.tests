@@ -20,9 +20,9 @@ test "three sales make two pairs, whatever order they were recorded in" {
 
 test "no pair reaches across a sale that's set aside" {
   sales: List<(Month, Price)> = [(10, 100), (20, 110), (30, 120)]
-  expect months_paired(home_with(sales, set_aside: [15])) == [(20, 30)]
-  expect months_paired(home_with(sales, set_aside: [29, 21])) == [(10, 20)]
-  expect months_paired(home_with(sales, set_aside: [9, 31])) == [(10, 20), (20, 30)]
+  expect months_paired(home_with(sales, aside: [15])) == [(20, 30)]
+  expect months_paired(home_with(sales, aside: [29, 21])) == [(10, 20)]
+  expect months_paired(home_with(sales, aside: [9, 31])) == [(10, 20), (20, 30)]
 }
 
 test "two sales in one month keep their order" {

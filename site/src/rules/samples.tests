@@ -5,14 +5,18 @@ import ./ledger { EnteredPrice, Entry, Ledger, Spot }
 import ./pairs { Pair, pairs_of }
 
 // Each sale is a month and a price.
-pub fn home_with(sales: [(Month, Price)], renovations: [Month] = [], set_aside: [Month] = []) -> Home {
+pub fn home_with(sales: [(Month, Price)], renovations: [Month] = [], aside: [Month] = []) -> Home {
   Home {
     id: 0,
     address: "1 Test Street",
     neighborhood: :millside,
     size: :medium,
     home_type: :detached,
-    history: History(sales.map(((month, price)) => Sale { month, price }), renovations, set_aside: set_aside),
+    history: History(
+      sales.map(((month, price)) => Sale { month, price }),
+      renovations,
+      set_aside: aside,
+    ),
   }
 }
 
@@ -47,6 +51,10 @@ pub fn renovation(month: Month, home_id: Size = 0) -> Entry {
 
 pub fn correction(month: Month, price: EnteredPrice, home_id: Size = 0) -> Entry {
   Entry { spot: Spot { home_id, kind: :correction, month }, price }
+}
+
+pub fn set_aside(month: Month, home_id: Size = 0) -> Entry {
+  Entry { spot: Spot { home_id, kind: :set_aside, month }, price: none }
 }
 
 pub fn ledger_of(records: [Home], entries: [Entry]) -> Ledger {

@@ -45,8 +45,8 @@ pub view EntriesPanel() {
     <FileOutcome/>
     if count == 0 {
       <p class="muted">
-        "You have none yet. Look up a home to enter a sale, a renovation or a correction, or open "
-        "a CSV file whose header is {header.join(", ")}."
+        "You have none yet. Look up a home to enter a sale, a renovation or a correction, or to "
+        "set a sale aside. Or open a CSV file whose header is {header.join(", ")}."
       </p>
     } else {
       <EntriesTable/>

@@ -82,6 +82,35 @@ test "if any line is refused, nothing is taken, and each has its number and its 
   expect tally(tab) == untouched
 }
 
+const with_set_aside = """
+  address,entry,year,month,price
+  5 Ridge Rd,Set Aside,2019,1,
+  8 Weaver Row,sale,2021,3,"$268,000.00"
+  5 Ridge Road,set aside,2019,1,
+  5 Ridge Road,sale,2019,1,551000
+  """
+
+test "a file can set a sale aside, and a line that repeats that sale is still skipped" {
+  tab = open_tab("/")
+  expect open_file(tab, with_set_aside) == ["Added 2 entries. Skipped 2."]
+  expect tally(tab) == "5,070 9,122 4,629 4,321 274 34 0"
+  tab.click("Download")
+  expect tab.downloads()[0].text().lines() == [
+    "address,entry,year,month,price",
+    "5 Ridge Road,set aside,2019,1,",
+    "8 Weaver Row,sale,2021,3,268000",
+  ]
+}
+
+test "nothing is taken if a set-aside has a price, or a price has cents" {
+  tab = open_tab("/")
+  expect open_file(tab, with_set_aside.replace("Aside,2019,1,", "Aside,2019,1,551000"))[1..]
+    == ["Line 2: A set-aside can't have a price."]
+  expect open_file(tab, with_set_aside.replace(".00", ".50"))[1..]
+    == ["Line 3: A price has to be in whole dollars, such as $431,000."]
+  expect tally(tab) == untouched and tab.count(css(".entry-rows")) == 0
+}
+
 test "only the first ten refused lines are given" {
   lines = List.filled_by(11, i => Text("{i + 1} Nowhere,sale,2021,3,268000"))
   said = open_file(open_tab("/"), "{good}\n{lines.join("\n")}")

@@ -1,4 +1,4 @@
-// Takes a sale, a renovation or a correction for one home.
+// Takes a sale, a renovation or a correction for one home, or sets one of its sales aside.
 import ../entries
 import ../rules/calendar { Month, first_year, last_year, month_name, month_names, month_of }
 import ../rules/ledger { Entry, Kind, Refusal, Spot }
@@ -17,7 +17,7 @@ pub view EntryForm(home_id: Size) {
   fn enter() {
     chosen = month_of(@year, @month) else panic("the selects have only the calendar's months")
     spot = Spot { home_id, kind: @kind, month: chosen }
-    entries.add(Entry { spot, price: if @kind is :renovation { none } else { read_price(@price) } })
+    entries.add(Entry { spot, price: if @kind.has_price { read_price(@price) } else { none } })
     @price = ""
     @answer = :taken(spot)
   }
@@ -37,7 +37,7 @@ pub view EntryForm(home_id: Size) {
     if @answer is some(:refused(reason)) { <p class="danger" role="alert">{reason}</p> }
     <p class="muted" role="status">
       if @answer is some(:taken(spot)) and entries.ledger.has(spot) {
-        "Added the {spot.kind.name} in {month_name(spot.month)}."
+        "Added the {spot.kind.noun} in {month_name(spot.month)}."
       }
     </p>
     <div class="fields">
@@ -59,7 +59,7 @@ pub view EntryForm(home_id: Size) {
           for it in first_year..=last_year { <option value={it}>{it}</option> }
         </select>
       </label>
-      if @kind is not :renovation {
+      if @kind.has_price {
         <label>
           "Price"
           <input inputmode="numeric" autocomplete="off" value={edit @price}/>

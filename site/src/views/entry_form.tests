@@ -98,6 +98,34 @@ test "a refusal says why, keeps what was typed, and changes nothing" {
   expect tally(tab) == "5,070 9,122 4,630 4,321 275 34 0"
 }
 
+fn refusal(tab: BrowserTab, kind: Str, month: Str, price: Str = "") -> Text {
+  enter(tab, kind, month, price: price)
+  tab.texts(css(".entry-form [role=alert]")).join(" ")
+}
+
+test "only a sale in the town's records can be set aside" {
+  tab = sheet_of("8 Weaver Row")
+  enter(tab, "Sale", "Mar 2021", price: "$268,000")
+  for month in ["Mar 2021", "Apr 2021"] {
+    expect refusal(tab, "Set aside", month)
+      == "The town's records have no sale of this home in {month} to set aside. If you entered one, remove it instead."
+  }
+
+  expect tally(tab) == "5,070 9,123 4,630 4,322 274 34 0"
+}
+
+test "a sale is set aside with no price, and just once, and its month can't get another" {
+  tab = sheet_of("19 Weaver Row")
+  tab.type("Price", "431k")
+  enter(tab, "Set aside", "Dec 2026")
+  expect tab.is_visible("Added the set-aside in Dec 2026.") and tab.count(css(".fields input")) == 0
+  expect refusal(tab, "Set aside", "Dec 2026")
+    == "This home's sale in Dec 2026 is already set aside."
+  expect refusal(tab, "Sale", "Dec 2026", price: "350000")
+    == "This home already has a sale in Dec 2026."
+  expect tally(tab) == "5,070 9,121 4,629 4,321 274 34 0"
+}
+
 test "an entry leaves the selection, the period, the start and the page's address as they were" {
   query = "homes=millside&from=2021Q1&to=2023Q1&start=2020Q1"
   tab = sheet_of("8 Weaver Row", query: query)

@@ -113,7 +113,12 @@ fn events(home: Home) -> List<Event> {
   })
 
   for i, sale in home.history.sales {
-    note = if i == 0 { "" } else { describe(pairs[i - 1]) }
+    note = match pairs.first_where(pair => pair.sold == sale) {
+      some(pair) => describe(pair)
+      none if i == 0 => ""
+      none => "No pair, as the sale before it is set aside."
+    }
+
     entry = entry_for_sale(home.id, sale.month)
     found.push(Event { month: sale.month, text: "Sold for {dollars(sale.price)}", note, entry })
   }

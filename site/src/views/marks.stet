@@ -50,7 +50,7 @@ pub view RemoveButton(spot: Spot) {
   <button
     class="ghost icon small"
     title="Remove"
-    aria-label="Remove the {spot.kind.name} of {address} in {month_name(spot.month)}"
+    aria-label="Remove the {spot.kind.noun} of {address} in {month_name(spot.month)}"
     on.click={entries.remove(spot)}
   >
     <Icon name={icons.trash_2}/>

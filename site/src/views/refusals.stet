@@ -7,9 +7,12 @@ import ./wording { dollars }
 
 pub fn explain_refusal(refusal: Refusal) -> Text {
   match refusal {
-    :second(spot) => "This home already has a {spot.kind.name} in {month_name(spot.month)}."
+    :second(spot) if spot.kind is :set_aside =>
+      "This home's sale in {month_name(spot.month)} is already set aside."
+    :second(spot) => "This home already has a {spot.kind.noun} in {month_name(spot.month)}."
     :nothing_to_correct(month) =>
       "The town's records have no sale of this home in {month_name(month)} to correct."
+    :nothing_to_set_aside(month) => "The town's records have no sale of this home in {month_name(month)} to set aside. If you entered one, remove it instead."
     :same_price => "That's the price on record, so there's nothing to correct."
     :too_many => "There can be no more than {most_entries.with_commas()} entries."
   }
@@ -29,10 +32,10 @@ pub fn explain_fault(fault: Fault) -> Text {
     :no_header => "The file has to begin with the header {header.join(",")}."
     :extra_fields => "It has more than five fields. A field that has a comma needs quotes round it."
     :unknown_address => "That isn't the whole address of any home."
-    :unknown_kind => "The entry has to be a sale, a renovation or a correction."
+    :unknown_kind => "The entry has to be sale, renovation, correction or set aside."
     :unknown_month =>
       "The year has to be from {first_year} to {last_year}, and the month from 1 to 12."
-    :priced_renovation => "A renovation can't have a price."
+    :unwanted_price(kind) => "A {kind.noun} can't have a price."
     :bad_price(problem) => explain_price(problem)
     :refused(refusal) => explain_refusal(refusal)
   }
