@@ -25,6 +25,7 @@ h2 { font-size: 1.7rem; }
 .record li { display: grid; grid-template-columns: 5.5rem minmax(0, 1fr) auto; align-items: start; margin: 0; }
 .record :is(time, small) { color: var(--muted-foreground); }
 .record small { display: block; }
+.record .second { grid-column: 2; }
 
 @media (width < 24rem) {
   .record li { grid-template-columns: 4.5rem minmax(0, 1fr) auto; }

@@ -3,16 +3,17 @@ import icons { Icon }
 import widgets/dialog
 import ../dashboard
 import ../entries
+import ../rules/amendment { set_aside_sales }
 import ../rules/calendar { Month, last_quarter, month_name, quarter_name }
 import ../rules/checking { included_in }
-import ../rules/homes { Home }
-import ../rules/ledger { Spot }
+import ../rules/homes { Home, Sale }
+import ../rules/ledger { Kind, Spot }
 import ../rules/pairs { Pair, pairs_of }
 import ../rules/selection { Selection }
 import ../rules/valuation { Outlook, Valuation, value }
 import ./entry_form { EntryForm }
 import ./home_chart { HomeChart }
-import ./marks { Includes, Marks, RemoveButton, entry_for_sale }
+import ./marks { Includes, Marks, RemoveButton }
 import ./storage_notice { StorageNotice }
 import ./tones { tone_of }
 import ./wording { dollars, movement, percent_change, thousands }
@@ -101,15 +102,14 @@ view Neighbors(home: Home, valuation: Valuation) {
   </p>
 }
 
-// `entry` is none if it's as the town's records have it.
-data Event { month: Month, text: Text, note: Text = "", entry: Spot? }
+// `spots` has its entries, and is empty if it's as the town's records have it.
+data Event { month: Month, text: Text, note: Text = "", spots: List<Spot> }
 
 // The home's sales and renovations, oldest first.
 fn events(home: Home) -> List<Event> {
   pairs = pairs_of(home)
   var found = home.history.renovations.map(month => {
-    spot = Spot { home_id: home.id, kind: :renovation, month }
-    Event { month, text: "Renovated", entry: if entries.ledger.has(spot) { spot } else { none } }
+    Event { month, text: "Renovated", spots: entries_in(month, home, [:renovation]) }
   })
 
   for i, sale in home.history.sales {
@@ -119,11 +119,21 @@ fn events(home: Home) -> List<Event> {
       none => "No pair, as the sale before it is set aside."
     }
 
-    entry = entry_for_sale(home.id, sale.month)
-    found.push(Event { month: sale.month, text: "Sold for {dollars(sale.price)}", note, entry })
+    found.push(Event { ..sale_event(sale, home), note })
   }
 
+  found += set_aside_sales(entries.records[home.id], entries.ledger)
+    .map(sale => sale_event(sale, home))
   found.sorted_by(event => event.month)
+}
+
+fn sale_event(sale: Sale, home: Home) -> Event {
+  spots = entries_in(sale.month, home, [:sale, :set_aside, :correction])
+  Event { month: sale.month, text: "Sold for {dollars(sale.price)}", spots }
+}
+
+fn entries_in(month: Month, home: Home, kinds: [Kind]) -> List<Spot> {
+  kinds.map(kind => Spot { home_id: home.id, kind, month }).filter(spot => entries.ledger.has(spot))
 }
 
 fn describe(pair: Pair) -> Text {
@@ -140,11 +150,15 @@ view Record(home: Home) {
         " "
         <div>
           <strong>{event.text}</strong>
-          if event.entry is some(spot) { " " <Marks spot={spot}/> }
+          if event.spots.first() is some(spot) { " " <Marks spot={spot}/> }
           " "
           <small>{event.note}</small>
         </div>
-        if event.entry is some(spot) { <RemoveButton spot={spot}/> }
+        // A second mark gets a line of its own, so that it's plain which button removes which.
+        for i, spot in event.spots key spot.kind {
+          if i > 0 { " " <div class="second"><Marks spot={spot}/></div> }
+          <RemoveButton spot={spot}/>
+        }
       </li>
     }
   </ol>

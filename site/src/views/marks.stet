@@ -21,7 +21,11 @@ pub fn recorded_price(correction: Spot) -> Text {
 pub view Marks(spot: Spot) {
   <span class="marks">
     <span class="badge primary">
-      if spot.kind is :correction { "Corrected from {recorded_price(spot)}" } else { "Entered" }
+      match spot.kind {
+        :sale | :renovation => "Entered"
+        :correction => "Corrected from {recorded_price(spot)}"
+        :set_aside => "Set aside"
+      }
     </span>
     if needs_checking(spot, dashboard.homes) { " " <CheckBadge/> }
   </span>

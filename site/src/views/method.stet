@@ -6,7 +6,7 @@ pub view Method() {
         <h3>"Pair the sales"</h3>
         "Each sale is paired with the same home's next sale, and no other. A pair that spans a "
         "recorded renovation is counted and then left out, even if the work was in the month of "
-        "one of its sales."
+        "one of its sales. A sale that's set aside is in no pair, and no pair reaches across it."
       </li>
       <li>
         <h3>"Chain the quarters"</h3>
