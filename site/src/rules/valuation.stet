@@ -10,11 +10,12 @@ import ./regression { Estimate }
 pub type Work = none_since | in_month_of_sale | after_sale
 
 // The index is that of the home's neighborhood, and its starting quarter is the last sale's.
-pub data Valuation { sale: Sale, work: Work, index: PriceIndex }
+// Here and below, the last sale is the latest that isn't set aside.
+pub data Valuation { sale: Sale, is_later_set_aside: Bool, work: Work, index: PriceIndex }
 
 pub type Outlook = just_sold | renovated | renovated_at_sale | no_index | too_close | more | less
 
-// A home that has never sold has no price to carry forward.
+// A home that has never sold at market has no price to carry forward.
 pub fn value(home: Home, homes: [Home]) -> Valuation? {
   claim (result is none) == home.history.sales.is_empty()
   claim if result is some(valuation) {
@@ -24,6 +25,12 @@ pub fn value(home: Home, homes: [Home]) -> Valuation? {
 
   claim if result is some(valuation) {
     valuation.sale == home.history.sales[home.history.sales.size - 1]
+  }
+
+  claim if result is some(valuation) {
+    valuation.is_later_set_aside == any month in home.history.set_aside {
+      every sale in home.history.sales { sale.month < month }
+    }
   }
 
   // It's marked as renovated just when work was recorded in or after the month of its last sale.
@@ -52,6 +59,7 @@ pub fn value(home: Home, homes: [Home]) -> Valuation? {
   neighbors = homes.filter(other => other.neighborhood == home.neighborhood)
   Valuation {
     sale,
+    is_later_set_aside: home.history.set_aside.any(month => month > sale.month),
     work: work_since(sale, home.history.renovations),
     index: PriceIndex(neighbors.flat_map(pairs_of), sale.quarter()),
   }

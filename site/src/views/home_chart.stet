@@ -44,6 +44,7 @@ pub view HomeChart(home: Home, valuation: Valuation) {
 
   scale = @track.scale
   with_labels = labeled(home.history.renovations)
+  basis = if valuation.is_later_set_aside { "last market sale" } else { "last price" }
 
   <figure class="chart home-chart">
     <div class="plot" role="img" aria-label="This home's sales, and its neighborhood's index">
@@ -82,7 +83,7 @@ pub view HomeChart(home: Home, valuation: Valuation) {
     <Years/>
     <figcaption class="legend">
       <span class="key sale">"Its sales"</span>
-      <span class="key index">"Its last price, moved by the index"</span>
+      <span class="key index">"Its {basis}, moved by the index"</span>
       <ScaleNote scale={scale} ranges={@track.ranges}/>
     </figcaption>
   </figure>

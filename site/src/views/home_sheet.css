@@ -3,6 +3,7 @@
 header { display: flex; align-items: start; justify-content: space-between; }
 h2 { font-size: 1.7rem; }
 .answer { font-family: var(--font-heading); font-size: 1.3rem; line-height: 1.25; }
+.later { margin-top: 0.2rem; font-size: 0.875rem; }
 
 .worth {
   display: grid;
@@ -25,7 +26,7 @@ h2 { font-size: 1.7rem; }
 .record li { display: grid; grid-template-columns: 5.5rem minmax(0, 1fr) auto; align-items: start; margin: 0; }
 .record :is(time, small) { color: var(--muted-foreground); }
 .record small { display: block; }
-.record .second { grid-column: 2; }
+.record .second { grid-column: 2; margin-top: 0.2rem; }
 
 @media (width < 24rem) {
   .record li { grid-template-columns: 4.5rem minmax(0, 1fr) auto; }

@@ -28,6 +28,17 @@ table answer(outlook: Outlook) -> Str {
   :no_index          => "No chain of pairs connects its last sale to today."
 }
 
+// The sale that these go by wasn't the home's last, so they mustn't call it that.
+table market_answer(outlook: Outlook) -> Str {
+  :more              => "Very likely worth more than its last market sale."
+  :less              => "Very likely worth less than its last market sale."
+  :too_close         => "Too close to its last market sale to call."
+  :just_sold         => "It has just sold, so its last market sale is the best guide."
+  :renovated         => answer(:renovated)
+  :renovated_at_sale => "It was renovated in the month of its last market sale, so these figures may or may not include the work."
+  :no_index          => "No chain of pairs connects its last market sale to today."
+}
+
 pub view HomeSheet(home: Home) {
   live found = value(home, dashboard.homes)
   live neighborhood = Selection { groups: [:neighborhood(home.neighborhood)] }
@@ -50,12 +61,17 @@ pub view HomeSheet(home: Home) {
     </header>
     <div>
       <p class="answer">
-        if @found is some(valuation) {
-          {answer(valuation.outlook())}
-        } else {
-          "It has no sale on record, so there's no price to go on."
+        match @found {
+          some(valuation) if valuation.is_later_set_aside => "{market_answer(valuation.outlook())}"
+          some(valuation) => "{answer(valuation.outlook())}"
+          none
+            if home.history.set_aside.is_empty() => "It has no sale on record, so there's no price to go on."
+          none => "It has no market sale on record, so there's no price to go on."
         }
       </p>
+      if @found is some(valuation) and valuation.is_later_set_aside {
+        <p class="later">"A later sale is set aside."</p>
+      }
       <Includes found={@included}/>
     </div>
     if @found is some(valuation) {
@@ -72,7 +88,9 @@ pub view HomeSheet(home: Home) {
 view Worth(valuation: Valuation) {
   <dl class="worth">
     <div>
-      <dt>"Last sold for"</dt>
+      <dt>
+        if valuation.is_later_set_aside { "Last market sale" } else { "Last sold for" }
+      </dt>
       <dd><b>{dollars(valuation.sale.price)}</b></dd>
       <dd>{month_name(valuation.sale.month)}</dd>
     </div>

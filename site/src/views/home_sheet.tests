@@ -88,6 +88,16 @@ test "a home that has lost value, or that no chain reaches, is told so" {
   ]
 }
 
+test "if a later sale is set aside, each answer that speaks of the last one calls it a market sale" {
+  for outlook in Outlook.all.filter(it => it is not :renovated) {
+    words = market_answer(outlook)
+    expect words.contains("last market sale")
+      and not words.replace("last market", "").contains("last")
+  }
+
+  expect market_answer(:less) == "Very likely worth less than its last market sale."
+}
+
 test "an unknown address opens nothing" {
   tab = open_tab("/")
   tab.type(search, "9999 Nowhere")

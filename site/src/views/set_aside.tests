@@ -102,3 +102,51 @@ test "a price next to it is checked against the sale beyond it" {
   enter(tab, "Correction", "Dec 2026", price: price)
   expect tab.count(css(".record .badge", text: "Check this price")) == count
 }
+
+fn answer(tab: BrowserTab) -> List<Text> { tab.texts(css(".answer, .later")) }
+
+fn worth(tab: BrowserTab) -> List<Text> { tab.texts(css(".worth :is(dt, dd)")) }
+
+const later = "A later sale is set aside."
+
+test "a home's worth goes by its last market sale, and its sheet calls it that" {
+  tab = with_set_aside("19 Weaver Row", "Dec 2026")
+  expect answer(tab) == ["Very likely worth more than its last market sale.", later]
+  expect worth(tab) == [
+    "Last market sale",
+    "$332,000",
+    "Dec 2025",
+    "Worth in 2026 Q4",
+    "$361k",
+    "95% range $333k to $391k",
+  ]
+  expect tab.texts(css(".home-chart .key.index")) == ["Its last market sale, moved by the index"]
+
+  tab.click(css(".record button"))
+  expect answer(tab) == ["It has just sold, so that price is the best guide."]
+}
+
+test "a home whose sales are all set aside has no price to go on" {
+  tab = with_set_aside("12 Mill Lane", "Dec 2026")
+  expect answer(tab) == ["It has no market sale on record, so there's no price to go on."]
+  expect worth(tab) == [] and record(tab) == ["Dec 2026 Sold for $291,000 Set aside"]
+  expect tally(tab) == "5,070 9,121 4,630 4,322 274 34 0"
+}
+
+test "work before a sale that's set aside is work since the last market sale" {
+  tab = with_set_aside("3 Dye Street", "Oct 2026")
+  expect worth(tab)[..3] == ["Last market sale", "$405,000", "Jul 2023"]
+  expect answer(tab) == [
+    "It's been renovated, and the index can't price that. These figures leave the work out.",
+    later,
+  ]
+}
+
+test "setting aside an earlier sale can break the chain, and leaves the sheet's words alone" {
+  tab = with_set_aside("16 Summit Drive", "Jan 2019", query: "homes=heights-medium-townhouse")
+  expect headline(tab).ends_with("The index has no answer.")
+  expect tally(tab).ends_with(" 105 60 0 5 1 54")
+  expect worth(tab)[..2] == ["Last sold for", "$701,500"]
+  expect tab.texts(css(".home-chart .key.index")) == ["Its last price, moved by the index"]
+  expect answer(tab).size == 1 and not tab.has_text(css(".home"), "market")
+}
