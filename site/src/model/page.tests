@@ -3,7 +3,7 @@ import random
 import test_tabs { css, open_tab, role }
 import ../reading { open_file, open_home, path_levels, plotted, shapes, table_rows }
 import ../town/town { make_homes }
-import ./entering { Note, file_of, is_taken }
+import ./entering { Note, file_of, is_taken, recorded_notes }
 import ./figures { Lookup, View }
 import ./plain { quarters }
 import ./writing { quarter_name }
@@ -154,6 +154,24 @@ test "with entries, up to the most that there can be, the page is the model's" {
     expect table_rows(tab, ".pair-rows") == model.pair_rows(shelf)
   }
 
+  open_home(tab, "20 Spindle Way")
+  expect tab.texts(css(".worth dd")) == Lookup("20 Spindle Way", notes: notes).worth()
+}
+
+test "with thousands of sales set aside, alone or among other entries, the page is the model's" {
+  set_time_limit(300s)
+  var rng = random.new(17), sales = recorded_notes(make_homes()).filter(it => it.kind == "sale")
+  rng.shuffle(edit sales)
+  others = any_notes(each(0, 2500))
+  notes =
+    others + sales[..5000 - others.size].map(sale => Note { ..sale, kind: "set aside", price: 0 })
+  (tab, model) = (open_tab("/"), View("", notes: notes))
+  expect open_file(tab, file_of(notes)) == ["Added 5,000 entries. Skipped 0."]
+  expect tab.texts(css(".tally dd")) == model.tally()
+  expect tab.texts(css(".figures dd")) == model.figures()
+  expect tab.texts(css(".includes")) == model.includes()
+  expect table_rows(tab, ".shifts") == model.mix_rows(0)
+  expect table_rows(tab, ".pair-rows") == model.pair_rows(0)
   open_home(tab, "20 Spindle Way")
   expect tab.texts(css(".worth dd")) == Lookup("20 Spindle Way", notes: notes).worth()
 }
