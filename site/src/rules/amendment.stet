@@ -79,13 +79,36 @@ fn history_of(home: Home, ledger: Ledger) -> History {
   History(
     market_sales(home, ledger) + entered_sales(home, ledger),
     home.history.renovations + months_with(:renovation, home, ledger),
-    set_aside: home.history.set_aside + set_aside_sales(home, ledger).map(sale => sale.month),
+    set_aside: home.history.set_aside + set_aside_months(home, ledger),
   )
 }
 
 fn market_sales(home: Home, ledger: Ledger) -> List<Sale> {
+  claim every sale: Sale {
+    result.has(sale)
+      == (is_recorded(sale, home, ledger) and not is_set_aside(sale.month, home, ledger))
+  }
+
+  claim every month: Month {
+    sales_in(month, result)
+      == if is_set_aside(month, home, ledger) { 0 } else { sales_in(month, home.history.sales) }
+  }
+
   corrected_sales(home, ledger)
     .filter(sale => not ledger.has(Spot { home_id: home.id, kind: :set_aside, month: sale.month }))
+}
+
+fn set_aside_months(home: Home, ledger: Ledger) -> List<Month> {
+  claim every month: Month {
+    result.has(month)
+      == (is_set_aside(month, home, ledger) and sales_in(month, home.history.sales) > 0)
+  }
+
+  claim result
+    == home.history.sales.map(sale => sale.month).filter(month => is_set_aside(month, home, ledger))
+
+  months = home.history.sales.map(sale => sale.month)
+  months.filter(month => ledger.has(Spot { home_id: home.id, kind: :set_aside, month }))
 }
 
 // `home` is as the town's records have it. These prices are only for its sheet's record to show.
@@ -160,6 +183,8 @@ proof fn histories_agree(home: Home, one: Ledger, other: Ledger) {
   prove months_with(:sale, home, one) == months_with(:sale, home, other)
   prove months_with(:renovation, home, one) == months_with(:renovation, home, other)
   prove corrected_sales(home, one) == corrected_sales(home, other)
+  prove market_sales(home, one) == market_sales(home, other)
+  prove set_aside_months(home, one) == set_aside_months(home, other)
   prove entered_sales(home, one) == entered_sales(home, other)
 }
 
