@@ -3,6 +3,7 @@
 import ./calendar { Month, all_months }
 import ./homes { History, Home, Sale }
 import ./ledger { Kind, Ledger, Spot }
+import ./pairs { pairs_of }
 
 pub fn amend(records: [Home], ledger: Ledger) -> List<Home> {
   claim result.size == records.size
@@ -94,8 +95,20 @@ fn market_sales(home: Home, ledger: Ledger) -> List<Sale> {
       == if is_set_aside(month, home, ledger) { 0 } else { sales_in(month, home.history.sales) }
   }
 
+  claim result == market_among(home.history.sales, home, ledger)
+
   corrected_sales(home, ledger)
     .filter(sale => not ledger.has(Spot { home_id: home.id, kind: :set_aside, month: sale.month }))
+}
+
+spec fn market_among(sales: [Sale], home: Home, ledger: Ledger) -> [Sale] {
+  sales
+    .map(sale => Sale {
+      month: sale.month,
+      price: ledger.price_at(Spot { home_id: home.id, kind: :correction, month: sale.month })
+        else sale.price,
+    })
+    .filter(sale => not is_set_aside(sale.month, home, ledger))
 }
 
 fn set_aside_months(home: Home, ledger: Ledger) -> List<Month> {
@@ -168,24 +181,80 @@ pub proof fn only_the_entries_matter(records: [Home], one: Ledger, other: Ledger
   require have_same_entries(one, other)
   claim amend(records, one) == amend(records, other)
 
+  set_aside_prices_dont_matter(records, records, one, other)
+}
+
+// The homes, and so all the figures, are the same whatever price the town recorded for a sale
+// that's set aside, and whatever that's corrected to.
+pub proof fn set_aside_prices_dont_matter(
+  records: [Home],
+  repriced: [Home],
+  one: Ledger,
+  other: Ledger,
+) {
+  require differ_in_set_aside_prices(one, other) and repriced.size == records.size
+  require every place, home in records { is_repriced(home, repriced[place], one) }
+  claim amend(records, one) == amend(repriced, other)
+
   spec homes = amend(records, one)
-  spec others = amend(records, other)
+  spec others = amend(repriced, other)
   prove every place in 0..records.size { homes[place] == others[place] } by {
     prove has_entries(records[place].id, one) == has_entries(records[place].id, other)
-    if has_entries(records[place].id, one) { histories_agree(records[place], one, other) }
+    if has_entries(records[place].id, one) {
+      prove homes[place].history == history_of(records[place], one)
+      prove others[place].history == history_of(repriced[place], other)
+      histories_agree(records[place], repriced[place], one, other)
+      prove homes[place].history == others[place].history
+    } else {
+      prove records[place].history.sales == repriced[place].history.sales
+      prove records[place] == repriced[place]
+      prove homes[place] == records[place] and others[place] == repriced[place]
+    }
   }
 }
 
-proof fn histories_agree(home: Home, one: Ledger, other: Ledger) {
-  require have_same_entries(one, other)
-  claim history_of(home, one) == history_of(home, other)
+// Whether the ledgers have the same entries, but for corrections to sales that are set aside.
+spec fn differ_in_set_aside_prices(one: Ledger, other: Ledger) -> Bool {
+  every spot: Spot {
+    (spot.kind is :correction and one.has(Spot { ..spot, kind: :set_aside }))
+      or (one.has(spot) == other.has(spot) and one.price_at(spot) == other.price_at(spot))
+  }
+}
 
-  prove months_with(:sale, home, one) == months_with(:sale, home, other)
-  prove months_with(:renovation, home, one) == months_with(:renovation, home, other)
-  prove corrected_sales(home, one) == corrected_sales(home, other)
-  prove market_sales(home, one) == market_sales(home, other)
-  prove set_aside_months(home, one) == set_aside_months(home, other)
-  prove entered_sales(home, one) == entered_sales(home, other)
+// Whether the records are the same, but for the prices of sales that are set aside.
+spec fn is_repriced(home: Home, repriced: Home, ledger: Ledger) -> Bool {
+  repriced == Home { ..home, history: repriced.history }
+    and repriced.history.renovations == home.history.renovations
+    and repriced.history.set_aside == home.history.set_aside
+    and repriced.history.sales.size == home.history.sales.size
+    and every i, sale in home.history.sales {
+      repriced.history.sales[i].month == sale.month
+        and (repriced.history.sales[i].price == sale.price
+          or is_set_aside(sale.month, home, ledger))
+    }
+}
+
+proof fn histories_agree(home: Home, repriced: Home, one: Ledger, other: Ledger) {
+  require differ_in_set_aside_prices(one, other) and is_repriced(home, repriced, one)
+  claim history_of(home, one) == history_of(repriced, other)
+
+  market_sales_agree(home, repriced, one, other, home.history.sales.size)
+  prove months_with(:sale, home, one) == months_with(:sale, repriced, other)
+  prove months_with(:renovation, home, one) == months_with(:renovation, repriced, other)
+  prove market_sales(home, one) == market_sales(repriced, other)
+  prove home.history.sales.map(sale => sale.month) == repriced.history.sales.map(sale => sale.month)
+  prove set_aside_months(home, one) == set_aside_months(repriced, other)
+  prove entered_sales(home, one) == entered_sales(repriced, other)
+}
+
+proof fn market_sales_agree(home: Home, repriced: Home, one: Ledger, other: Ledger, count: Int) {
+  require differ_in_set_aside_prices(one, other) and is_repriced(home, repriced, one)
+  require 0 <= count <= home.history.sales.size
+  decreases count
+  claim market_among(home.history.sales[..count], home, one)
+    == market_among(repriced.history.sales[..count], repriced, other)
+
+  if count > 0 { market_sales_agree(home, repriced, one, other, count - 1) }
 }
 
 // However it's entered, no sale is counted twice, and no home gets a second one in a month.
@@ -193,4 +262,33 @@ pub proof fn no_month_has_two_sales(records: [Home], ledger: Ledger, id: Size, m
   require id < records.size and records[id].id == id and ledger.fits(records)
   require sales_in(month, records[id].history.sales) <= 1
   claim if amend(records, ledger) returns homes { sales_in(month, homes[id].history.sales) <= 1 }
+}
+
+// Only consecutive sales form a pair, counting those that are set aside, and they're in none.
+pub proof fn no_pair_skips_a_sale(records: [Home], ledger: Ledger, id: Size) {
+  require id < records.size and records[id].id == id and ledger.fits(records)
+  claim if amend(records, ledger) returns homes {
+    every pair in pairs_of(homes[id]) {
+      every sale in records[id].history.sales {
+        not (pair.bought.month < sale.month < pair.sold.month)
+      }
+    }
+  }
+
+  claim if amend(records, ledger) returns homes {
+    every pair in pairs_of(homes[id]) {
+      not is_set_aside(pair.bought.month, records[id], ledger)
+        and not is_set_aside(pair.sold.month, records[id], ledger)
+    }
+  }
+
+  spec history = amend(records, ledger)[id].history
+  prove every sale in records[id].history.sales {
+    history.set_aside.has(sale.month) or any kept in history.sales { kept.month == sale.month }
+  } by {
+    prove sales_in(sale.month, records[id].history.sales) > 0
+    prove is_set_aside(sale.month, records[id], ledger) or sales_in(sale.month, history.sales) > 0
+  }
+
+  prove every sale in history.sales { not is_set_aside(sale.month, records[id], ledger) }
 }

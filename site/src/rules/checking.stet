@@ -1,5 +1,6 @@
 // Finds the entered prices that look like slips, and counts the entries behind a figure. `homes`
 // has the entries written in, and each home at the place that its id gives.
+import ./amendment { amend }
 import ./homes { History, Home, Price }
 import ./ledger { Ledger, Spot }
 import ./selection { Selection }
@@ -26,6 +27,13 @@ pub fn needs_checking(spot: Spot, homes: [Home]) -> Bool {
   }
 
   false
+}
+
+// A sale that's set aside is never marked, whatever it's corrected to.
+pub proof fn set_aside_sales_arent_marked(records: [Home], ledger: Ledger, spot: Spot) {
+  require spot.home_id < records.size and records[spot.home_id].id == spot.home_id
+  require ledger.fits(records) and ledger.has(Spot { ..spot, kind: :set_aside })
+  claim if amend(records, ledger) returns homes { not needs_checking(spot, homes) }
 }
 
 pub data Included { entries: Size, to_check: Size }

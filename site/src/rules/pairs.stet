@@ -38,7 +38,9 @@ pub fn pairs_of(home: Home) -> List<Pair> {
 
   // There's one pair for each sale and the one that came next, unless that one is set aside.
   claim result.map(pair => (pair.bought, pair.sold)) == consecutive(home.history, sales.size)
-  claim every pair in result { pair.home_id == home.id }
+  claim every pair in result {
+    pair.home_id == home.id and sales.has(pair.bought) and sales.has(pair.sold)
+  }
 
   // No pair skips over a sale, even one that's set aside.
   claim every pair in result {
