@@ -205,10 +205,6 @@ pub proof fn set_aside_prices_dont_matter(
       prove others[place].history == history_of(repriced[place], other)
       histories_agree(records[place], repriced[place], one, other)
       prove homes[place].history == others[place].history
-    } else {
-      prove records[place].history.sales == repriced[place].history.sales
-      prove records[place] == repriced[place]
-      prove homes[place] == records[place] and others[place] == repriced[place]
     }
   }
 }
@@ -241,9 +237,7 @@ proof fn histories_agree(home: Home, repriced: Home, one: Ledger, other: Ledger)
   market_sales_agree(home, repriced, one, other, home.history.sales.size)
   prove months_with(:sale, home, one) == months_with(:sale, repriced, other)
   prove months_with(:renovation, home, one) == months_with(:renovation, repriced, other)
-  prove market_sales(home, one) == market_sales(repriced, other)
   prove home.history.sales.map(sale => sale.month) == repriced.history.sales.map(sale => sale.month)
-  prove set_aside_months(home, one) == set_aside_months(repriced, other)
   prove entered_sales(home, one) == entered_sales(repriced, other)
 }
 
@@ -262,6 +256,10 @@ pub proof fn no_month_has_two_sales(records: [Home], ledger: Ledger, id: Size, m
   require id < records.size and records[id].id == id and ledger.fits(records)
   require sales_in(month, records[id].history.sales) <= 1
   claim if amend(records, ledger) returns homes { sales_in(month, homes[id].history.sales) <= 1 }
+
+  // This step spares the prover a long search.
+  prove not ledger.has(Spot { home_id: id, kind: :sale, month })
+    or sales_in(month, records[id].history.sales) == 0
 }
 
 // Only consecutive sales form a pair, counting those that are set aside, and they're in none.
@@ -287,7 +285,6 @@ pub proof fn no_pair_skips_a_sale(records: [Home], ledger: Ledger, id: Size) {
     history.set_aside.has(sale.month) or any kept in history.sales { kept.month == sale.month }
   } by {
     prove sales_in(sale.month, records[id].history.sales) > 0
-    prove is_set_aside(sale.month, records[id], ledger) or sales_in(sale.month, history.sales) > 0
   }
 
   prove every sale in history.sales { not is_set_aside(sale.month, records[id], ledger) }
