@@ -66,8 +66,15 @@ test "saved entries that break the rules aren't counted, and the page says so" {
   tab.store(:unsent, "entries", saved_sale())
   expect tally(tab).starts_with("5,070 9,123 ")
   for broken in [
-    Text("not JSON"), saved_sale(home_id: 5070), saved_sale(month: 96), saved_sale(price: 9999),
-    saved_sale(price: none), saved_sale(kind: "renovation"), saved_sale(kind: "correction"),
+    Text("not JSON"),
+    saved_sale(home_id: 5070),
+    saved_sale(month: 96),
+    saved_sale(price: 9999),
+    saved_sale(price: none),
+    saved_sale(kind: "renovation"),
+    saved_sale(kind: "correction"),
+    saved_sale(kind: "set_aside", price: none),
+    saved_sale(home_id: 511, kind: "set_aside", month: 95),
   ] {
     tab.store(:unsent, "entries", broken)
     tab.reload()
