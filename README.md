@@ -34,7 +34,7 @@ Where the brief is silent, the page decides as follows.
 - A chain can run backward in time, but an excluded pair is never a link. The starting quarter is always 100. It's 2019 Q1 until you choose another, and never moves by itself.
 - Two sales in one quarter are a pair, but say nothing about a change between quarters. They're counted apart.
 - The index is the unweighted repeat-sales regression of Bailey, Muth and Nourse. Its 95% ranges assume that all pairs stray from it independently and by about as much.
-- The median has every sale of the selected homes, including renovated ones and those that sold once. So its gap from the index also has some renovation and some chance in it.
+- The median has every sale of the selected homes that isn't set aside, including renovated ones and those that sold once. So its gap from the index also has some renovation and some chance in it.
 - A period compares its first quarter with its last. The two changes agree if they're within 3% of each other, or the median's is inside the index's range. If that range is over 10% wide, the page says instead that the pairs are too few.
 - But if the index's whole range, as it's printed, is on one side of zero, the two agree only if the median's printed change is on that side too. A median that held steady is on neither side. Such a period is a divergence like any other.
 - In a divergence, values are said to have moved only if the whole range, as it's printed, is on one side of zero. They're said to have hardly changed only if the index moved by under 2% and its range is at most 10% wide. Whenever the page says neither, it says that it can't tell which way they went.
@@ -42,7 +42,7 @@ Where the brief is silent, the page decides as follows.
 - Pairs from outside the period are said to help only if their share of the weight would print as more than 0%. They're listed either way.
 - The mix is said to have hardly changed only if no group's share of the sales rose or fell by two points.
 - If none of the selected homes has sold, the mix and the pairs are left out.
-- A home is valued by its whole neighborhood's index, starting from its last sale, whatever is selected and wherever the chart starts. That sale's quarter is the starting quarter of the home's index, so rule 3 holds even when the chart has no index for that neighborhood.
+- A home is valued by its whole neighborhood's index, starting from its last sale that isn't set aside, whatever is selected and wherever the chart starts. That sale's quarter is the starting quarter of the home's index, so rule 3 holds even when the chart has no index for that neighborhood.
 - The search lists up to eight homes in whose address each typed word begins a word. Commas and full stops count as spaces, and Rd, Ln, Ct, Yd and Wy stand for Road, Lane, Court, Yard and Way. After an address, or part of one, words may also begin those of its neighborhood or "Alder Bay", in any order. Only the homes whose addresses account for the most words are listed, so "5 Mill" is Mill Lane and not Millside. A home's full address always lists it first, and finds nothing with another neighborhood after it.
 - A drag belongs to the mouse or finger that began it. Escape or the right button abandons it.
 
@@ -64,7 +64,7 @@ And these are the rules for making them.
 - Counting the records, a home can't get a second sale, a second renovation or a second correction in one month. An entered sale can't be corrected. To change an entry, remove it and make it again. There can be 5,000 in all.
 - A "Set aside" has a month and no price, and is `set aside` in a file. It's refused if the records have no sale then, or that sale is already set aside. An entered sale is removed instead. A sale can be both corrected and set aside, in either order, and its month still can't get another sale.
 - A refusal says why, keeps what was typed, and changes nothing. An entry never moves the selection, the period or the starting quarter.
-- A home's record and the lists of pairs mark each entry "Entered", or "Corrected" with the old price. The headline counts the entries of the selected homes, and a home's sheet those of its whole neighborhood.
+- A home's record and the lists of pairs mark what was entered "Entered", and a correction "Corrected" with the old price. The headline counts the entries of the selected homes, and a home's sheet those of its whole neighborhood.
 - An entered or corrected price is marked "Check this price" while it's more than double, or less than half, the home's sale price just before or just after it. Those may be entries too. It still counts.
 - A sale that's set aside stays on the home's record with its price, marked "Set aside". It's left out of the medians, the mix, the index, the drawings, the lists of pairs and the counts of sales and pairs, and the sentences about those don't count it as a sale. No pair reaches across it. "Check this price" never marks it, and looks past it to the next sale that isn't set aside.
 - A home's worth, and whether it's been renovated since, go by its latest sale that isn't set aside. If a later one is, the sheet says so, and calls the one that it goes by the "last market sale". If all of them are, it says that there's no market sale to go on.
@@ -76,19 +76,20 @@ And these are the rules for making them.
 
 ## What's proved
 
-These hold for any sales, and not just this town's. Except where it says otherwise, they're about the answers of the functions in rules/, and don't rule out a panic in place of an answer.
+These hold for any sales, and not just this town's. Except where it says otherwise, they're about the answers of the functions in rules/, and don't rule out a panic in place of an answer. A sale means one that isn't set aside, unless it says so.
 
 - **The selection.** A home is admitted just when it matches one of the chosen neighborhoods, sizes and types, for each of those three that has any chosen.
 - **The median.** A quarter's median is that of every sale that the selected homes had in its three months, each taken once. It's the middle price, or halfway between the middle two.
-- **The pairs.** A home's pairs are exactly its consecutive sales. A pair is marked as renovated just when a renovation falls within it. The counts of renovated and of used pairs are exact, and the four counts add up to all the pairs.
+- **The pairs.** A home's pairs are exactly its consecutive sales that have no sale set aside between them. A pair is marked as renovated just when a renovation falls within it. The counts of renovated and of used pairs are exact, and the four counts add up to all the pairs.
 - **The index.** A quarter has a value just when a chain of unrenovated pairs joins it to the starting quarter, and a change has an estimate just when both ends have values. The regression is given each pair of the selected homes that's unrenovated, chained and spans two quarters, once, and no other. The proof stops there, and what the regression makes of them is only tested.
 - **The lists.** If a period has an estimate, the two lists behind it have each of those pairs once, inside the period or outside it. If it has none, they're empty. The other two have exactly the renovated and the unusable pairs that touch the period.
 - **The mix.** Each group that had a sale is there once, with just its own sales. Its index keeps the same rules, with the pairs of just the selected homes in that group, and the main index's start. That takes each home's id to be its place in the list, which is proved of the town.
 - **A period's verdict** is made from that period's median and index. It says that one is missing just when it is, and otherwise follows the thresholds above. It never calls the median a fair guide when the index is sure of a direction that the median didn't take. One that says the median exaggerated, understated, hid or reversed a move has figures that show it. That different homes were the cause is never checked.
 - **Renovation in a verdict.** The median without renovated homes has every other sale of the selected homes in its quarter, once, and no renovated one. Its change is quoted just when the verdict is a divergence and it's 2 points nearer, allowing for a float's rounding. An end is said to have only renovated sales just when it has and the verdict is a divergence.
-- **A home** is marked as renovated since just when work was recorded in or after the month of its last sale, and its figures are said to leave the work out just when that was in a later month. Its index has its whole neighborhood's pairs and no others, and starts at that sale. Unless it's so marked, sold in the last quarter or has no chain to that quarter, it's called worth more or less just when its whole range says so.
+- **A home** is marked as renovated since just when work was recorded in or after the month of its last sale, and its figures are said to leave the work out just when that was in a later month. It's marked as having a later sale set aside just when it has. Its index has its whole neighborhood's pairs and no others, and starts at that sale. Unless it's so marked, sold in the last quarter or has no chain to that quarter, it's called worth more or less just when its whole range says so.
 - **An entry** is taken just when the home's record allows it, its month has no entry of that kind, and there are fewer than 5,000. It goes at the end of the list, and a refusal changes nothing. Removing one leaves the others and their order as they were. "Remove all" only follows a yes.
-- **The homes with entries** have their recorded sales at the corrected prices, their recorded renovations, what was entered for them, and nothing else. Each sale is there once, and no month gets a second. The same entries give the same homes, whatever their order and whatever was removed on the way. So all of the above holds with entries. That the page works every figure out from these homes is only tested.
+- **The homes with entries** have their recorded sales at the corrected prices, their recorded renovations, what was entered for them, and nothing else. Of a sale that's set aside, they have only the month. Each sale is there once, and no month gets a second. The same entries give the same homes, whatever their order and whatever was removed on the way. So all of the above holds with entries. That the page works every figure out from these homes is only tested.
+- **A sale that's set aside** is in no pair, no pair skips over it, and it's never marked for checking. The homes are the same whatever price the town recorded for it, and whatever it's corrected to. The home's record is given just those sales to add, at their recorded or corrected prices.
 - **A price needs checking** just when it's over double or under half the sale next to it, and the counts of a selection's entries and of those prices are exact.
 - **A file's lines** are taken whole or not at all. If they're taken, each was an entry that's now in the list or was already on record, the counts of added and skipped are right, and no earlier entry has changed. Reading the lines from the file, and which ones are refused, are only tested.
 - **A drag** can't be begun by any button but the main one, or be taken over, moved or finished by another pointer. An abandoned drag leaves the period as it was. The chart is proved to pass on which button was pressed.
@@ -102,7 +103,9 @@ The claims that read a range rest on an estimate lying within its own range, and
 - The search. Every home's full address is tried, with and without its neighborhood and the town, and has to list that home first.
 - Reading a typed price, an address in a file, and CSV. That a downloaded file gives back the same entries, and which lines are skipped or refused, are checked on random ledgers, the second against a plain model.
 - Keeping entries through a reload, in two tabs, and when storage is full or damaged. What was saved is checked against the rules each time that it's read. Two tabs that save within a few milliseconds of each other could lose one of the changes, since a browser has no lock on its storage.
-- The page with 5,000 entries, against the plain model, and its drawings with the highest and lowest prices.
+- That entries which were saved or downloaded before there were set-asides give the same figures. That's tried on one of each, and `stet check` compares the saved form with its earlier one.
+- The sheet's words about a last market sale, and its record of the sales that are set aside.
+- The page with 5,000 entries, with and without set-asides, against the plain model, and its drawings with the highest and lowest prices.
 - That the claims' line between a move and none, 0.05%, is where the printed figures round to 0.0%.
 - Which verdict is chosen if the figures bear out two, and the sentence for each verdict and outlook. A test reads the verdict's sentence against the printed figures for every period, in the whole town and in each group. Another does the same for the sentence about the mix, and a third compares the sentence about renovation with the plain model's.
 - All that's drawn, the controls, and that the page otherwise passes the right things to the rules. The page tests read figures, lists and drawings back in Chromium or a simulated browser.
