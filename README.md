@@ -76,25 +76,26 @@ And these are the rules for making them.
 
 ## What's proved
 
-These hold for any sales, and not just this town's. Except where it says otherwise, they're about the answers of the functions in rules/, and don't rule out a panic in place of an answer. A sale means one that isn't set aside, unless it says so.
+These hold for any sales, and not just this town's. They're about the answers that the rules give, and don't rule out a panic in place of an answer. That the page asks the rules the right questions, and shows their answers rightly, is only tested. Below, a sale means one that isn't set aside, unless it says otherwise.
 
 - **The selection.** A home is admitted just when it matches one of the chosen neighborhoods, sizes and types, for each of those three that has any chosen.
 - **The median.** A quarter's median is that of every sale that the selected homes had in its three months, each taken once. It's the middle price, or halfway between the middle two.
 - **The pairs.** A home's pairs are exactly its consecutive sales that have no sale set aside between them. A pair is marked as renovated just when a renovation falls within it. The counts of renovated and of used pairs are exact, and the four counts add up to all the pairs.
 - **The index.** A quarter has a value just when a chain of unrenovated pairs joins it to the starting quarter, and a change has an estimate just when both ends have values. The regression is given each pair of the selected homes that's unrenovated, chained and spans two quarters, once, and no other. The proof stops there, and what the regression makes of them is only tested.
-- **The lists.** If a period has an estimate, the two lists behind it have each of those pairs once, inside the period or outside it. If it has none, they're empty. The other two have exactly the renovated and the unusable pairs that touch the period.
-- **The mix.** Each group that had a sale is there once, with just its own sales. Its index keeps the same rules, with the pairs of just the selected homes in that group, and the main index's start. That takes each home's id to be its place in the list, which is proved of the town.
+- **The lists of pairs.** If a period has an estimate, each pair that the index uses is listed once, as inside the period or outside it. If it has none, those two lists are empty. The other two have exactly the renovated and the unusable pairs that touch the period.
+- **The mix.** Each group that had a sale is there once, with just its own sales. Its index keeps the same rules, uses the pairs of just the selected homes in that group, and starts where the main index does.
 - **A period's verdict** is made from that period's median and index. It says that one is missing just when it is, and otherwise follows the thresholds above. It never calls the median a fair guide when the index is sure of a direction that the median didn't take. One that says the median exaggerated, understated, hid or reversed a move has figures that show it. That different homes were the cause is never checked.
-- **Renovation in a verdict.** The median without renovated homes has every other sale of the selected homes in its quarter, once, and no renovated one. Its change is quoted just when the verdict is a divergence and it's 2 points nearer, allowing for a float's rounding. An end is said to have only renovated sales just when it has and the verdict is a divergence.
-- **A home** is marked as renovated since just when work was recorded in or after the month of its last sale, and its figures are said to leave the work out just when that was in a later month. It's marked as having a later sale set aside just when it has. Its index has its whole neighborhood's pairs and no others, and starts at that sale. Unless it's so marked, sold in the last quarter or has no chain to that quarter, it's called worth more or less just when its whole range says so.
-- **An entry** is taken just when the home's record allows it, its month has no entry of that kind, and there are fewer than 5,000. It goes at the end of the list, and a refusal changes nothing. Removing one leaves the others and their order as they were. "Remove all" only follows a yes.
-- **The homes with entries** have their recorded sales at the corrected prices, their recorded renovations, what was entered for them, and nothing else. Of a sale that's set aside, they have only the month. Each sale is there once, and no month gets a second. The same entries give the same homes, whatever their order and whatever was removed on the way. So all of the above holds with entries. That the page works every figure out from these homes is only tested.
-- **A sale that's set aside** is in no pair, no pair skips over it, and it's never marked for checking. The homes are the same whatever price the town recorded for it, and whatever it's corrected to. The home's record is given just those sales to add, at their recorded or corrected prices.
-- **A price needs checking** just when it's over double or under half the sale next to it, and the counts of a selection's entries and of those prices are exact.
-- **A file's lines** are taken whole or not at all. If they're taken, each was an entry that's now in the list or was already on record, the counts of added and skipped are right, and no earlier entry has changed. Reading the lines from the file, and which ones are refused, are only tested.
-- **A drag** can't be begun by any button but the main one, or be taken over, moved or finished by another pointer. An abandoned drag leaves the period as it was. The chart is proved to pass on which button was pressed.
+- **Renovation in a verdict.** The median without renovated homes has each unrenovated sale of the selected homes in its quarter, once, and no other. Its change is quoted just when the verdict is a divergence and it's 2 points nearer, allowing for a float's rounding. An end is said to have only renovated sales just when it has and the verdict is a divergence.
+- **A home's worth** goes by its last sale, and by an index that starts there and has its whole neighborhood's pairs and no others. It's called worth more or less just when its whole range says so, unless it's been renovated since, sold in 2026 Q4 or has no chain to that quarter. The worth in dollars, and its range, are only tested.
+- **A home's warnings.** It counts as renovated since its last sale just when work was recorded in or after that month. Its figures are said to leave the work out just when that was in a later month. It's said to have a later sale set aside just when it has.
+- **An entry** is taken just when the town's records allow it, the home has no entry of that kind in that month, and there are fewer than 5,000. It goes at the end of the list, and a refusal changes nothing. Removing one leaves the others and their order as they were. "Remove all" only follows a yes.
+- **The homes with entries** have their recorded sales at the corrected prices, their recorded renovations, what was entered for them, and nothing else. Of a sale that's set aside, they have only the month. Each sale is there once, and no month gets a second. The same entries give the same homes, whatever their order and whatever was removed on the way. So all of the above holds with entries.
+- **A sale that's set aside** is in no pair, no pair skips over it, and it's never marked for checking. The homes are the same whatever price the town recorded for it, and whatever it's corrected to. It's still kept for the home's record, at its recorded or corrected price.
+- **An entered or corrected price needs checking** just when it's over double or under half the home's sale just before or after it. So a home's only sale is never marked. The counts of a selection's entries, and of its prices to check, are exact.
+- **A file** is taken whole or not at all, and never changes an earlier entry. If it's taken, each line was added or was skipped as a repeat, and the two counts are right. Reading the lines, and deciding which are repeats and which are refused, are only tested. So it isn't proved that a skipped line had nothing new in it.
+- **A drag** can't be begun by any button but the main one, or be taken over, moved or finished by another pointer. An abandoned drag leaves the period as it was. Of the chart's own part in this, only passing on which button was pressed is proved.
 
-The claims that read a range rest on an estimate lying within its own range, and on the median's growth being above zero. Both are checked on every call, and a figure that broke either would panic and not be shown.
+The proofs about verdicts and a home's worth take it that an estimate lies within its own range, and that a median never falls by 100% or more. Both are checked on every call, and a figure that broke either would panic and not be shown.
 
 ## What's only tested
 
@@ -102,7 +103,7 @@ The claims that read a range rest on an estimate lying within its own range, and
 - The mix's shares and typical prices, the suggested periods and starting quarter, the page's address, and which quarters a drag covers.
 - The search. Every home's full address is tried, with and without its neighborhood and the town, and has to list that home first.
 - Reading a typed price, an address in a file, and CSV. That a downloaded file gives back the same entries, and which lines are skipped or refused, are checked on random ledgers, the second against a plain model.
-- Keeping entries through a reload, in two tabs, and when storage is full or damaged. What was saved is checked against the rules each time that it's read. Two tabs that save within a few milliseconds of each other could lose one of the changes, since a browser has no lock on its storage.
+- Keeping entries through a reload, in two tabs, and when storage is full or damaged. What was saved is checked against the rules each time that it's read. A browser has no lock on its storage, so a change can be lost if another tab is saving or reading a file at that moment.
 - That entries which were saved or downloaded before there were set-asides give the same figures. That's tried on one of each, and `stet check` compares the saved form with its earlier one.
 - The sheet's words about a last market sale, and its record of the sales that are set aside.
 - The page with 5,000 entries, with and without set-asides, against the plain model, and its drawings with the highest and lowest prices.
