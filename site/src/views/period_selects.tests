@@ -1,0 +1,59 @@
+// Choosing the period with "From" and "To".
+import test_tabs { BrowserTab, css, open_tab }
+import ../reading { headline }
+
+with test_tabs
+
+fn period(tab: BrowserTab) -> Text { tab.texts(css(".scope"))[0].replace(" · All homes", "") }
+
+// Types a key at a time in the select that has the focus, with its list closed.
+fn type_keys(tab: BrowserTab, keys: Str) {
+  for key in keys.chars { tab.press("{key}") }
+}
+
+test "a year that's typed in To keeps the one that was typed in From" {
+  tab = open_tab("/")
+  tab.focus("From")
+  for year in ["2023", "2025"] {
+    type_keys(tab, year)
+    tab.press("tab")
+  }
+
+  expect period(tab) == "2023 Q1 to 2025 Q1"
+  expect tab.address() == "/?homes=&from=2023Q1&to=2025Q1&start=2019Q1"
+  expect headline(tab) == "The median rose 41.7%. The same homes rose 5.2%."
+}
+
+test "a year that's typed in To keeps the opening view's From" {
+  tab = open_tab("/")
+  tab.focus("To")
+  type_keys(tab, "2026")
+  expect period(tab) == "2025 Q4 to 2026 Q1"
+  expect headline(tab) == "The median fell 0.5%. The same homes held steady."
+}
+
+test "a year that's typed in From keeps To" {
+  tab = open_tab("/?from=2022Q1&to=2022Q2")
+  tab.focus("From")
+  type_keys(tab, "2019")
+  expect period(tab) == "2019 Q1 to 2022 Q2"
+  expect headline(tab) == "The median rose 29.5%. The same homes rose 30.3%."
+}
+
+test "an end that the arrow keys pushed comes back with them" {
+  tab = open_tab("/?from=2023Q1&to=2023Q2")
+  for _ in 0..2 { tab.press_in("To", "up") }
+  expect period(tab) == "2022 Q3 to 2022 Q4"
+  for _ in 0..2 { tab.press("down") }
+  expect period(tab) == "2023 Q1 to 2023 Q2"
+}
+
+test "an end that was pushed stays there once the select is left" {
+  tab = open_tab("/?from=2023Q1&to=2026Q4")
+  tab.focus("To")
+  type_keys(tab, "2021")
+  tab.press("tab")
+  expect period(tab) == "2020 Q4 to 2021 Q1"
+  tab.type("To", "2025 Q1")
+  expect period(tab) == "2020 Q4 to 2025 Q1"
+}
