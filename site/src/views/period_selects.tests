@@ -1,5 +1,7 @@
 // Choosing the period with "From" and "To".
+import random
 import test_tabs { BrowserTab, css, open_tab }
+import ../model/writing { quarter_name }
 import ../reading { headline }
 
 with test_tabs
@@ -56,4 +58,29 @@ test "an end that was pushed stays there once the select is left" {
   expect period(tab) == "2020 Q4 to 2021 Q1"
   tab.type("To", "2025 Q1")
   expect period(tab) == "2020 Q4 to 2025 Q1"
+}
+
+test "only the quarter that a select is on counts, whichever it has passed" (seed: u32) {
+  set_time_limit(120s)
+  tab = open_tab("/")
+  var rng = random.new(seed), from = 27, to = 31
+  for _ in 0..4 {
+    is_from = rng.chance(0.5)
+    (put_from, put_to) = (from, to)
+    for _ in 0..=rng.below(3) {
+      if is_from {
+        from = rng.below(31)
+        to = if from < put_to { put_to } else { from + 1 }
+        tab.type("From", quarter_name(from))
+      } else {
+        to = 1 + rng.below(31)
+        from = if put_from < to { put_from } else { to - 1 }
+        tab.type("To", quarter_name(to))
+      }
+
+      expect period(tab) == "{quarter_name(from)} to {quarter_name(to)}"
+    }
+
+    tab.focus("Index starts in")
+  }
 }
