@@ -44,6 +44,7 @@ Where the brief is silent, the page decides as follows.
 - If none of the selected homes has sold, the mix and the pairs are left out.
 - A home is valued by its whole neighborhood's index, starting from its last sale that isn't set aside, whatever is selected and wherever the chart starts. That sale's quarter is the starting quarter of the home's index, so rule 3 holds even when the chart has no index for that neighborhood.
 - The search lists up to eight homes in whose address each typed word begins a word. Commas and full stops count as spaces, and Rd, Ln, Ct, Yd and Wy stand for Road, Lane, Court, Yard and Way. After an address, or part of one, words may also begin those of its neighborhood or "Alder Bay", in any order. Only the homes whose addresses account for the most words are listed, so "5 Mill" is Mill Lane and not Millside. A home's full address always lists it first, and finds nothing with another neighborhood after it.
+- Choosing one end of the period leaves the other where it was put, unless the two would meet or cross. Then it pushes the other one quarter beyond it. Until a select is left, only the quarter that it's on counts, so an end that it pushed on the way comes back. A period that's chosen any other way starts afresh.
 - A drag belongs to the mouse or finger that began it. Escape or the right button abandons it.
 
 ### Your entries
@@ -93,6 +94,7 @@ These hold for any sales, and not just this town's. They're about the answers th
 - **A sale that's set aside** is in no pair, no pair skips over it, and it's never marked for checking. The homes are the same whatever price the town recorded for it, and whatever it's corrected to. It's still kept for the home's record, at its recorded or corrected price.
 - **An entered or corrected price needs checking** just when it's over double or under half the home's sale just before or after it. So a home's only sale is never marked. The counts of a selection's entries, and of its prices to check, are exact.
 - **A file** is taken whole or not at all, and never changes an earlier entry. If it's taken, each line was added or was skipped as a repeat, and the two counts are right. Reading the lines, and deciding which are repeats and which are refused, are only tested. So it isn't proved that a skipped line had nothing new in it.
+- **Choosing one end of the period** puts it on that quarter, and leaves the other where it was unless the two would meet or cross. A quarter that was only passed on the way makes no difference. That the page notices when a select is left is only tested.
 - **A drag** can't be begun by any button but the main one, or be taken over, moved or finished by another pointer. An abandoned drag leaves the period as it was. Of the chart's own part in this, only passing on which button was pressed is proved.
 
 The proofs about verdicts and a home's worth take it that an estimate lies within its own range, and that a median never falls by 100% or more. Both are checked on every call, and a figure that broke either would panic and not be shown.

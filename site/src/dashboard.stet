@@ -8,7 +8,7 @@ import ./rules/checking { included_in }
 import ./rules/comparison { compare }
 import ./rules/market { Market }
 import ./rules/mix
-import ./rules/period { Brush, Period }
+import ./rules/period { Brush, End, Period }
 import ./rules/selection { Facet, Group, Selection }
 
 pub var selection = bookmark_in_address().selection
@@ -59,6 +59,10 @@ pub fn start_at(quarter: Quarter) { @start = quarter }
 pub fn split_by(chosen: Facet) { @chosen_facet = chosen }
 
 pub fn choose_period(chosen: Period) { @brush = Brush(chosen) }
+
+pub fn pick_end(end: End, quarter: Quarter) { @brush.pick(end, quarter) }
+
+pub fn finish_picking() { @brush.finish_picking() }
 
 pub fn begin_brush(pointer: Int, button: Int, quarter: Quarter) {
   claim if button != 0 { identical(@brush, old @brush) }

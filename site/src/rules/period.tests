@@ -31,3 +31,14 @@ test "a drag ends where its own pointer left it, whatever another does meanwhile
   brush.release(mouse)
   expect brush.chosen == Period { from: 4, to: 8 } and not brush.is_dragging()
 }
+
+test "a drag that ends makes the next pick start afresh, and one that's abandoned doesn't" {
+  var brush = Brush(Period { from: 27, to: 31 })
+  brush.pick(:to, 4)
+  brush.press(finger, 0, 10)
+  brush.move_to(finger, 14)
+  is_abandoned = each(true, false)
+  if is_abandoned { brush.cancel() } else { brush.release(finger) }
+  brush.pick(:to, 30)
+  expect brush.chosen == Period { from: if is_abandoned { 27 } else { 10 }, to: 30 }
+}

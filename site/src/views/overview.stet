@@ -2,7 +2,7 @@
 import ../dashboard
 import ../rules/calendar { Quarter, all_quarters, last_quarter, quarter_name }
 import ../rules/comparison { divergences }
-import ../rules/period { Period }
+import ../rules/period { End }
 import ./chart { Chart }
 import ./headline { Headline }
 import ./marks { Includes }
@@ -17,7 +17,13 @@ pub view Overview() {
       <Gaps/>
       <Divergences/>
       <div class="controls">
-        <PeriodSelects/>
+        <EndSelect
+          end={:from}
+          label="From"
+          choices={all_quarters[..last_quarter]}
+          chosen={dashboard.period.from}
+        />
+        <EndSelect end={:to} label="To" choices={all_quarters[1..]} chosen={dashboard.period.to}/>
         <QuarterSelect
           label="Index starts in"
           choices={all_quarters}
@@ -59,21 +65,16 @@ view Divergences() {
   </div>
 }
 
-// These do for the keyboard what dragging does. An end that passes the other pushes it along.
-view PeriodSelects() {
-  period = dashboard.period
-
+// Two of these do for the keyboard what dragging does. One that's removed while it has the focus
+// hears no blur, so each also starts afresh when it gets the focus.
+view EndSelect(end: End, label: Str, choices: [Quarter], chosen: Quarter) {
   <QuarterSelect
-    label="From"
-    choices={all_quarters[..last_quarter]}
-    chosen={period.from}
-    on.pick={dashboard.choose_period(Period { from: value, to: max(period.to, value + 1) })}
-  />
-  <QuarterSelect
-    label="To"
-    choices={all_quarters[1..]}
-    chosen={period.to}
-    on.pick={dashboard.choose_period(Period { from: min(period.from, value - 1), to: value })}
+    label={label}
+    choices={choices}
+    chosen={chosen}
+    on.pick={dashboard.pick_end(end, value)}
+    on.focus={dashboard.finish_picking()}
+    on.blur={dashboard.finish_picking()}
   />
 }
 

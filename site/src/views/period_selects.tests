@@ -2,11 +2,11 @@
 import random
 import test_tabs { BrowserTab, css, open_tab }
 import ../model/writing { quarter_name }
-import ../reading { headline }
+import ../reading { enter, headline, open_home }
 
 with test_tabs
 
-fn period(tab: BrowserTab) -> Text { tab.texts(css(".scope"))[0].replace(" · All homes", "") }
+fn period(tab: BrowserTab) -> Text { tab.texts(css(".scope"))[0].cut_text(" · ").0 }
 
 // Types a key at a time in the select that has the focus, with its list closed.
 fn type_keys(tab: BrowserTab, keys: Str) {
@@ -60,10 +60,33 @@ test "an end that was pushed stays there once the select is left" {
   expect period(tab) == "2020 Q4 to 2025 Q1"
 }
 
-test "only the quarter that a select is on counts, whichever it has passed" (seed: u32) {
+// Some browsers leave the focus in a select when a button or the chart is pressed.
+test "a period that's chosen another way starts afresh, though the select keeps the focus" {
+  tab = open_tab("/")
+  tab.type("To", "2020 Q1")
+  tab.fire_event(css(".divergences button:first-of-type"), "click")
+  expect period(tab) == "2022 Q1 to 2023 Q1" and tab.is_focused("To")
+  tab.type("To", "2026 Q2")
+  expect period(tab) == "2022 Q1 to 2026 Q2"
+}
+
+// The only sales of these homes are 219 Tollgate Way's, so setting both aside takes the chart away.
+test "a select that was taken away while it had the focus starts afresh" {
+  (tab, other) = (open_tab("/?homes=northgate-large-condo"), open_tab("/"))
+  tab.type("To", "2020 Q1")
+  open_home(other, "219 Tollgate Way")
+  for month in ["Apr 2022", "May 2025"] { enter(other, "Set aside", month) }
+  expect not tab.is_visible("To")
+  other.click("Close")
+  other.click("Remove the set-aside of 219 Tollgate Way in May 2025")
+  tab.type("To", "2026 Q2")
+  expect period(tab) == "2019 Q4 to 2026 Q2"
+}
+
+test "only the quarter that a select is on counts, whichever it has passed" {
   set_time_limit(120s)
   tab = open_tab("/")
-  var rng = random.new(seed), from = 27, to = 31
+  var rng = random.new(each(0..16)), from = 27, to = 31
   for _ in 0..4 {
     is_from = rng.chance(0.5)
     (put_from, put_to) = (from, to)
