@@ -1,0 +1,70 @@
+// What the page does while the saved entries can't be read.
+import test_tabs { BrowserTab, css, open_tab }
+import ./reading { enter, open_file, open_home, table_rows, tally }
+
+with test_tabs
+
+const warning = "The entries saved in this browser couldn't be read, so none of them is counted."
+const refusal = "Nothing can be added while the entries saved in this browser can't be read. \"Remove all\", under \"Your entries\", lets you start again."
+const weaver_file = "address,entry,year,month,price\n8 Weaver Row,sale,2021,3,268000\n"
+
+fn saved_text(tab: BrowserTab) -> Text? { tab.stored(:unsent, "entries") }
+
+fn listed(tab: BrowserTab) -> List<Text> { tab.texts(css(".entry-rows .link")) }
+
+// Returns the whole of the saved text too.
+fn with_two_entries() -> (BrowserTab, Text) {
+  tab = open_tab("/")
+  open_home(tab, "20 Spindle Way")
+  enter(tab, "Sale", "Jun 2025", price: "$440,000")
+  open_home(tab, "5 Ridge Road")
+  enter(tab, "Renovation", "Jan 2021")
+  tab.click("Close")
+  (tab, saved_text(tab) else panic("nothing was saved"))
+}
+
+fn cut_short(text: Str) -> Text { text[..text.size - 10] }
+
+fn enter_weaver_sale(tab: BrowserTab, price: Str = "$268,000") {
+  open_home(tab, "8 Weaver Row")
+  enter(tab, "Sale", "Mar 2021", price: price)
+}
+
+test "an entry and a file are refused, and the entries count again once they can be read" {
+  (tab, whole) = with_two_entries()
+  tab.store(:unsent, "entries", cut_short(whole))
+  tab.reload()
+  enter_weaver_sale(tab)
+  expect saved_text(tab) == cut_short(whole)
+  expect tab.texts(css(".entry-form [role=alert]")) == [refusal]
+    and tab.value("Price") == "$268,000"
+  tab.click("Close")
+  expect open_file(tab, weaver_file) == [refusal]
+  expect tally(tab).starts_with("5,070 9,122 ")
+  tab.reload()
+  expect tab.is_visible(warning) and saved_text(tab) == cut_short(whole)
+
+  tab.store(:unsent, "entries", whole)
+  tab.reload()
+  expect listed(tab) == ["5 Ridge Road", "20 Spindle Way"] and not tab.is_visible(warning)
+  expect tally(tab).starts_with("5,070 9,123 ")
+}
+
+test "Remove all says that they'll be discarded, and only a yes discards them" {
+  (tab, whole) = with_two_entries()
+  tab.store(:unsent, "entries", cut_short(whole))
+  tab.reload()
+  before = tab.screen()
+  tab.click("Remove all")
+  expect tab.has_text(css("dialog"), "The unreadable entries will be discarded.")
+  if each(true, false) { tab.click("Cancel") } else { tab.press("escape") }
+  expect tab.screen() == before and saved_text(tab) == cut_short(whole)
+
+  tab.click("Remove all")
+  tab.click("Remove them all")
+  expect not tab.is_visible(warning) and tab.is_disabled("Remove all")
+  enter_weaver_sale(tab)
+  tab.reload()
+  expect table_rows(tab, ".entry-rows")
+    == ["8 Weaver Row Millside | Sale in Mar 2021 | $268,000 | "]
+}
