@@ -68,3 +68,44 @@ test "Remove all says that they'll be discarded, and only a yes discards them" {
   expect table_rows(tab, ".entry-rows")
     == ["8 Weaver Row Millside | Sale in Mar 2021 | $268,000 | "]
 }
+
+// How the page stands when the text goes bad. A frozen tab doesn't hear of another's write.
+type Timing = before_loading | heard | unheard | with_an_unsaved_entry
+
+type Control = entry | file | removal | remove_all_declined
+
+test "no control replaces saved text that can't be read, whenever and however it went bad" {
+  set_time_limit(120s)
+  (tab, whole) = with_two_entries()
+  timing = each(Timing.all)
+  if timing is :with_an_unsaved_entry {
+    tab.set_storage_full(true)
+    tab.click("Remove the renovation of 5 Ridge Road in Jan 2021")
+    tab.set_storage_full(false)
+  }
+
+  control = each(Control.all)
+  for damaged in [cut_short(whole), "", whole.replace("renovation", "demolition")] {
+    tab.store(:unsent, "entries", damaged, is_heard: timing is not :unheard)
+    if timing is :before_loading { tab.reload() }
+    match control {
+      :entry => {
+        enter_weaver_sale(tab)
+        tab.click("Close")
+      }
+      :file => _ = open_file(tab, weaver_file)
+      :removal => if not listed(tab).is_empty() {
+        tab.click("Remove the sale of 20 Spindle Way in Jun 2025")
+      }
+      :remove_all_declined => {
+        tab.click("Remove all")
+        expect tab.has_text(css("dialog"), "The unreadable entries will be discarded.")
+        tab.click("Cancel")
+      }
+    }
+
+    expect saved_text(tab) == damaged and not listed(tab).has("8 Weaver Row")
+    expect tab.has_text(css(".entries"), "couldn't be read")
+    tab.store(:unsent, "entries", whole)
+  }
+}
