@@ -57,6 +57,7 @@ These always hold.
 - Removing an entry leaves every figure as if it had never been made.
 - No figure depends on the price of a sale that's set aside.
 - A file is taken whole or not at all. A downloaded file, opened where there are no entries, gives just the same entries.
+- Saved entries that can't be read are never replaced without your yes.
 - Entries that an earlier version of the page saved or downloaded still open, and give the same figures.
 
 And these are the rules for making them.
@@ -70,6 +71,7 @@ And these are the rules for making them.
 - A sale that's set aside stays on the home's record with its price, marked "Set aside". It's left out of the medians, the mix, the index, the drawings, the lists of pairs and the counts of sales and pairs, and the sentences about those don't count it as a sale. No pair reaches across it. "Check this price" never marks it, and looks past it to the next sale that isn't set aside.
 - A home's worth, and whether it's been renovated since, go by its latest sale that isn't set aside. If a later one is, the sheet says so, and calls the one that it goes by the "last market sale". If all of them are, it says that there's no market sale to go on.
 - Entries are kept in the browser, and its other tabs follow. The page's address doesn't carry them. If they can't be saved, or what was saved can't be read, the sheet and the panel say so. Ones that can't be saved still count until the page is reloaded.
+- While what's saved can't be read, every entry and every file is refused, before any other fault in it. If it becomes readable again, it counts again. "Remove all" lets you start again, and its question says that the unreadable entries will be discarded. If they go bad or come back while it's asking, it asks again.
 - A drawing goes over to a log scale, and says so, if one thing in it is over ten times another. The main chart does that only while the selected homes have entries. A range that's over ten times beyond the lines may then go off the chart. An index or a percentage of 100,000 or more is written as a spreadsheet would write it, such as 3.3e15. Renovations that are close together on a home's chart share one label.
 - A file is CSV in UTF-8, and begins with the header `address,entry,year,month,price`. Case, spaces round a field, blank lines and empty fields at the end of a line don't matter. A line of only commas is blank.
 - An address in a file has to be whole and in order. It may have the search's punctuation and short forms, and be followed by whole words of its own neighborhood and the town.
@@ -90,6 +92,7 @@ These hold for any sales, and not just this town's. They're about the answers th
 - **A home's worth** goes by its last sale, and by an index that starts there and has its whole neighborhood's pairs and no others. It's called worth more or less just when its whole range says so, unless it's been renovated since, sold in 2026 Q4 or has no chain to that quarter. The worth in dollars, and its range, are only tested.
 - **A home's warnings.** It counts as renovated since its last sale just when work was recorded in or after that month. Its figures are said to leave the work out just when that was in a later month. It's said to have a later sale set aside just when it has.
 - **An entry** is taken just when the town's records allow it, the home has no entry of that kind in that month, and there are fewer than 5,000. It goes at the end of the list, and a refusal changes nothing. Removing one leaves the others and their order as they were. "Remove all" only follows a yes.
+- **Saved entries** are only written by "Remove all", or after the page has looked and found that it can read them. That it looks rightly is only tested.
 - **The homes with entries** have their recorded sales at the corrected prices, their recorded renovations, what was entered for them, and nothing else. Of a sale that's set aside, they have only the month. Each sale is there once, and no month gets a second. The same entries give the same homes, whatever their order and whatever was removed on the way. So all of the above holds with entries.
 - **A sale that's set aside** is in no pair, no pair skips over it, and it's never marked for checking. The homes are the same whatever price the town recorded for it, and whatever it's corrected to. It's still kept for the home's record, at its recorded or corrected price.
 - **An entered or corrected price needs checking** just when it's over double or under half the home's sale just before or after it. So a home's only sale is never marked. The counts of a selection's entries, and of its prices to check, are exact.

@@ -13,6 +13,13 @@ import ./views/pairs_panel { PairsPanel }
 
 const config = site.Config { base: "./" }
 
+// Saved entries that can't be read are never replaced without a yes, since `change` refuses to.
+claim never uses Storage.set except [entries.change, entries.remove_all]
+
+claim before Storage.set {
+  entries.can_read_saved() returned true or dialog.confirm returned true
+}
+
 claim before entries.remove_all() { dialog.confirm returned true }
 
 view Page() {

@@ -1,5 +1,5 @@
 // What the page does while the saved entries can't be read.
-import test_tabs { BrowserTab, css, open_tab }
+import test_tabs { BrowserTab, css, open_tab, wait }
 import ./reading { enter, open_file, open_home, table_rows, tally }
 
 with test_tabs
@@ -67,6 +67,62 @@ test "Remove all says that they'll be discarded, and only a yes discards them" {
   tab.reload()
   expect table_rows(tab, ".entry-rows")
     == ["8 Weaver Row Millside | Sale in Mar 2021 | $268,000 | "]
+}
+
+test "a bad price or a bad file gets the same refusal, which goes once they can be read" {
+  (tab, whole) = with_two_entries()
+  tab.store(:unsent, "entries", cut_short(whole))
+  for file in [concat(["not a header"]), concat([""]), [u8(0xff), 0xfe, 0xfd]] {
+    expect open_file(tab, file) == [refusal]
+  }
+
+  enter_weaver_sale(tab, price: "12")
+  expect tab.texts(css(".entry-form [role=alert]")) == [refusal]
+  tab.store(:unsent, "entries", whole)
+  expect not tab.has_text(css("body"), refusal) and tally(tab).starts_with("5,070 9,123 ")
+}
+
+test "an entry is taken if they've become readable, even before this tab has heard of it" {
+  (tab, whole) = with_two_entries()
+  tab.store(:unsent, "entries", cut_short(whole))
+  tab.store(:unsent, "entries", whole, is_heard: false)
+  enter_weaver_sale(tab)
+  tab.reload()
+  expect listed(tab) == ["8 Weaver Row", "5 Ridge Road", "20 Spindle Way"]
+}
+
+test "Remove all asks again if they go bad, or come back, while it's asking" {
+  (tab, whole) = with_two_entries()
+  (first, second) = each((whole, cut_short(whole)), (cut_short(whole), whole))
+  tab.store(:unsent, "entries", first)
+  tab.click("Remove all")
+  tab.store(:unsent, "entries", second, is_heard: each(true, false))
+  tab.click("Remove them all")
+  expect saved_text(tab) == second
+  expect tab.has_text(css("dialog"), "will be discarded") == (second != whole)
+  wait(1s)
+  tab.click("Remove them all")
+  expect listed(tab) == [] and not tab.is_visible(warning)
+}
+
+test "a yes leaves no copy of them, and lets each tab start again, even after a failed save" {
+  (tab, whole) = with_two_entries()
+  other = open_tab("/")
+  tab.set_storage_full(true)
+  if each(true, false) {
+    enter_weaver_sale(tab)
+    tab.click("Close")
+  }
+
+  tab.set_storage_full(false)
+  for it in [tab, other] { it.store(:unsent, "entries", cut_short(whole)) }
+  tab.click("Remove all")
+  tab.click("Remove them all")
+  expect tab.stored_keys(:unsent) == ["entries"]
+  enter_weaver_sale(other)
+  for it in [tab, other] {
+    expect listed(it) == ["8 Weaver Row"] and it.count(css(".unsaved")) == 0
+  }
 }
 
 // How the page stands when the text goes bad. A frozen tab doesn't hear of another's write.

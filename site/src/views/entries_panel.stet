@@ -17,13 +17,25 @@ import ./wording { dollars }
 action ask_to_remove_all() {
   skip if running
 
-  is_sure = await dialog.confirm(
-    "Remove all of your entries?",
-    detail: "Every figure goes back to the town's records. This can't be undone.",
-    accept: "Remove them all",
-    is_destructive: true,
-  )
-  if not is_sure { return }
+  // A yes only counts for what was asked, and another tab may change that while the question is up.
+  loop {
+    could_read = entries.can_read_saved()
+    effect = if could_read {
+      "Every figure goes back to the town's records."
+    } else {
+      "The unreadable entries will be discarded."
+    }
+
+    is_sure = await dialog.confirm(
+      "Remove all of your entries?",
+      detail: "{effect} This can't be undone.",
+      accept: "Remove them all",
+      is_destructive: true,
+    )
+    if not is_sure { return }
+    if entries.can_read_saved() == could_read { break }
+  }
+
   entries.remove_all()
   forget_outcome()
 }
@@ -36,7 +48,11 @@ pub view EntriesPanel() {
       <h2>"Your entries"</h2>
       <div class="row">
         <FileButtons/>
-        <button class="small" disabled={count == 0} on.click={ask_to_remove_all()}>
+        <button
+          class="small"
+          disabled={count == 0 and not entries.is_unreadable}
+          on.click={ask_to_remove_all()}
+        >
           "Remove all"
         </button>
       </div>

@@ -1,14 +1,14 @@
 // Downloads the entries, and opens a file of them.
 import browser
 import uploads
-import ../entries
+import ../entries { Unreadable }
 import ../rules/entry_file { write_file }
-import ../rules/intake { RefusedLine, Taken }
-import ./refusals { explain_fault }
+import ../rules/intake { RefusedFile, RefusedLine, Taken }
+import ./refusals { explain_fault, unreadable_refusal }
 
 const most_listed = 10
 
-type Outcome = taken(Taken) | refused(List<RefusedLine>) | not_text
+type Outcome = taken(Taken) | refused(List<RefusedLine>) | not_text | unreadable
 
 var outcome: Outcome? = none
 
@@ -19,11 +19,16 @@ action open_file(file: File) {
 
   @outcome = none
   text = await Files.read_text(file) else {
-    @outcome = :not_text
+    @outcome = if entries.can_read_saved() { :not_text } else { :unreadable }
     return
   }
 
-  @outcome = Outcome.taken(entries.add_file(text)) catch refused { :refused(refused.lines) }
+  @outcome = Outcome.taken(entries.add_file(text)) catch problem {
+    match problem {
+      RefusedFile(it) => Outcome.refused(it.lines)
+      Unreadable(_) => Outcome.unreadable
+    }
+  }
 }
 
 fn download() {
@@ -56,6 +61,9 @@ pub view FileOutcome() {
       some(:not_text) => <p class="alert danger">
         "Nothing was taken, since that file couldn't be read as text. Save it as CSV in UTF-8."
       </p>
+      some(:unreadable) => if entries.is_unreadable {
+        <p class="alert danger">{unreadable_refusal}</p>
+      }
     }
   </div>
 }

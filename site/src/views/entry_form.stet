@@ -1,11 +1,11 @@
 // Takes a sale, a renovation or a correction for one home, or sets one of its sales aside.
-import ../entries
+import ../entries { Unreadable }
 import ../rules/calendar { Month, first_year, last_year, month_name, month_names, month_of }
 import ../rules/ledger { Entry, Kind, Refusal, Spot }
 import ../rules/typed_price { BadPrice, read_price }
-import ./refusals { explain_price, explain_refusal }
+import ./refusals { explain_price, explain_refusal, unreadable_refusal }
 
-type Answer = taken(Spot) | refused(Text)
+type Answer = taken(Spot) | refused(Text) | unreadable
 
 pub view EntryForm(home_id: Size) {
   var kind = Kind.sale
@@ -15,6 +15,8 @@ pub view EntryForm(home_id: Size) {
   var answer: Answer? = none
 
   fn enter() {
+    // This comes before any fault in the price, since mending that wouldn't help.
+    if not entries.can_read_saved() { fail Unreadable {} }
     chosen = month_of(@year, @month) else panic("the selects have only the calendar's months")
     spot = Spot { home_id, kind: @kind, month: chosen }
     entries.add(Entry { spot, price: if @kind.has_price { read_price(@price) } else { none } })
@@ -24,10 +26,11 @@ pub view EntryForm(home_id: Size) {
 
   fn submit() {
     enter() catch problem {
-      @answer = :refused(match problem {
-        BadPrice(it) => explain_price(it)
-        Refusal(it) => explain_refusal(it)
-      })
+      @answer = match problem {
+        BadPrice(it) => Answer.refused(explain_price(it))
+        Refusal(it) => Answer.refused(explain_refusal(it))
+        Unreadable(_) => Answer.unreadable
+      }
     }
   }
 
@@ -35,6 +38,9 @@ pub view EntryForm(home_id: Size) {
     <h3>"Add to its record"</h3>
     // The answer goes above the fields, since the button is at the very end of the sheet.
     if @answer is some(:refused(reason)) { <p class="danger" role="alert">{reason}</p> }
+    if @answer is some(:unreadable) and entries.is_unreadable {
+      <p class="danger" role="alert">{unreadable_refusal}</p>
+    }
     <p class="muted" role="status">
       if @answer is some(:taken(spot)) and entries.ledger.has(spot) {
         "Added the {spot.kind.noun} in {month_name(spot.month)}."

@@ -1,6 +1,12 @@
 import ../rules/calendar { Quarter, quarter_name }
 
-pub view QuarterSelect(label: Str, choices: [Quarter], chosen: Quarter, on.pick: Quarter, ...select) {
+pub view QuarterSelect(
+  label: Str,
+  choices: [Quarter],
+  chosen: Quarter,
+  on.pick: Quarter,
+  ...select,
+) {
   <label class="inline">
     {label}
     <select value={chosen} on.change={on.pick(value)} ...>

@@ -5,6 +5,8 @@ import ../rules/ledger { Refusal, highest_price, lowest_price, most_entries }
 import ../rules/typed_price { BadPrice }
 import ./wording { dollars }
 
+pub const unreadable_refusal = `Nothing can be added while the entries saved in this browser can't be read. "Remove all", under "Your entries", lets you start again.`
+
 pub fn explain_refusal(refusal: Refusal) -> Text {
   match refusal {
     :second(spot) if spot.kind is :set_aside =>

@@ -6,9 +6,11 @@ pub view StorageNotice() {
       "Your entries couldn't be saved in this browser, so your latest changes will be lost when "
       "this page closes or reloads."
     </p>
-  } else if entries.is_unreadable {
+  }
+  if entries.is_unreadable {
     <p class="alert danger unsaved" role="alert">
-      "The entries saved in this browser couldn't be read, so none of them is counted."
+      "The entries saved in this browser couldn't be read"
+      if entries.ledger.size() == 0 { ", so none of them is counted." } else { "." }
     </p>
   }
 }
