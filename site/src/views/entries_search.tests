@@ -1,6 +1,6 @@
 // What "Search your entries" finds.
 import test_tabs { BrowserTab, css, open_tab }
-import ../reading { open_file }
+import ../reading { open_file, table_rows }
 
 with test_tabs
 
@@ -28,4 +28,41 @@ test "an entry is found by its neighborhood and its old price, and with a comma 
 
   for search in ["344,500", "34,450"] { expect found(tab, search) == ["19 Weaver Row"] }
   expect found(tab, "Northgate") == [] and tab.has_text(css(".entries"), "No results")
+}
+
+// There's an entry of each kind, and a price to check, each for a home of its own.
+fn with_every_kind() -> BrowserTab {
+  tab = open_tab("/")
+  expect open_file(tab, "{three_entries}\n135 Elm Avenue,set aside,2026,9,")
+    == ["Added 4 entries. Skipped 0."]
+  tab
+}
+
+test "a row is found by each word that it shows, and by all of them together" {
+  set_time_limit(120s)
+  tab = with_every_kind()
+  addresses = tab.texts(css(".entry-rows .link"))
+  rows = table_rows(tab, ".entry-rows").map(row => row.replace("|", ""))
+  for i, row in rows {
+    expect found(tab, row) == [addresses[i]]
+    for word in row.words() { expect found(tab, word).has(addresses[i]) }
+  }
+}
+
+test "a comma after an address makes no difference, however it's spaced and whatever follows" {
+  set_time_limit(120s)
+  tab = with_every_kind()
+  for rest in ["", "Millside", "Sale", "$268,000", "Millside, Mar 2021, 268,000"] {
+    for comma in [", ", ",", " , "] {
+      search = "8 Weaver Row{comma}{rest}"
+      expect found(tab, search) == ["8 Weaver Row"] and tab.value("Search your entries") == search
+    }
+  }
+}
+
+test "a comma in a number still counts" {
+  tab = with_every_kind()
+  for search in ["8,000", ",000", "268,"] { expect found(tab, search) == ["8 Weaver Row"] }
+  expect found(tab, "2,021") == ["5 Ridge Road", "8 Weaver Row"]
+  expect found(tab, "450,34") == []
 }
