@@ -70,6 +70,7 @@ And these are the rules for making them.
 - An entered or corrected price is marked "Check this price" while it's more than double, or less than half, the home's sale price just before or just after it. Those may be entries too. It still counts.
 - A sale that's set aside stays on the home's record with its price, marked "Set aside". It's left out of the medians, the mix, the index, the drawings, the lists of pairs and the counts of sales and pairs, and the sentences about those don't count it as a sale. No pair reaches across it. "Check this price" never marks it, and looks past it to the next sale that isn't set aside.
 - A home's worth, and whether it's been renovated since, go by its latest sale that isn't set aside. If a later one is, the sheet says so, and calls the one that it goes by the "last market sale". If all of them are, it says that there's no market sale to go on.
+- "Search your entries" finds a row by any words that it shows. There and in the search of the pairs, a comma counts as a space unless it's between two digits.
 - Entries are kept in the browser, and its other tabs follow. The page's address doesn't carry them. If they can't be saved, or what was saved can't be read, the sheet and the panel say so. Ones that can't be saved still count until the page is reloaded.
 - While what's saved can't be read, every entry and every file is refused, before any other fault in it. If it becomes readable again, it counts again. "Remove all" lets you start again, and its question says that the unreadable entries will be discarded. If they go bad or come back while it's asking, it asks again.
 - A drawing goes over to a log scale, and says so, if one thing in it is over ten times another. The main chart does that only while the selected homes have entries. A range that's over ten times beyond the lines may then go off the chart. An index or a percentage of 100,000 or more is written as a spreadsheet would write it, such as 3.3e15. Renovations that are close together on a home's chart share one label.
@@ -107,6 +108,7 @@ The proofs about verdicts and a home's worth take it that an estimate lies withi
 - The index's numbers: the fit, its ranges and the pairs' weights. They're checked against cases worked by hand, the least-squares conditions, the town's true prices, and a plain model on random towns.
 - The mix's shares and typical prices, the suggested periods and starting quarter, the page's address, and which quarters a drag covers.
 - The search. Every home's full address is tried, with and without its neighborhood and the town, and has to list that home first.
+- The search of the entries. Each word that each kind of row shows has to find it.
 - Reading a typed price, an address in a file, and CSV. That a downloaded file gives back the same entries, and which lines are skipped or refused, are checked on random ledgers, the second against a plain model.
 - Keeping entries through a reload, in two tabs, and when storage is full or damaged. What was saved is checked against the rules each time that it's read. A browser has no lock on its storage, so a change can be lost if another tab is saving or reading a file at that moment.
 - That entries which were saved or downloaded before there were set-asides give the same figures. That's tried on one of each, and `stet check` compares the saved form with its earlier one.
@@ -135,4 +137,4 @@ figures.tests has a method for each part of the page. A position on a chart foll
 
 In site/src, rules/ has the rules, with no vars or views, and town/ makes up the sales. entries.stet keeps the entries, dashboard.stet has the rest of the state, and views/ draws it. saved/ records the form that entries are kept in, so run `stet accept` after changing that. They name a home by its id, so the town's homes have to keep their order. model/ is only for tests.
 
-The page uses Stet's look, data tables, tabs, combobox, dialog, file button and icons. It leaves out three parts that might have fitted. The range slider announces a bare number where a quarter's name is needed, and lets its two ends meet, so the keyboard picks a period with two selects. Tooltips belong to an element, whereas the chart's readout follows the pointer from quarter to quarter. Toasts go away by themselves, whereas a refusal has to stay beside what was typed, or be read against a file line by line.
+The page uses Stet's look, data tables, tabs, combobox, dialog, file button and icons. It leaves out three parts that might have fitted. The range slider announces a bare number where a quarter's name is needed, and lets its two ends meet, so the keyboard picks a period with two selects. Tooltips belong to an element, whereas the chart's readout follows the pointer from quarter to quarter. Toasts go away by themselves, whereas a refusal has to stay beside what was typed, or be read against a file line by line. The tables' search box is the page's own too, since the ready-made one can't show a comma and search without it.

@@ -11,6 +11,7 @@ import ../rules/ledger { Entry, Kind, Spot }
 import ./entry_files { FileButtons, FileOutcome, forget_outcome }
 import ./marks { CheckBadge, RemoveButton, recorded_price }
 import ./storage_notice { StorageNotice }
+import ./table_search { TableSearch }
 import ./tones { tone_of }
 import ./wording { dollars }
 
@@ -70,14 +71,16 @@ pub view EntriesPanel() {
   </section>
 }
 
-// `warning` is there so that a search can find the prices to check.
+// The search reads only these fields, so every word that a cell draws has to come from one.
 data EntryRow {
   home_id: Size,
   kind: Kind,
   month: Month,
   address: Text,
+  neighborhood: Text,
   entry: Text,
   price: Text,
+  old_price: Text,
   warning: Text,
 }
 
@@ -92,16 +95,18 @@ fn row_of(entry: Entry) -> EntryRow {
     kind,
     month,
     address: dashboard.homes[home_id].address,
+    neighborhood: dashboard.homes[home_id].neighborhood.label,
     entry: "{kind.label} in {month_name(month)}",
     price: entry.price.map(price => dollars(price)) else "",
+    old_price: if kind is :correction { "was {recorded_price(entry.spot)}" } else { "" },
     warning: if needs_checking(entry.spot, dashboard.homes) { "Check this price" } else { "" },
   }
 }
 
 const columns: List<data_table.Column> = [
-  data_table.column("address", "Home", sortable: false),
+  data_table.column("address", "Home", sortable: false, also_shows: ["neighborhood"]),
   data_table.column("entry", "Entry", sortable: false),
-  data_table.column("price", "Price", sortable: false, also_shows: ["warning"]),
+  data_table.column("price", "Price", sortable: false, also_shows: ["old_price", "warning"]),
   data_table.actions_column("Remove"),
 ]
 
@@ -120,7 +125,7 @@ view EntriesTable() {
     <p>
       "The latest is first. They're kept in this browser, and a link to the page won't carry them."
     </p>
-    <data_table.Search table={@table} label="Search your entries"/>
+    <TableSearch table={@table} label="Search your entries"/>
   </div>
   <data_table.Table table={@table} label="Your entries" class="entry-rows">
     view cell(row, field) { <Cell row={row} field={field}/> }
@@ -136,14 +141,14 @@ view Cell(row: EntryRow, field: Str) {
       <button class="link" on.click={dashboard.open_home(row.home_id)}>{row.address}</button>
       " "
       <small class="swatch tone-{tone_of(:neighborhood(home.neighborhood))}">
-        {home.neighborhood.label}
+        {row.neighborhood}
       </small>
     }
     "entry" => "{row.entry}"
     "price" => {
       // As bare text, this would leave the badge first in its cell, and the table pulls that left.
       <span class="price">{row.price}</span>
-      if row.kind is :correction { " " <small>"was {recorded_price(row.spot())}"</small> }
+      if not row.old_price.is_empty() { " " <small>{row.old_price}</small> }
       if not row.warning.is_empty() { " " <CheckBadge/> }
     }
     else => <RemoveButton spot={row.spot()}/>

@@ -66,3 +66,11 @@ test "a comma in a number still counts" {
   expect found(tab, "2,021") == ["5 Ridge Road", "8 Weaver Row"]
   expect found(tab, "450,34") == []
 }
+
+test "Clear filters empties the search, and gives it the focus" {
+  tab = with_every_kind()
+  expect found(tab, "8 Weaver Row, Northgate") == []
+  tab.click("Clear filters")
+  expect tab.value("Search your entries") == "" and tab.is_focused("Search your entries")
+  expect tab.count(css(".entry-rows .link")) == 4
+}

@@ -65,6 +65,18 @@ test "the pairs can be sorted and searched" {
   expect table_rows(tab, ".pair-rows").all(row => row.contains("Millside"))
 }
 
+test "a comma after an address makes no difference to the search, which keeps it from page to page" {
+  tab = open_tab("/")
+  tab.type("Search these pairs", "Weaver Row Millside")
+  tab.click("Next page")
+  rows = table_rows(tab, ".pair-rows")
+  tab.type("Search these pairs", "Weaver Row, Millside")
+  expect table_rows(tab, ".pair-rows") != rows
+  tab.click("Next page")
+  expect table_rows(tab, ".pair-rows") == rows and rows.size == 10
+  expect tab.value("Search these pairs") == "Weaver Row, Millside"
+}
+
 test "with no estimate, the period's pairs are all unusable" {
   tab = open_tab("/")
   tab.click(role(:button, "The Wharf"))

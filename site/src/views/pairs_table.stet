@@ -6,6 +6,7 @@ import ../rules/calendar { Month, month_name }
 import ../rules/evidence { Exhibit }
 import ../rules/price_index { Role }
 import ./marks { Marks, entry_for_sale }
+import ./table_search { TableSearch }
 import ./tones { tone_of }
 import ./wording { dollars, percent_change }
 
@@ -94,7 +95,7 @@ pub view PairsTable(exhibits: [Exhibit], are_used: Bool, children: view()) {
 
   <div class="toolbar">
     <p>children()</p>
-    <data_table.Search table={@table} label="Search these pairs"/>
+    <TableSearch table={@table} label="Search these pairs"/>
   </div>
   <data_table.Table table={@table} label="Pairs of sales" class="pair-rows">
     view cell(row, field) { <Cell row={row} field={field}/> }
