@@ -150,3 +150,24 @@ test "setting aside an earlier sale can break the chain, and leaves the sheet's 
   expect tab.texts(css(".home-chart .key.index")) == ["Its last price, moved by the index"]
   expect answer(tab).size == 1 and not tab.has_text(css(".home"), "market")
 }
+
+const try_another = "in one of those two quarters. Try another period, or more homes."
+
+test "a quarter whose only sale is set aside had no market sales, and still counts none" {
+  tab = with_set_aside("135 Elm Avenue", "Sep 2026")
+  tab.visit("/?homes=elm_park-small-condo&from=2025Q4&to=2026Q3")
+  expect tab.texts(css(".verdict")) == ["Nothing sold at market {try_another}"]
+  expect tab.is_visible(
+    "There's no mix to compare, since one end of this period had no market sales."
+  )
+  expect tab.has_text(css(".counts"), "2026 Q3 has 0 sales")
+}
+
+test "homes whose sales are all set aside haven't sold at market, and others haven't sold at all" {
+  tab = with_set_aside("219 Tollgate Way", "Apr 2022", query: "homes=northgate-large-condo")
+  expect tab.texts(css(".verdict")) == ["Nothing sold {try_another}"]
+  enter(tab, "Set aside", "May 2025")
+  expect tab.texts(css(".empty h2")) == ["No home like that has sold at market"]
+  tab.visit("/?homes=heights-large-condo")
+  expect tab.texts(css(".empty h2")) == ["No home like that has sold"]
+}
