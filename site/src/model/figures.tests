@@ -145,6 +145,29 @@ pub fn View.headline(self) -> List<Text> {
   ]
 }
 
+// What's said in the verdict and the mix, or in place of the chart, where there are no sales to use.
+pub fn View.lack_of_sales(self) -> List<Text> {
+  set_aside = @notes
+    .filter(note => note.kind == "set aside" and @homes.any(home => home.address == note.address))
+    .map(note => note.month / 3)
+  if prices_of(@homes, 0, 31).is_empty() {
+    return ["No home like that has sold{if set_aside.is_empty() { "" } else { " at market" }}"]
+  }
+
+  empty_ends = [@from, @to].filter(quarter => @sale_count(quarter) == 0)
+  if empty_ends.is_empty() { return [] }
+  (sold, sales) = if empty_ends.any(quarter => set_aside.has(quarter)) {
+    ("sold at market", "market sales")
+  } else {
+    ("sold", "sales")
+  }
+
+  [
+    "Nothing {sold} in one of those two quarters. Try another period, or more homes.",
+    "There's no mix to compare, since one end of this period had no {sales}.",
+  ]
+}
+
 pub fn View.includes(self) -> List<Text> {
   own = @homes.flat_map(home => {
     @notes.filter(note => note.address == home.address).map(note => is_doubtful(note, [home]))

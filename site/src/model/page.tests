@@ -1,7 +1,7 @@
 // Compares the page with the plain model, in each view that the other page tests take figures from.
 import random
 import test_tabs { css, open_tab, role }
-import ../reading { open_file, open_home, path_levels, plotted, shapes, table_rows }
+import ../reading { choose_period, open_file, open_home, path_levels, plotted, shapes, table_rows }
 import ../town/town { make_homes }
 import ./entering { Note, file_of, is_taken, recorded_notes }
 import ./figures { Lookup, View }
@@ -174,4 +174,33 @@ test "with thousands of sales set aside, alone or among other entries, the page 
   expect table_rows(tab, ".pair-rows") == model.pair_rows(0)
   open_home(tab, "20 Spindle Way")
   expect tab.texts(css(".worth dd")) == Lookup("20 Spindle Way", notes: notes).worth()
+}
+
+// The Heights' condos sold 32 times, so a quarter may have no sale, one or several.
+test "whichever sales are set aside, the page says that nothing sold just as the model does" {
+  set_time_limit(120s)
+  var rng = random.new(4)
+  (homes, share) = each(("heights-condo", 0.5), ("heights-condo", 1.0), ("wharf-detached", 0.5))
+  heights = make_homes().filter(home => home.neighborhood is :heights)
+  sales = recorded_notes(heights).filter(it => it.kind == "sale" and rng.chance(share))
+  notes = sales.map(sale => Note { ..sale, kind: "set aside", price: 0 })
+  tab = open_tab("/?homes={homes}")
+  expect open_file(tab, file_of(notes))[0].starts_with("Added")
+  if tab.count(css(".empty")) > 0 {
+    expect tab.texts(css(".empty h2")) == View("homes={homes}", notes: notes).lack_of_sales()
+    return
+  }
+
+  var seen = Set<List<Text>>()
+  for from in 0..31 {
+    ends = [from, from + 1 + rng.below(31 - from)].map(quarter => quarter_name(quarter))
+    choose_period(tab, ends[0], ends[1])
+    query = "homes={homes}&from={ends[0]}&to={ends[1]}".replace(" ", "")
+    said = tab.texts(css(".verdict, .mix p"))
+      .filter(it => it.contains("Nothing") or it.contains("no mix"))
+    expect said == View(query, notes: notes).lack_of_sales()
+    seen.add(said)
+  }
+
+  expect seen.size == 3
 }
