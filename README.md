@@ -68,7 +68,8 @@ And these are the rules for making them.
 - A refusal says why, keeps what was typed, and changes nothing. An entry never moves the selection, the period or the starting quarter.
 - A home's record and the lists of pairs mark what was entered "Entered", and a correction "Corrected" with the old price. The headline counts the entries of the selected homes, and a home's sheet those of its whole neighborhood.
 - An entered or corrected price is marked "Check this price" while it's more than double, or less than half, the home's sale price just before or just after it. Those may be entries too. It still counts.
-- A sale that's set aside stays on the home's record with its price, marked "Set aside". It's left out of the medians, the mix, the index, the drawings, the lists of pairs and the counts of sales and pairs, and the sentences about those don't count it as a sale. No pair reaches across it. "Check this price" never marks it, and looks past it to the next sale that isn't set aside.
+- A sale that's set aside stays on the home's record with its price, marked "Set aside". It's left out of the medians, the mix, the index, the drawings, the lists of pairs and the counts of sales and pairs, and the sentences about those don't count it as a sale. No pair reaches across it, since only consecutive sales form one. "Check this price" never marks it, and looks past it to the next sale that isn't set aside.
+- If the selected homes have sales at either end of the period and all of that end's are set aside, the verdict says that nothing sold "at market", and the mix that there were no "market sales". If they have sales and every one is set aside, the page says "No home like that has sold at market".
 - A home's worth, and whether it's been renovated since, go by its latest sale that isn't set aside. If a later one is, the sheet says so, and calls the one that it goes by the "last market sale". If all of them are, it says that there's no market sale to go on.
 - "Search your entries" finds a row by any words that it shows. There and in the search of the pairs, a comma counts as a space unless it's between two digits.
 - Entries are kept in the browser, and its other tabs follow. The page's address doesn't carry them. If they can't be saved, or what was saved can't be read, the sheet and the panel say so. Ones that can't be saved still count until the page is reloaded.
@@ -95,7 +96,7 @@ These hold for any sales, and not just this town's. They're about the answers th
 - **An entry** is taken just when the town's records allow it, the home has no entry of that kind in that month, and there are fewer than 5,000. It goes at the end of the list, and a refusal changes nothing. Removing one leaves the others and their order as they were. "Remove all" only follows a yes.
 - **Saved entries** are only written by "Remove all", or after the page has looked and found that it can read them. That it looks rightly is only tested.
 - **The homes with entries** have their recorded sales at the corrected prices, their recorded renovations, what was entered for them, and nothing else. Of a sale that's set aside, they have only the month. Each sale is there once, and no month gets a second. The same entries give the same homes, whatever their order and whatever was removed on the way. So all of the above holds with entries.
-- **A sale that's set aside** is in no pair, no pair skips over it, and it's never marked for checking. The homes are the same whatever price the town recorded for it, and whatever it's corrected to. It's still kept for the home's record, at its recorded or corrected price.
+- **A sale that's set aside** is in no pair, no pair skips over it, and it's never marked for checking. The homes are the same whatever price the town recorded for it, and whatever it's corrected to. It's still kept for the home's record, at its recorded or corrected price. An end of a period counts as having only such sales just when the selected homes have one in that quarter, and no other sale.
 - **An entered or corrected price needs checking** just when it's over double or under half the home's sale just before or after it. So a home's only sale is never marked. The counts of a selection's entries, and of its prices to check, are exact.
 - **A file** is taken whole or not at all, and never changes an earlier entry. If it's taken, each line was added or was skipped as a repeat, and the two counts are right. Reading the lines, and deciding which are repeats and which are refused, are only tested. So it isn't proved that a skipped line had nothing new in it.
 - **Choosing one end of the period** puts it on that quarter, and leaves the other where it was unless the two would meet or cross. A quarter that was only passed on the way makes no difference. That the page notices when a select is left is only tested.
@@ -112,6 +113,7 @@ The proofs about verdicts and a home's worth take it that an estimate lies withi
 - Reading a typed price, an address in a file, and CSV. That a downloaded file gives back the same entries, and which lines are skipped or refused, are checked on random ledgers, the second against a plain model.
 - Keeping entries through a reload, in two tabs, and when storage is full or damaged. What was saved is checked against the rules each time that it's read. A browser has no lock on its storage, so a change can be lost if another tab is saving or reading a file at that moment.
 - That entries which were saved or downloaded before there were set-asides give the same figures. That's tried on one of each, and `stet check` compares the saved form with its earlier one.
+- The words for a period or a selection with no sales, or none at market, against the plain model.
 - The sheet's words about a last market sale, and its record of the sales that are set aside.
 - The page with 5,000 entries, with and without set-asides, against the plain model, and its drawings with the highest and lowest prices.
 - That the claims' line between a move and none, 0.05%, is where the printed figures round to 0.0%.

@@ -1,10 +1,11 @@
 // All that the dashboard knows about the selected homes: their sales, their medians and their
 // index.
-import ./calendar { Quarter, all_quarters, quarter_count }
+import ./calendar { Month, Quarter, all_quarters, quarter_count, quarter_of }
 import ./chains { chained_quarters, is_chained }
 import ./homes { Home, Price, Sale }
 import ./median { median }
 import ./pairs { Pair, pairs_of }
+import ./period { Period }
 import ./price_index { PriceIndex, Role, is_usable }
 import ./selection { Selection }
 
@@ -12,12 +13,14 @@ import ./selection { Selection }
 // or before its month.
 pub data Deal { home_id: Size, price: Price, is_renovated: Bool }
 
+// `set_aside` has the month of each sale that's set aside. Those are in none of the other fields.
 pub type Market {
   pub readonly home_count: Size,
   pub readonly deals: List<List<Deal>>,
   pub readonly medians: List<Price?>,
   pub readonly pairs: List<Pair>,
   pub readonly index: PriceIndex,
+  pub readonly set_aside: List<Month>,
 }
   claim @deals.size == quarter_count and @medians.size == quarter_count
   claim every quarter: Quarter {
@@ -29,6 +32,7 @@ pub fn Market.new(homes: [Home], selection: Selection, start: Quarter) -> Market
   spec admitted = homes.filter(home => selection.admits(home))
 
   claim result.home_count == admitted.size
+  claim result.set_aside == admitted.flat_map(home => home.history.set_aside)
 
   // A quarter has each sale that a selected home had in its three months, once, and no other.
   claim every quarter: Quarter { result.deals[quarter] == deals_in(quarter, admitted) }
@@ -47,6 +51,7 @@ pub fn Market.new(homes: [Home], selection: Selection, start: Quarter) -> Market
     deals,
     index: PriceIndex(pairs, start),
     pairs,
+    set_aside: selected.flat_map(home => home.history.set_aside),
   }
 }
 
@@ -87,6 +92,18 @@ fn deals_by_quarter(homes: [Home]) -> List<List<Deal>> {
 }
 
 pub fn Market.sale_count(self) -> Int { @deals.sum(in_quarter => in_quarter.size) }
+
+// Whether an end of the period had sales, all of which are set aside.
+pub fn Market.has_set_aside_end(self, period: Period) -> Bool {
+  claim result == any month in @set_aside {
+    (month / 3 == period.from or month / 3 == period.to) and @deals[month / 3].is_empty()
+  }
+
+  @set_aside.any(month => {
+    quarter = quarter_of(month)
+    (quarter == period.from or quarter == period.to) and @deals[quarter].is_empty()
+  })
+}
 
 pub fn Market.pair_count(self, role: Role) -> Size {
   claim if role is :renovated { result == @pairs.count(pair => pair.is_renovated) }

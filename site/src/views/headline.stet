@@ -30,6 +30,10 @@ fn explain_renovation(renovation: Renovation) -> Text {
 }
 
 pub fn verdict_words(market: Market, period: Period) -> Text {
+  if market.has_set_aside_end(period) {
+    return "Nothing sold at market in one of those two quarters. Try another period, or more homes."
+  }
+
   words = explain(compare(market, period).verdict())
   renovation = renovation_behind(market, period) else return words
   "{words} {explain_renovation(renovation)}"

@@ -29,7 +29,9 @@ pub view MixPanel() {
     </header>
     <tabs.Panel id="facets">
       if @found.is_empty() {
-        <p class="muted">"There's no mix to compare, since one end of this period had no sales."</p>
+        is_set_aside = dashboard.market.has_set_aside_end(dashboard.period)
+        sales = if is_set_aside { "market sales" } else { "sales" }
+        <p class="muted">"There's no mix to compare, since one end of this period had no {sales}."</p>
       } else {
         <p class="summary">{summarize(@found)}</p>
         <div class="sides">

@@ -34,7 +34,10 @@ pub view Overview() {
       <Counts/>
     } else {
       <div class="empty">
-        <h2>"No home like that has sold"</h2>
+        <h2>
+          "No home like that has sold"
+          if not dashboard.market.set_aside.is_empty() { " at market" }
+        </h2>
         <p>"Choose more neighborhoods, sizes or property types."</p>
         <Includes found={dashboard.included}/>
         <button on.click={dashboard.clear_selection()}>"Show all homes"</button>
