@@ -31,7 +31,9 @@ pub view MixPanel() {
       if @found.is_empty() {
         is_set_aside = dashboard.market.has_set_aside_end(dashboard.period)
         sales = if is_set_aside { "market sales" } else { "sales" }
-        <p class="muted">"There's no mix to compare, since one end of this period had no {sales}."</p>
+        <p class="muted">
+          "There's no mix to compare, since one end of this period had no {sales}."
+        </p>
       } else {
         <p class="summary">{summarize(@found)}</p>
         <div class="sides">

@@ -52,6 +52,22 @@ test "shares that moved by under two points aren't made into a story" {
   expect tab.is_visible("These shares of the sales hardly changed.")
 }
 
+// Detached homes go from 2 of 20 sales to 3 of 25.
+test "a shift of exactly two points is named" {
+  tab = open_tab("/?homes=millside-medium&from=2025Q2&to=2025Q3")
+  tab.click(role(:tab, "Property type"))
+  expect tab.texts(css(".summary"))
+    == ["Detached went from 10% to 12% of sales, while Townhouse went from 70% to 68%."]
+}
+
+// Homes with 3 beds go from 109 of 254 sales to 97 of 237.
+test "a shift of just under two points isn't named, though it rounds to two" {
+  tab = open_tab("/?from=2021Q2&to=2026Q1")
+  tab.click(role(:tab, "Size"))
+  expect tab.texts(css(".shares span"))[1] == "43% → 41%"
+  expect tab.texts(css(".summary")) == ["These shares of the sales hardly changed."]
+}
+
 test "one group's loss is told, even if the others shared out the gain" {
   tab = open_tab("/?from=2023Q3&to=2025Q3")
   expect tab.texts(css(".summary"))
