@@ -1,9 +1,11 @@
 import test_tabs { css, open_tab, role }
 import ../reading { choose_period, shapes, style_percent, table_rows }
-import ../rules/calendar { all_quarters }
+import ../rules/calendar { Quarter, all_quarters }
+import ../rules/homes { Home }
 import ../rules/market { Market }
-import ../rules/mix { segments }
+import ../rules/mix { Segment, segments }
 import ../rules/period { Period }
+import ../rules/samples { home_with }
 import ../rules/selection { Selection }
 import ../town/town { make_homes }
 
@@ -74,12 +76,22 @@ test "one group's loss is told, even if the others shared out the gain" {
     == ["Elm Park went from 19% to 20% of sales, while The Heights went from 15% to 9%."]
 }
 
-fn is_summary_true(found: [Shift]) -> Bool {
+// This goes by the counts of sales, since floats can fall either side of an exact two points.
+fn is_mix_steady(market: Market, split: [Segment], period: Period) -> Bool {
+  (first, last) = (Int(market.deals[period.from].size), Int(market.deals[period.to].size))
+  split.all(it => {
+    (before, after) = (it.prices[period.from].size * last, it.prices[period.to].size * first)
+    100 * (max(before, after) - min(before, after)) < 2 * first * last
+  })
+}
+
+fn is_summary_true(market: Market, split: [Segment], period: Period) -> Bool {
+  found = shifts(market, split, period)
   if found.is_empty() { return true }
   words = summarize(found)
   moves = found.map(shift => shift.after - shift.before)
   if found.size == 1 { return words.starts_with("Every sale here is in one group") }
-  if moves.all(move => move.abs() < 0.02) { return words.contains("hardly changed") }
+  if is_mix_steady(market, split, period) { return words.contains("hardly changed") }
 
   (gain, some(loss)) = words.cut_text(" of sales, while ") else return false
   [(gain, moves.max()), (loss, moves.min())].all(((told, move)) => {
@@ -101,7 +113,37 @@ test "every summary names the biggest gain and loss, unless no share moved by tw
     market = Market(homes, selection, 0)
     for facet in Facet.all {
       split = segments(market, homes, facet)
-      expect periods.filter(period => not is_summary_true(shifts(market, split, period))) == []
+      expect periods.filter(period => not is_summary_true(market, split, period)) == []
+    }
+  }
+}
+
+// Each home sells once. The first `condos` are condos, and the last `fifths` fifths are detached.
+fn sold_in(quarter: Quarter, total: Int, condos: Int, fifths: Int) -> List<Home> {
+  detached = total * fifths / 5
+  List.filled_by(total, i => Home {
+    ..home_with([(quarter * 3, 100)]),
+    home_type: if i >= total - detached {
+      :detached
+    } else if i < condos {
+      :condo
+    } else {
+      :townhouse
+    },
+  })
+}
+
+// With these totals, a share can move by exactly two points from many places, or by just under.
+test "the summary is true of any counts of sales, however their shares round" {
+  set_time_limit(120s)
+  (first, last) = each((20, 25), (25, 20), (50, 50), (50, 51))
+  fifths = each(0..5)
+  for before in 0..=first {
+    for after in max(before * last / first - 2, 0)..=before * last / first + 2 {
+      var homes = sold_in(0, first, before, fifths) + sold_in(1, last, after, fifths)
+      for id in 0..homes.size { homes[id].id = id }
+      market = Market(homes, Selection {}, 0)
+      expect is_summary_true(market, segments(market, homes, :home_type), Period { from: 0, to: 1 })
     }
   }
 }
