@@ -40,7 +40,7 @@ Where the brief is silent, the page decides as follows.
 - In a divergence, values are said to have moved only if the whole range, as it's printed, is on one side of zero. They're said to have hardly changed only if the index moved by under 2% and its range is at most 10% wide. Whenever the page says neither, it says that it can't tell which way they went.
 - A sale is renovated if its home has a renovation recorded in or before its month. If leaving those sales out brings the median's change at least 2 points nearer the index's, before rounding, a divergence's verdict goes on to say so, and quotes that change. If an end of the period has only renovated sales, it names that end instead, or the later one if both do. Renovation never changes which verdict is chosen, or the median that's drawn and quoted elsewhere.
 - Pairs from outside the period are said to help only if their share of the weight would print as more than 0%. They're listed either way.
-- The mix is said to have hardly changed only if no group's share of the sales rose or fell by two points.
+- The mix is said to have hardly changed only if no group's share of the sales rose or fell by two points or more, before rounding.
 - If none of the selected homes has sold, the mix and the pairs are left out.
 - A home is valued by its whole neighborhood's index, starting from its last sale that isn't set aside, whatever is selected and wherever the chart starts. That sale's quarter is the starting quarter of the home's index, so rule 3 holds even when the chart has no index for that neighborhood.
 - The search lists up to eight homes in whose address each typed word begins a word. Commas and full stops count as spaces, and Rd, Ln, Ct, Yd and Wy stand for Road, Lane, Court, Yard and Way. After an address, or part of one, words may also begin those of its neighborhood or "Alder Bay", in any order. Only the homes whose addresses account for the most words are listed, so "5 Mill" is Mill Lane and not Millside. A home's full address always lists it first, and finds nothing with another neighborhood after it.
@@ -117,7 +117,7 @@ The proofs about verdicts and a home's worth take it that an estimate lies withi
 - The sheet's words about a last market sale, and its record of the sales that are set aside.
 - The page with 5,000 entries, with and without set-asides, against the plain model, and its drawings with the highest and lowest prices.
 - That the claims' line between a move and none, 0.05%, is where the printed figures round to 0.0%.
-- Which verdict is chosen if the figures bear out two, and the sentence for each verdict and outlook. A test reads the verdict's sentence against the printed figures for every period, in the whole town and in each group. Another does the same for the sentence about the mix, and a third compares the sentence about renovation with the plain model's.
+- Which verdict is chosen if the figures bear out two, and the sentence for each verdict and outlook. A test reads the verdict's sentence against the printed figures for every period, in the whole town and in each group. Another does the same for the sentence about the mix, going by whole counts of sales, and a third compares the sentence about renovation with the plain model's.
 - All that's drawn, the controls, and that the page otherwise passes the right things to the rules. The page tests read figures, lists and drawings back in Chromium or a simulated browser.
 
 A page test can't hold the right button down. So the browser's menu is tested by sending its event during a drag.

@@ -126,9 +126,23 @@ pub fn Segment.share(self, market: Market, quarter: Quarter) -> F64? {
   F64(@prices[quarter].size) / F64(total)
 }
 
+// Whether the segment's share rose or fell by two points or more, which is a fiftieth. It's worked
+// out in whole numbers, since floats can put an exact two points just under that.
+fn Segment.is_shift_notable(self, market: Market, period: Period) -> Bool {
+  (first, last) = (Int(market.deals[period.from].size), Int(market.deals[period.to].size))
+  50 * (@prices[period.to].size * first - @prices[period.from].size * last).abs() >= first * last
+}
+
 // `typical_price` is the median of all the group's sales in the period, and `growth` is the change
 // in the group's own index.
-pub data Shift { group: Group, before: F64, after: F64, typical_price: Price?, growth: F64? }
+pub data Shift {
+  group: Group,
+  before: F64,
+  after: F64,
+  is_notable: Bool,
+  typical_price: Price?,
+  growth: F64?,
+}
 
 // There's no shift to show unless both ends of the period had a sale.
 pub fn shifts(market: Market, segments: [Segment], period: Period) -> List<Shift> {
@@ -149,6 +163,7 @@ pub fn shifts(market: Market, segments: [Segment], period: Period) -> List<Shift
     group: segment.group,
     before: try segment.share(market, period.from),
     after: try segment.share(market, period.to),
+    is_notable: segment.is_shift_notable(market, period),
     typical_price: median(segment.prices[period.from..period.to + 1].flat_map(prices => prices)),
     growth: segment.index.change(period.from, period.to)?.growth,
   })

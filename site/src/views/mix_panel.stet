@@ -52,9 +52,7 @@ fn summarize(found: [Shift]) -> Text {
     return "Every sale here is in one group, so try splitting them another way."
   }
 
-  if found.all(shift => (shift.after - shift.before).abs() < 0.02) {
-    return "These shares of the sales hardly changed."
-  }
+  if not found.any(shift => shift.is_notable) { return "These shares of the sales hardly changed." }
 
   "{gainer.group.label()} went from {percent(gainer.before)} to {percent(gainer.after)} of sales, "
     + "while {loser.group.label()} went from {percent(loser.before)} to {percent(loser.after)}."
