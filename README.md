@@ -18,10 +18,6 @@ It's written in Stet, whose pages are experimental, and has only been tried in C
     stet prove
     stet release        # writes the site to site/dist
 
-## A question for the owner
-
-**Should the sales on either side of one that's set aside form a pair?** The figures are to be worked out without that sale, which could mean that they do. But it did happen, so they aren't consecutive, and the brief says that only consecutive sales form a pair. The page keeps the brief's rule. So setting aside a sale between two others takes away both of its pairs, and makes no new one. To pair them, rule 1 would have to say "consecutive market sales".
-
 ## The rules
 
 1. Only consecutive sales of the same home form a pair.
