@@ -145,7 +145,7 @@ pub fn View.headline(self) -> List<Text> {
   ]
 }
 
-// What's said in the verdict and the mix, or in place of the chart, where there are no sales to use.
+// What the verdict and the mix say, or the heading in their place, if there are no sales to use.
 pub fn View.lack_of_sales(self) -> List<Text> {
   set_aside = @notes
     .filter(note => note.kind == "set aside" and @homes.any(home => home.address == note.address))
