@@ -90,7 +90,7 @@ These hold for any sales, and not just this town's. They're about the answers th
 - **A home's worth** goes by its last sale, and by an index that starts there and has its whole neighborhood's pairs and no others. It's called worth more or less just when its whole range says so, unless it's been renovated since, sold in 2026 Q4 or has no chain to that quarter. The worth in dollars, and its range, are only tested.
 - **A home's warnings.** It counts as renovated since its last sale just when work was recorded in or after that month. Its figures are said to leave the work out just when that was in a later month. It's said to have a later sale set aside just when it has.
 - **An entry** is taken just when the town's records allow it, the home has no entry of that kind in that month, and there are fewer than 5,000. It goes at the end of the list, and a refusal changes nothing. Removing one leaves the others and their order as they were. "Remove all" only follows a yes.
-- **Saved entries** are only written by "Remove all", or after the page has looked and found that it can read them. That it looks rightly is only tested.
+- **Saved entries** are only written after a yes, or after the page has looked and found that it can read them. That it looks rightly, and what its question says, are only tested.
 - **The homes with entries** have their recorded sales at the corrected prices, their recorded renovations, what was entered for them, and nothing else. Of a sale that's set aside, they have only the month. Each sale is there once, and no month gets a second. The same entries give the same homes, whatever their order and whatever was removed on the way. So all of the above holds with entries.
 - **A sale that's set aside** is in no pair, no pair skips over it, and it's never marked for checking. The homes are the same whatever price the town recorded for it, and whatever it's corrected to. It's still kept for the home's record, at its recorded or corrected price. An end of a period counts as having only such sales just when the selected homes have one in that quarter, and no other sale.
 - **An entered or corrected price needs checking** just when it's over double or under half the home's sale just before or after it. So a home's only sale is never marked. The counts of a selection's entries, and of its prices to check, are exact.
@@ -135,4 +135,4 @@ figures.tests has a method for each part of the page. A position on a chart foll
 
 In site/src, rules/ has the rules, with no vars or views, and town/ makes up the sales. entries.stet keeps the entries, dashboard.stet has the rest of the state, and views/ draws it. saved/ records the form that entries are kept in, so run `stet accept` after changing that. They name a home by its id, so the town's homes have to keep their order. model/ is only for tests.
 
-The page uses Stet's look, data tables, tabs, combobox, dialog, file button and icons. It leaves out three parts that might have fitted. The range slider announces a bare number where a quarter's name is needed, and lets its two ends meet, so the keyboard picks a period with two selects. Tooltips belong to an element, whereas the chart's readout follows the pointer from quarter to quarter. Toasts go away by themselves, whereas a refusal has to stay beside what was typed, or be read against a file line by line. The tables' search box is the page's own too, since the ready-made one can't show a comma and search without it.
+The page uses Stet's look, data tables, tabs, combobox, dialog, file button and icons. It leaves out four parts that might have fitted. The range slider announces a bare number where a quarter's name is needed, and lets its two ends meet, so the keyboard picks a period with two selects. Tooltips belong to an element, whereas the chart's readout follows the pointer from quarter to quarter. Toasts go away by themselves, whereas a refusal has to stay beside what was typed, or be read against a file line by line. The data tables' search box can't show a comma and search without it, so the page draws its own.
