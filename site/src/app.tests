@@ -1,4 +1,4 @@
-import test_tabs { BoundingBox, BrowserTab, css, open_tab, role }
+import test_tabs { BoundingBox, css, open_tab, role }
 import ./reading { path_levels, plotted, shapes, style_percent, tally }
 
 with test_tabs

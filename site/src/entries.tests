@@ -1,6 +1,7 @@
 import json
 import test_tabs { css, open_tab }
-import ./reading { enter, open_file, open_home, tally }
+import ./driving { enter, open_file, open_home, open_sheet }
+import ./reading { tally }
 
 with test_tabs
 
@@ -39,8 +40,7 @@ fn saved_sale(
 }
 
 test "an entry is held against another tab's, even before this one has heard of it" {
-  tab = open_tab("/")
-  open_home(tab, "8 Weaver Row")
+  tab = open_sheet("8 Weaver Row")
   tab.store(:unsent, "entries", saved_sale(), is_heard: false)
   enter(tab, "Sale", "Mar 2021", price: "286000")
   expect tab.is_visible("This home already has a sale in Mar 2021.")
@@ -49,8 +49,7 @@ test "an entry is held against another tab's, even before this one has heard of 
 }
 
 test "an entry that can't be saved still counts, and the page says so until one is" {
-  tab = open_tab("/")
-  open_home(tab, "8 Weaver Row")
+  tab = open_sheet("8 Weaver Row")
   tab.set_storage_full(true)
   enter(tab, "Sale", "Mar 2021", price: "268000")
   expect tab.has_text(css(".home"), unsaved) and tally(tab).starts_with("5,070 9,123 ")

@@ -1,6 +1,6 @@
 // Ways for the page tests to read the page. The figures that those tests expect can be worked out
 // again from the town's raw sales by model/figures.tests, which shares no arithmetic with the page.
-import test_tabs { BrowserTab, becomes_true, css, role }
+import test_tabs { BrowserTab, css }
 
 // One percentage in an element's style, such as its "top".
 pub fn style_percent(tab: BrowserTab, selector: Str, property: Str) -> F64 {
@@ -36,35 +36,6 @@ pub fn path_levels(tab: BrowserTab, selector: Str) -> List<Text> {
 pub fn tally(tab: BrowserTab) -> Text { tab.texts(css(".tally dd")).join(" ") }
 
 pub fn headline(tab: BrowserTab) -> Text { tab.texts(css(".headline h2 span")).join(" ") }
-
-// Opens a home's sheet, in place of any that's open.
-pub fn open_home(tab: BrowserTab, address: Str) {
-  if tab.count(css(".home")) > 0 { tab.click("Close") }
-  tab.type("Is this house worth more?", address)
-  tab.press("enter")
-}
-
-// Makes an entry on the sheet that's open. `month` is such as "Mar 2021".
-pub fn enter(tab: BrowserTab, kind: Str, month: Str, price: Str = "") {
-  tab.type(role(:field, "Entry"), kind)
-  tab.type(role(:field, "Month"), month[..3])
-  tab.type("Year", month[4..])
-  if kind is "Sale" | "Correction" { tab.type(role(:field, "Price"), price) }
-  tab.click("Add entry")
-}
-
-// Returns what the page says of the file.
-pub fn open_file(tab: BrowserTab, contents: [u8]) -> List<Text> {
-  tab.add_file("entries.csv", "text/csv", contents)
-  tab.type("Open a file", "entries.csv")
-  expect becomes_true(10s, () => tab.count(css(".outcome p")) > 0)
-  tab.texts(css(".outcome :is(p, li)"))
-}
-
-pub fn choose_period(tab: BrowserTab, from: Str, to: Str) {
-  tab.type("From", from)
-  tab.type("To", to)
-}
 
 // Each row's cells, with a bar between them.
 pub fn table_rows(tab: BrowserTab, selector: Str) -> List<Text> {

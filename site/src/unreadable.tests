@@ -1,6 +1,7 @@
 // What the page does while the saved entries can't be read.
 import test_tabs { BrowserTab, css, open_tab, wait }
-import ./reading { enter, open_file, open_home, table_rows, tally }
+import ./driving { enter, open_file, open_home, open_sheet }
+import ./reading { table_rows, tally }
 
 with test_tabs
 
@@ -14,8 +15,7 @@ fn listed(tab: BrowserTab) -> List<Text> { tab.texts(css(".entry-rows .link")) }
 
 // Returns the whole of the saved text too.
 fn with_two_entries() -> (BrowserTab, Text) {
-  tab = open_tab("/")
-  open_home(tab, "20 Spindle Way")
+  tab = open_sheet("20 Spindle Way")
   enter(tab, "Sale", "Jun 2025", price: "$440,000")
   open_home(tab, "5 Ridge Road")
   enter(tab, "Renovation", "Jan 2021")

@@ -1,7 +1,8 @@
 // Compares the page with the plain model, in each view that the other page tests take figures from.
 import random
 import test_tabs { css, open_tab, role }
-import ../reading { choose_period, open_file, open_home, path_levels, plotted, shapes, table_rows }
+import ../driving { choose_period, open_file, open_home, open_sheet, point }
+import ../reading { path_levels, plotted, shapes, table_rows }
 import ../town/town { make_homes }
 import ./entering { Note, file_of, is_taken, recorded_notes }
 import ./figures { Lookup, View }
@@ -48,8 +49,7 @@ test "the tally, the headline and the chart are the model's" {
   expect drawn.size == band.size
   for i, level in band { expect (drawn[i] - level).abs() < 0.07 }
 
-  box = tab.bounding_box(css(".brush-layer"))
-  tab.point_at(css(".brush-layer"), box.width * 16.5 / 32.0, 100.0)
+  point(tab, 16)
   expect tab.texts(css(".readout > *")) == model.readout(16)
 }
 
@@ -92,9 +92,7 @@ test "the lists of pairs are the model's" {
 
 test "a home's worth and its record are the model's" {
   address = each("20 Spindle Way", "5 Ridge Road", "24 Beacon Hill", "19 Weaver Row", "68 Ropewalk")
-  (tab, model) = (open_tab("/"), Lookup(address))
-  tab.type("Is this house worth more?", address)
-  tab.press("enter")
+  (tab, model) = (open_sheet(address), Lookup(address))
   expect tab.texts(css(".worth dd")) == model.worth()
   expect tab.has_text(css(".neighbors"), model.neighbors())
   expect tab.texts(css(".record li")) == model.record()

@@ -1,23 +1,9 @@
 import test_tabs { BrowserTab, css, open_blank_tab, open_tab }
+import ../driving { across, drag, point }
 import ../reading { style_percent }
 import ../rules/calendar { Quarter, quarter_name }
 
 with test_tabs
-
-fn across(tab: BrowserTab, quarter: Int) -> F64 {
-  tab.bounding_box(css(".brush-layer")).width * (F64(quarter) + 0.5) / 32.0
-}
-
-fn point(tab: BrowserTab, quarter: Int) {
-  tab.point_at(css(".brush-layer"), across(tab, quarter), 100.0)
-}
-
-fn drag(tab: BrowserTab, from: Int, to: Int) {
-  point(tab, from)
-  tab.pointer_down()
-  point(tab, to)
-  tab.pointer_up()
-}
 
 fn period(tab: BrowserTab) -> Text { "{tab.value("From")}-{tab.value("To")}" }
 

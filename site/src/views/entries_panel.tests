@@ -1,13 +1,13 @@
 import test_tabs { BrowserTab, css, open_tab, role }
-import ../reading { enter, headline, open_home, table_rows, tally }
+import ../driving { enter, open_home, open_sheet }
+import ../reading { headline, table_rows, tally }
 
 with test_tabs
 
 fn rows(tab: BrowserTab) -> List<Text> { table_rows(tab, ".entry-rows") }
 
 fn with_three_entries() -> BrowserTab {
-  tab = open_tab("/")
-  open_home(tab, "8 Weaver Row")
+  tab = open_sheet("8 Weaver Row")
   enter(tab, "Sale", "Mar 2021", price: "$268,000")
   open_home(tab, "19 Weaver Row")
   enter(tab, "Correction", "Dec 2026", price: "$34,450")
@@ -98,8 +98,7 @@ test "the panel, the marks and the sheet fit a phone" {
 }
 
 test "the mark on a price to check stands clear of it" {
-  tab = open_tab("/")
-  open_home(tab, "20 Spindle Way")
+  tab = open_sheet("20 Spindle Way")
   enter(tab, "Sale", "Jun 2025", price: "$10,000,000")
   tab.click("Close")
   for width in [390, 1008, 1280] {

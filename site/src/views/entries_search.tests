@@ -1,6 +1,7 @@
 // What "Search your entries" finds.
 import test_tabs { BrowserTab, css, open_tab }
-import ../reading { open_file, table_rows }
+import ../driving { open_file }
+import ../reading { table_rows }
 
 with test_tabs
 

@@ -1,5 +1,6 @@
 import test_tabs { css, open_tab, role }
-import ../reading { enter, headline, open_file, open_home, table_rows, tally }
+import ../driving { enter, open_file, open_home }
+import ../reading { headline, table_rows, tally }
 
 with test_tabs
 

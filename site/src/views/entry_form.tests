@@ -1,18 +1,13 @@
-import test_tabs { BrowserTab, css, open_tab, role }
-import ../reading { enter, headline, open_home, plotted, tally }
+import test_tabs { BrowserTab, css }
+import ../driving { enter, open_sheet }
+import ../reading { headline, plotted, tally }
 
 with test_tabs
 
 const untouched = "5,070 9,122 4,630 4,322 274 34 0"
 
-fn sheet_of(address: Str, query: Str = "") -> BrowserTab {
-  tab = open_tab("/?{query}")
-  open_home(tab, address)
-  tab
-}
-
 test "a home's first sale gives it a worth, and makes no pair" {
-  tab = sheet_of("8 Weaver Row")
+  tab = open_sheet("8 Weaver Row")
   enter(tab, "Sale", "Mar 2021", price: "$268,000")
   expect tab.is_visible("Very likely worth more than it last sold for.")
   expect tab.texts(css(".worth dd"))
@@ -22,13 +17,13 @@ test "a home's first sale gives it a worth, and makes no pair" {
 }
 
 test "a price may be typed as a spreadsheet shows it" {
-  tab = sheet_of("8 Weaver Row")
+  tab = open_sheet("8 Weaver Row")
   enter(tab, "Sale", "Mar 2021", price: "$268,000.00")
   expect tab.texts(css(".record strong")) == ["Sold for $268,000"]
 }
 
 test "a sale between two others makes two pairs of one" {
-  tab = sheet_of("20 Spindle Way")
+  tab = open_sheet("20 Spindle Way")
   enter(tab, "Sale", "Jun 2020", price: "300000")
   expect tab.texts(css(".record small")).filter(note => not note.is_empty()) == [
     "+6.4% since Feb 2019",
@@ -39,14 +34,14 @@ test "a sale between two others makes two pairs of one" {
 }
 
 test "a sale in the month of a renovation has both of its pairs excluded" {
-  tab = sheet_of("20 Spindle Way")
+  tab = open_sheet("20 Spindle Way")
   enter(tab, "Sale", "Nov 2021", price: "300000")
   expect tab.count(css(".line.excluded")) == 2
   expect tally(tab) == "5,070 9,123 4,631 4,322 275 34 0"
 }
 
 test "a sale can chain a market to the start, and the quarters between still have no value" {
-  tab = sheet_of("12 Tide Court", query: "homes=wharf")
+  tab = open_sheet("12 Tide Court", query: "homes=wharf")
   enter(tab, "Sale", "Feb 2019", price: "$190,000")
   tab.click("Close")
   expect tally(tab) == "420 700 280 277 0 3 0" and plotted(tab, "index", "2025 Q4") == "136.0"
@@ -81,7 +76,7 @@ const refused: List<(Text, Text, Text, Text)> = [
 ]
 
 test "a refusal says why, keeps what was typed, and changes nothing" {
-  tab = sheet_of("20 Spindle Way")
+  tab = open_sheet("20 Spindle Way")
   record = tab.texts(css(".record li"))
   for (kind, month, price, reason) in refused {
     enter(tab, kind, month, price: price)
@@ -104,7 +99,7 @@ fn refusal(tab: BrowserTab, kind: Str, month: Str, price: Str = "") -> Text {
 }
 
 test "only a sale in the town's records can be set aside" {
-  tab = sheet_of("8 Weaver Row")
+  tab = open_sheet("8 Weaver Row")
   enter(tab, "Sale", "Mar 2021", price: "$268,000")
   for month in ["Mar 2021", "Apr 2021"] {
     expect refusal(tab, "Set aside", month)
@@ -115,7 +110,7 @@ test "only a sale in the town's records can be set aside" {
 }
 
 test "a sale is set aside with no price, and just once, and its month can't get another" {
-  tab = sheet_of("19 Weaver Row")
+  tab = open_sheet("19 Weaver Row")
   tab.type("Price", "431k")
   enter(tab, "Set aside", "Dec 2026")
   expect tab.is_visible("Added the set-aside in Dec 2026.") and tab.count(css(".fields input")) == 0
@@ -128,7 +123,7 @@ test "a sale is set aside with no price, and just once, and its month can't get 
 
 test "an entry leaves the selection, the period, the start and the page's address as they were" {
   query = "homes=millside&from=2021Q1&to=2023Q1&start=2020Q1"
-  tab = sheet_of("8 Weaver Row", query: query)
+  tab = open_sheet("8 Weaver Row", query: query)
   enter(tab, "Sale", "Mar 2021", price: "268000")
   expect tab.address() == "/?{query}"
   expect tab.texts(css(".scope")) == ["2021 Q1 to 2023 Q1 · Millside"]

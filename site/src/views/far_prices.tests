@@ -1,6 +1,7 @@
 // The drawings and the headline, with the highest and lowest prices that can be entered.
 import test_tabs { BoundingBox, BrowserTab, css, open_tab }
-import ../reading { open_file, open_home, shapes, style_percent }
+import ../driving { open_file, open_home }
+import ../reading { shapes, style_percent }
 
 with test_tabs
 

@@ -1,5 +1,6 @@
 import test_tabs { BrowserTab, css, open_tab }
-import ../reading { choose_period, headline }
+import ../driving { choose_period }
+import ../reading { headline }
 
 with test_tabs
 

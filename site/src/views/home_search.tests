@@ -1,10 +1,11 @@
 import test_tabs { css, open_tab }
+import ../driving { type_address }
 
 with test_tabs
 
 fn listed(typed: Str) -> List<Text> {
   tab = open_tab("/")
-  tab.type("Is this house worth more?", typed)
+  type_address(tab, typed)
   found = tab.texts(css(".search [role=option]"))
   expect tab.is_visible("No home has that address.") == found.is_empty()
   found

@@ -1,20 +1,12 @@
-import test_tabs { BrowserTab, css, open_tab, role }
+import test_tabs { css, open_tab, role }
+import ../driving { open_sheet, type_address }
 import ../reading { style_percent }
 import ../rules/samples { home_with }
 
 with test_tabs
 
-const search = "Is this house worth more?"
-
-fn look_up(address: Str) -> BrowserTab {
-  tab = open_tab("/")
-  tab.type(search, address)
-  tab.press("enter")
-  tab
-}
-
 test "a home's last price is carried forward, and its record shows which pair was excluded" {
-  tab = look_up("20 spindle")
+  tab = open_sheet("20 spindle")
   expect tab.is_visible("Very likely worth more than it last sold for.")
   expect tab.texts(css(".worth dd"))
     == ["$416,000", "Sep 2024", "$455k", "95% range $420k to $493k"]
@@ -29,7 +21,7 @@ test "a home's last price is carried forward, and its record shows which pair wa
 
 // The axis runs from $250k to $500k, and there are 96 months.
 test "a home's chart has its sales, its renovation and its estimate where they belong" {
-  tab = look_up("20 spindle")
+  tab = open_sheet("20 spindle")
   expect tab.texts(css(".home-chart .level")).join(" ") == "$250k $300k $350k $400k $450k $500k"
   expect style_percent(tab, ".dot.sale:last-child", "top").to_fixed(1) == "33.6"
   expect style_percent(tab, ".dot.sale:last-child", "left").to_fixed(1) == "71.4"
@@ -42,7 +34,7 @@ test "a home's chart has its sales, its renovation and its estimate where they b
 }
 
 test "a home that sold just before the median jumped hasn't gained" {
-  tab = look_up("5 Ridge Road")
+  tab = open_sheet("5 Ridge Road")
   expect tab.is_visible("Too close to its last price to call.")
   expect tab.texts(css(".worth dd"))
     == ["$816,000", "Nov 2025", "$773k", "95% range $711k to $840k"]
@@ -50,27 +42,25 @@ test "a home that sold just before the median jumped hasn't gained" {
 
 // The estimate is $1,164,626.
 test "a worth over a million is rounded to the nearest $10,000" {
-  expect look_up("145 Larkspur Lane").texts(css(".worth .index b")) == ["$1.16m"]
+  expect open_sheet("145 Larkspur Lane").texts(css(".worth .index b")) == ["$1.16m"]
 }
 
 test "a home that's been renovated since, or has never sold, gets no verdict" {
-  expect look_up("24 Beacon Hill").has_text(css(".answer"), "It's been renovated")
-  tab = look_up("1 Spindle Way")
+  expect open_sheet("24 Beacon Hill").has_text(css(".answer"), "It's been renovated")
+  tab = open_sheet("1 Spindle Way")
   expect tab.has_text(css(".answer"), "no sale on record") and tab.count(css(".worth")) == 0
 }
 
 // It sold for 32% more than before in that month, so the price may well have the work in it.
 test "work in the month of the last sale isn't said to be left out of its price" {
-  expect look_up("66 Chapel Row").texts(css(".answer")) == [
+  expect open_sheet("66 Chapel Row").texts(css(".answer")) == [
     "It was renovated in the month of its last sale, so these figures may or may not include the work.",
   ]
 }
 
 test "a home's worth doesn't depend on what's selected, or on where the main index starts" {
-  tab = open_tab("/?homes=wharf-condo&start=2022Q3")
-  tab.type(search, "20 spindle")
-  tab.press("enter")
-  expect tab.texts(css(".worth dd")) == look_up("20 spindle").texts(css(".worth dd"))
+  tab = open_sheet("20 spindle", query: "homes=wharf-condo&start=2022Q3")
+  expect tab.texts(css(".worth dd")) == open_sheet("20 spindle").texts(css(".worth dd"))
   expect tab.count(css(".worth dd")) == 4
 }
 
@@ -100,7 +90,7 @@ test "if a later sale is set aside, each answer that speaks of the last one call
 
 test "an unknown address opens nothing" {
   tab = open_tab("/")
-  tab.type(search, "9999 Nowhere")
+  type_address(tab, "9999 Nowhere")
   expect tab.is_visible("No home has that address.")
   tab.press("enter")
   expect tab.count(role(:dialog)) == 0

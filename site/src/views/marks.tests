@@ -1,5 +1,6 @@
 import test_tabs { BrowserTab, css, open_tab, role }
-import ../reading { enter, headline, open_home, table_rows }
+import ../driving { enter, open_home, open_sheet }
+import ../reading { headline, table_rows }
 
 with test_tabs
 
@@ -25,8 +26,7 @@ test "the headline counts the selected homes' entries, and a sheet its neighborh
 }
 
 test "a dropped zero is marked, and still counts" {
-  tab = open_tab("/?homes=millside")
-  open_home(tab, "19 Weaver Row")
+  tab = open_sheet("19 Weaver Row", query: "homes=millside")
   enter(tab, "Correction", "Dec 2026", price: "$34,450")
   expect record(tab).last()
     == "Sold for $34,450 Corrected from $344,500 Check this price −89.6% since Dec 2025"
@@ -41,15 +41,13 @@ test "a dropped zero is marked, and still counts" {
 
 test "a price of exactly half or double isn't marked, and one a dollar beyond is" {
   (price, count) = each(("165,999", 1), ("166,000", 0), ("664,000", 0), ("664,001", 1))
-  tab = open_tab("/")
-  open_home(tab, "19 Weaver Row")
+  tab = open_sheet("19 Weaver Row")
   enter(tab, "Correction", "Dec 2026", price: price)
   expect tab.count(css(".record .badge", text: "Check this price")) == count
 }
 
 test "a mark follows the sales next to it, and is never put on the town's own records" {
-  tab = open_tab("/")
-  open_home(tab, "20 Spindle Way")
+  tab = open_sheet("20 Spindle Way")
   enter(tab, "Sale", "Jun 2026", price: "450000")
   enter(tab, "Renovation", "Sep 2024")
   expect includes(tab, ".headline") == ["Includes 2 of your entries."]
@@ -67,8 +65,7 @@ test "a mark follows the sales next to it, and is never put on the town's own re
 }
 
 test "the lists of pairs mark entered and corrected prices, and no others" {
-  tab = open_tab("/")
-  open_home(tab, "19 Weaver Row")
+  tab = open_sheet("19 Weaver Row")
   enter(tab, "Correction", "Dec 2026", price: "$34,450")
   enter(tab, "Sale", "Jun 2026", price: "340000")
   tab.click("Close")

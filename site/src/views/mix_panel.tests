@@ -1,5 +1,6 @@
 import test_tabs { css, open_tab, role }
-import ../reading { choose_period, shapes, style_percent, table_rows }
+import ../driving { choose_period }
+import ../reading { shapes, style_percent, table_rows }
 import ../rules/calendar { Quarter, all_quarters }
 import ../rules/homes { Home }
 import ../rules/market { Market }

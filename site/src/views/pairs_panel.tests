@@ -1,5 +1,6 @@
 import test_tabs { BrowserTab, css, open_tab, role }
-import ../reading { choose_period, table_rows }
+import ../driving { choose_period }
+import ../reading { table_rows }
 import ../rules/calendar { all_quarters }
 import ../rules/homes { HomeSize, Neighborhood }
 import ../rules/market { Market }

@@ -1,8 +1,9 @@
 // Choosing the period with "From" and "To".
 import random
 import test_tabs { BrowserTab, css, open_tab }
+import ../driving { enter, open_home }
 import ../model/writing { quarter_name }
-import ../reading { enter, headline, open_home }
+import ../reading { headline }
 
 with test_tabs
 

@@ -1,6 +1,7 @@
 // What the page shows of a sale that's set aside.
-import test_tabs { BrowserTab, css, open_tab, role }
-import ../reading { enter, headline, open_home, table_rows, tally }
+import test_tabs { BrowserTab, css, open_tab }
+import ../driving { enter, open_sheet }
+import ../reading { headline, table_rows, tally }
 
 with test_tabs
 
@@ -8,17 +9,11 @@ fn record(tab: BrowserTab) -> List<Text> { tab.texts(css(".record li")) }
 
 fn includes(tab: BrowserTab) -> List<Text> { tab.texts(css(".headline .includes")) }
 
-fn with_set_aside(address: Str, month: Str, query: Str = "", browser: Str = "") -> BrowserTab {
-  tab = open_tab("/?{query}", browser: browser)
-  open_home(tab, address)
-  enter(tab, "Set aside", month)
-  tab
-}
-
 const remove_set_aside = "Remove the set-aside of 19 Weaver Row in Dec 2026"
 
 test "it stays on the record but not in the figures, and is listed, kept and removed" {
-  tab = with_set_aside("19 Weaver Row", "Dec 2026")
+  tab = open_sheet("19 Weaver Row")
+  enter(tab, "Set aside", "Dec 2026")
   expect record(tab) == [
     "Jun 2024 Sold for $321,000",
     "Dec 2025 Sold for $332,000 +3.4% since Jun 2024",
@@ -49,14 +44,13 @@ fn figures(tab: BrowserTab) -> List<Text> {
 }
 
 test "a correction to it changes no figure and isn't marked, until the set-aside is removed" {
-  tab = open_tab("/?homes=millside")
-  open_home(tab, "19 Weaver Row")
+  tab = open_sheet("19 Weaver Row", query: "homes=millside")
   for kind in each(["Correction", "Set aside"], ["Set aside", "Correction"]) {
     enter(tab, kind, "Dec 2026", price: "$34,450")
   }
 
-  uncorrected =
-    with_set_aside("19 Weaver Row", "Dec 2026", query: "homes=millside", browser: "friend")
+  uncorrected = open_sheet("19 Weaver Row", query: "homes=millside", browser: "friend")
+  enter(uncorrected, "Set aside", "Dec 2026")
   expect figures(tab) == figures(uncorrected)
   expect record(tab).last() == "Dec 2026 Sold for $34,450 Set aside Corrected from $344,500"
   expect includes(tab) == ["Includes 2 of your entries."]
@@ -69,7 +63,8 @@ test "a correction to it changes no figure and isn't marked, until the set-aside
 }
 
 test "its two entries fit a phone, and a double click removes just one of them" {
-  tab = with_set_aside("19 Weaver Row", "Dec 2026")
+  tab = open_sheet("19 Weaver Row")
+  enter(tab, "Set aside", "Dec 2026")
   enter(tab, "Correction", "Dec 2026", price: "$10,000,000")
   tab.resize(320, 1600)
   expect [".home", ".record", ".fields"].filter(it => tab.overflows_horizontally(css(it))) == []
@@ -79,7 +74,8 @@ test "its two entries fit a phone, and a double click removes just one of them" 
 }
 
 test "the sales on either side of it make no pair" {
-  tab = with_set_aside("19 Weaver Row", "Dec 2025")
+  tab = open_sheet("19 Weaver Row")
+  enter(tab, "Set aside", "Dec 2025")
   expect record(tab) == [
     "Jun 2024 Sold for $321,000",
     "Dec 2025 Sold for $332,000 Set aside",
@@ -98,7 +94,8 @@ test "the sales on either side of it make no pair" {
 // $160,750 is under half of the $332,000 that's set aside, but not of the $321,000 before that.
 test "a price next to it is checked against the sale beyond it" {
   (price, count) = each(("160,750", 0), ("160,499", 1))
-  tab = with_set_aside("19 Weaver Row", "Dec 2025")
+  tab = open_sheet("19 Weaver Row")
+  enter(tab, "Set aside", "Dec 2025")
   enter(tab, "Correction", "Dec 2026", price: price)
   expect tab.count(css(".record .badge", text: "Check this price")) == count
 }
@@ -110,7 +107,8 @@ fn worth(tab: BrowserTab) -> List<Text> { tab.texts(css(".worth :is(dt, dd)")) }
 const later = "A later sale is set aside."
 
 test "a home's worth goes by its last market sale, and its sheet calls it that" {
-  tab = with_set_aside("19 Weaver Row", "Dec 2026")
+  tab = open_sheet("19 Weaver Row")
+  enter(tab, "Set aside", "Dec 2026")
   expect answer(tab) == ["Very likely worth more than its last market sale.", later]
   expect worth(tab) == [
     "Last market sale",
@@ -127,14 +125,16 @@ test "a home's worth goes by its last market sale, and its sheet calls it that" 
 }
 
 test "a home whose sales are all set aside has no price to go on" {
-  tab = with_set_aside("12 Mill Lane", "Dec 2026")
+  tab = open_sheet("12 Mill Lane")
+  enter(tab, "Set aside", "Dec 2026")
   expect answer(tab) == ["It has no market sale on record, so there's no price to go on."]
   expect worth(tab) == [] and record(tab) == ["Dec 2026 Sold for $291,000 Set aside"]
   expect tally(tab) == "5,070 9,121 4,630 4,322 274 34 0"
 }
 
 test "work before a sale that's set aside is work since the last market sale" {
-  tab = with_set_aside("3 Dye Street", "Oct 2026")
+  tab = open_sheet("3 Dye Street")
+  enter(tab, "Set aside", "Oct 2026")
   expect worth(tab)[..3] == ["Last market sale", "$405,000", "Jul 2023"]
   expect answer(tab) == [
     "It's been renovated, and the index can't price that. These figures leave the work out.",
@@ -143,7 +143,8 @@ test "work before a sale that's set aside is work since the last market sale" {
 }
 
 test "setting aside an earlier sale can break the chain, and leaves the sheet's words alone" {
-  tab = with_set_aside("16 Summit Drive", "Jan 2019", query: "homes=heights-medium-townhouse")
+  tab = open_sheet("16 Summit Drive", query: "homes=heights-medium-townhouse")
+  enter(tab, "Set aside", "Jan 2019")
   expect headline(tab).ends_with("The index has no answer.")
   expect tally(tab).ends_with(" 105 60 0 5 1 54")
   expect worth(tab)[..2] == ["Last sold for", "$701,500"]
@@ -154,7 +155,8 @@ test "setting aside an earlier sale can break the chain, and leaves the sheet's 
 const try_another = "in one of those two quarters. Try another period, or more homes."
 
 test "a quarter whose only sale is set aside had no market sales, and still counts none" {
-  tab = with_set_aside("135 Elm Avenue", "Sep 2026")
+  tab = open_sheet("135 Elm Avenue")
+  enter(tab, "Set aside", "Sep 2026")
   tab.visit("/?homes=elm_park-small-condo&from=2025Q4&to=2026Q3")
   expect tab.texts(css(".verdict")) == ["Nothing sold at market {try_another}"]
   expect tab.is_visible(
@@ -164,7 +166,8 @@ test "a quarter whose only sale is set aside had no market sales, and still coun
 }
 
 test "homes whose sales are all set aside haven't sold at market, and others haven't sold at all" {
-  tab = with_set_aside("219 Tollgate Way", "Apr 2022", query: "homes=northgate-large-condo")
+  tab = open_sheet("219 Tollgate Way", query: "homes=northgate-large-condo")
+  enter(tab, "Set aside", "Apr 2022")
   expect tab.texts(css(".verdict")) == ["Nothing sold {try_another}"]
   enter(tab, "Set aside", "May 2025")
   expect tab.texts(css(".empty h2")) == ["No home like that has sold at market"]
