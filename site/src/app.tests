@@ -1,11 +1,11 @@
 import test_tabs { BoundingBox, css, open_tab, role }
-import ./reading { path_levels, plotted, shapes, style_percent, tally }
+import ./reading { overflowing, path_levels, plotted, shapes, style_percent, tally, untouched }
 
 with test_tabs
 
 test "the chart opens with the whole town's median and index" {
   tab = open_tab("/")
-  expect tally(tab) == "5,070 9,122 4,630 4,322 274 34 0"
+  expect tally(tab) == untouched
   expect plotted(tab, "median", "2023 Q1") == "94.5" and plotted(tab, "index", "2023 Q1") == "128.4"
   expect path_levels(tab, ".line.median")[31] == "161.0"
   expect path_levels(tab, ".line.index")[31] == "138.2"
@@ -116,7 +116,7 @@ test "on a phone the page fits, and neighborhoods are buttons" {
   tab.resize(360, 740)
   tab.click("The Heights")
   expect tally(tab).starts_with("650 ") and not tab.is_visible(css(".map"))
-  expect not tab.overflows_horizontally(css("html"))
+  expect overflowing(tab, ["html"]) == []
 }
 
 fn right_edge(box: BoundingBox) -> F64 { box.x + box.width }
@@ -140,7 +140,7 @@ test "on any phone, no part of the page is wider than its place" {
   parts = ["html", ".panel", ".headline", ".figures > *", ".years", "[role=tablist]"]
   for width in [320, 360, 390] {
     tab.resize(width, 700)
-    expect parts.filter(it => tab.count(css(it)) > 0 and tab.overflows_horizontally(css(it))) == []
+    expect overflowing(tab, parts.filter(it => tab.count(css(it)) > 0)) == []
   }
 }
 

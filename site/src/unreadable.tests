@@ -1,7 +1,7 @@
 // What the page does while the saved entries can't be read.
 import test_tabs { BrowserTab, css, open_tab, wait }
 import ./driving { enter, open_file, open_home, open_sheet }
-import ./reading { table_rows, tally }
+import ./reading { entry_addresses, table_rows, tally }
 
 with test_tabs
 
@@ -10,8 +10,6 @@ const refusal = "Nothing can be added while the entries saved in this browser ca
 const weaver_file = "address,entry,year,month,price\n8 Weaver Row,sale,2021,3,268000\n"
 
 fn saved_text(tab: BrowserTab) -> Text? { tab.stored(:unsent, "entries") }
-
-fn listed(tab: BrowserTab) -> List<Text> { tab.texts(css(".entry-rows .link")) }
 
 // Returns the whole of the saved text too.
 fn with_two_entries() -> (BrowserTab, Text) {
@@ -46,7 +44,7 @@ test "an entry and a file are refused, and the entries count again once they can
 
   tab.store(:unsent, "entries", whole)
   tab.reload()
-  expect listed(tab) == ["5 Ridge Road", "20 Spindle Way"] and not tab.is_visible(warning)
+  expect entry_addresses(tab) == ["5 Ridge Road", "20 Spindle Way"] and not tab.is_visible(warning)
   expect tally(tab).starts_with("5,070 9,123 ")
 }
 
@@ -88,7 +86,7 @@ test "an entry is taken if they've become readable, even before this tab has hea
   tab.store(:unsent, "entries", whole, is_heard: false)
   enter_weaver_sale(tab)
   tab.reload()
-  expect listed(tab) == ["8 Weaver Row", "5 Ridge Road", "20 Spindle Way"]
+  expect entry_addresses(tab) == ["8 Weaver Row", "5 Ridge Road", "20 Spindle Way"]
 }
 
 test "Remove all asks again if they go bad, or come back, while it's asking" {
@@ -102,7 +100,7 @@ test "Remove all asks again if they go bad, or come back, while it's asking" {
   expect tab.has_text(css("dialog"), "will be discarded") == (second != whole)
   wait(1s)
   tab.click("Remove them all")
-  expect listed(tab) == [] and not tab.is_visible(warning)
+  expect entry_addresses(tab) == [] and not tab.is_visible(warning)
 }
 
 test "a yes leaves no copy of them, and lets each tab start again, even after a failed save" {
@@ -121,7 +119,7 @@ test "a yes leaves no copy of them, and lets each tab start again, even after a 
   expect tab.stored_keys(:unsent) == ["entries"]
   enter_weaver_sale(other)
   for it in [tab, other] {
-    expect listed(it) == ["8 Weaver Row"] and it.count(css(".unsaved")) == 0
+    expect entry_addresses(it) == ["8 Weaver Row"] and it.count(css(".unsaved")) == 0
   }
 }
 
@@ -150,7 +148,7 @@ test "no control replaces saved text that can't be read, whenever and however it
         tab.click("Close")
       }
       :file => _ = open_file(tab, weaver_file)
-      :removal => if not listed(tab).is_empty() {
+      :removal => if not entry_addresses(tab).is_empty() {
         tab.click("Remove the sale of 20 Spindle Way in Jun 2025")
       }
       :remove_all_declined => {
@@ -160,7 +158,7 @@ test "no control replaces saved text that can't be read, whenever and however it
       }
     }
 
-    expect saved_text(tab) == damaged and not listed(tab).has("8 Weaver Row")
+    expect saved_text(tab) == damaged and not entry_addresses(tab).has("8 Weaver Row")
     expect tab.has_text(css(".entries"), "couldn't be read")
     tab.store(:unsent, "entries", whole)
   }

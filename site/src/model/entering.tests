@@ -6,8 +6,6 @@ import ../rules/homes { History, Home, Price, Sale }
 // of 0.
 pub data Note { address: Text, kind: Text, month: Int, price: Int = 0 }
 
-pub fn month_of(year: Int, month: Int) -> Int { (year - 2019) * 12 + month - 1 }
-
 pub fn with_notes(town: [Home], notes: [Note]) -> List<Home> {
   town.map(home => {
     var sales = home.history.sales, renovations = home.history.renovations

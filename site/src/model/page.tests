@@ -2,7 +2,7 @@
 import random
 import test_tabs { css, open_tab, role }
 import ../driving { choose_period, open_file, open_home, open_sheet, point }
-import ../reading { path_levels, plotted, shapes, table_rows }
+import ../reading { path_levels, plotted, record, shapes, table_rows }
 import ../town/town { make_homes }
 import ./entering { Note, file_of, is_taken, recorded_notes }
 import ./figures { Lookup, View }
@@ -95,7 +95,7 @@ test "a home's worth and its record are the model's" {
   (tab, model) = (open_sheet(address), Lookup(address))
   expect tab.texts(css(".worth dd")) == model.worth()
   expect tab.has_text(css(".neighbors"), model.neighbors())
-  expect tab.texts(css(".record li")) == model.record()
+  expect record(tab) == model.record()
 }
 
 // One entry each for as many homes. One price in fifty is the lowest or the highest allowed.

@@ -1,8 +1,12 @@
-// Small homes, pairs and entries for the other tests to work by hand.
-import ./calendar { Month, Quarter }
+// Small homes, pairs and entries for the other tests to work by hand, and periods for them to try.
+import ./calendar { Month, Quarter, all_quarters }
 import ./homes { History, Home, Price, Sale }
 import ./ledger { EnteredPrice, Entry, Ledger, Spot }
 import ./pairs { Pair, pairs_of }
+import ./period { Period }
+
+pub const all_periods: List<Period> =
+  all_quarters.flat_map(to => all_quarters[..to].map(from => Period { from, to }))
 
 // Each sale is a month and a price.
 pub fn home_with(sales: [(Month, Price)], renovations: [Month] = [], aside: [Month] = []) -> Home {

@@ -1,36 +1,34 @@
 import test_tabs { BrowserTab, css, open_blank_tab, open_tab }
 import ../driving { across, drag, point }
-import ../reading { style_percent }
+import ../reading { selected_ends, style_percent }
 import ../rules/calendar { Quarter, quarter_name }
 
 with test_tabs
 
-fn period(tab: BrowserTab) -> Text { "{tab.value("From")}-{tab.value("To")}" }
-
 test "dragging either way picks a period, and the brush covers it" {
   tab = open_tab("/")
-  expect period(tab) == "27-31"
+  expect selected_ends(tab) == "27-31"
   drag(tab, 12, 16)
-  expect period(tab) == "12-16"
+  expect selected_ends(tab) == "12-16"
   expect style_percent(tab, ".brush", "left") == 39.0625
     and style_percent(tab, ".brush", "width") == 12.5
   drag(tab, 8, 4)
-  expect period(tab) == "4-8"
+  expect selected_ends(tab) == "4-8"
 }
 
 test "dragging an end keeps the other, and stops at the chart's edge" {
   tab = open_tab("/")
   drag(tab, 27, 20)
-  expect period(tab) == "20-31"
+  expect selected_ends(tab) == "20-31"
   drag(tab, 31, -3)
-  expect period(tab) == "0-20"
+  expect selected_ends(tab) == "0-20"
 }
 
 test "a click, or a move with no button down, changes nothing" {
   tab = open_tab("/")
   drag(tab, 5, 5)
   point(tab, 9)
-  expect period(tab) == "27-31"
+  expect selected_ends(tab) == "27-31"
 }
 
 test "Escape abandons a drag" {
@@ -38,11 +36,11 @@ test "Escape abandons a drag" {
   point(tab, 4)
   tab.pointer_down()
   point(tab, 8)
-  expect period(tab) == "4-8"
+  expect selected_ends(tab) == "4-8"
   tab.press("escape")
   point(tab, 10)
   tab.pointer_up()
-  expect period(tab) == "27-31"
+  expect selected_ends(tab) == "27-31"
 }
 
 test "a finger can brush, unless the browser takes the touch away" {
@@ -52,13 +50,13 @@ test "a finger can brush, unless the browser takes the touch away" {
   tab.finger_down(css(".brush-layer"), across(tab, 4), 100.0)
   tab.finger_move(css(".brush-layer"), across(tab, 12), 100.0)
   tab.finger_up()
-  expect period(tab) == "4-12"
+  expect selected_ends(tab) == "4-12"
 
   tab.finger_down(css(".brush-layer"), across(tab, 18), 100.0)
   tab.finger_move(css(".brush-layer"), across(tab, 24), 100.0)
-  expect period(tab) == "18-24"
+  expect selected_ends(tab) == "18-24"
   tab.cancel_touch()
-  expect period(tab) == "4-12"
+  expect selected_ends(tab) == "4-12"
 }
 
 test "a drag is abandoned if the selection changes under it" {
@@ -68,15 +66,15 @@ test "a drag is abandoned if the selection changes under it" {
   point(tab, 8)
   tab.press_in("Condo", "enter")
   tab.pointer_up()
-  expect period(tab) == "27-31"
+  expect selected_ends(tab) == "27-31"
 }
 
 test "an end that's set past the other pushes it along" {
   tab = open_tab("/")
   tab.type("To", "2020 Q1")
-  expect period(tab) == "3-4"
+  expect selected_ends(tab) == "3-4"
   tab.type("From", "2026 Q3")
-  expect period(tab) == "30-31"
+  expect selected_ends(tab) == "30-31"
 }
 
 test "pointing at a quarter shows its figures" {
@@ -117,7 +115,7 @@ test "a right click leaves no drag behind" {
   point(tab, 4)
   tab.right_click(css(".brush-layer"))
   point(tab, 8)
-  expect period(tab) == "27-31" and tab.count(css(".readout")) == 1
+  expect selected_ends(tab) == "27-31" and tab.count(css(".readout")) == 1
 }
 
 // A test can't hold two buttons, so this sends the event that the second one would.
@@ -126,12 +124,12 @@ test "the right button abandons a drag" {
   point(tab, 4)
   tab.pointer_down()
   point(tab, 8)
-  expect period(tab) == "4-8"
+  expect selected_ends(tab) == "4-8"
   tab.fire_event(css(".brush-layer"), "contextmenu")
   point(tab, 12)
-  expect period(tab) == "27-31"
+  expect selected_ends(tab) == "27-31"
   tab.pointer_up()
-  expect period(tab) == "27-31"
+  expect selected_ends(tab) == "27-31"
 }
 
 fn touch(tab: BrowserTab, quarter: Int, finger: Int) {
@@ -149,19 +147,19 @@ test "a second finger can't take over, move or end a drag" {
   touch(tab, 4, 1)
   slide(tab, 8, 1)
   touch(tab, 18, 2)
-  expect period(tab) == "4-8"
+  expect selected_ends(tab) == "4-8"
   slide(tab, 24, 2)
-  expect period(tab) == "4-8"
+  expect selected_ends(tab) == "4-8"
   tab.finger_up(finger: 2)
   slide(tab, 12, 1)
-  expect period(tab) == "4-12"
+  expect selected_ends(tab) == "4-12"
   tab.finger_up(finger: 1)
 
   // Once the drag is over, any finger can begin another.
   touch(tab, 18, 2)
   slide(tab, 24, 2)
   tab.finger_up(finger: 2)
-  expect period(tab) == "18-24"
+  expect selected_ends(tab) == "18-24"
 }
 
 test "a touch that's taken away doesn't end the mouse's drag" {
@@ -173,7 +171,7 @@ test "a touch that's taken away doesn't end the mouse's drag" {
   tab.cancel_touch()
   point(tab, 12)
   tab.pointer_up()
-  expect period(tab) == "4-12"
+  expect selected_ends(tab) == "4-12"
 }
 
 test "the list of pairs goes by the chosen period until a drag ends" {
@@ -182,7 +180,7 @@ test "the list of pairs goes by the chosen period until a drag ends" {
   point(tab, 20)
   tab.pointer_down()
   point(tab, 24)
-  expect period(tab) == "20-24" and tab.has_text(css(".pairs"), no_estimate)
+  expect selected_ends(tab) == "20-24" and tab.has_text(css(".pairs"), no_estimate)
   tab.pointer_up()
   expect not tab.has_text(css(".pairs"), no_estimate) and tab.count(css(".pair-rows")) == 1
 }

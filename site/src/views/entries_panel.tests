@@ -1,6 +1,6 @@
 import test_tabs { BrowserTab, css, open_tab, role }
 import ../driving { enter, open_home, open_sheet }
-import ../reading { headline, table_rows, tally }
+import ../reading { headline, overflowing, record, table_rows, tally }
 
 with test_tabs
 
@@ -39,7 +39,7 @@ test "an entry opens its home, and can be removed there or in the panel" {
   tab = with_three_entries()
   tab.click(css(".entries .link", text: "19 Weaver Row"))
   tab.click(css(".record button"))
-  expect tab.texts(css(".record li")).last() == "Dec 2026 Sold for $344,500 +3.8% since Dec 2025"
+  expect record(tab).last() == "Dec 2026 Sold for $344,500 +3.8% since Dec 2025"
   tab.click("Close")
   expect rows(tab) == [three_rows[0], three_rows[2]]
   tab.click("Remove the sale of 8 Weaver Row in Mar 2021")
@@ -92,9 +92,9 @@ test "the panel, the marks and the sheet fit a phone" {
   tab.type("Search these pairs", "19 Weaver Row")
   tab.resize(each(320, 390), 700)
   parts = ["html", ".panel", ".headline", ".entry-rows", ".entry-rows td", ".pair-rows"]
-  expect parts.filter(part => tab.overflows_horizontally(css(part))) == []
+  expect overflowing(tab, parts) == []
   tab.click(css(".entries .link", text: "19 Weaver Row"))
-  expect [".home", ".record", ".fields"].filter(it => tab.overflows_horizontally(css(it))) == []
+  expect overflowing(tab, [".home", ".record", ".fields"]) == []
 }
 
 test "the mark on a price to check stands clear of it" {

@@ -1,7 +1,7 @@
 // What "Search your entries" finds.
 import test_tabs { BrowserTab, css, open_tab }
 import ../driving { open_file }
-import ../reading { table_rows }
+import ../reading { entry_addresses, table_rows }
 
 with test_tabs
 
@@ -15,7 +15,7 @@ const three_entries = """
 // The addresses of the rows that are found, with the latest entry's first.
 fn found(tab: BrowserTab, search: Str) -> List<Text> {
   tab.type("Search your entries", search)
-  tab.texts(css(".entry-rows .link"))
+  entry_addresses(tab)
 }
 
 test "an entry is found by its neighborhood and its old price, and with a comma after its address" {
@@ -42,7 +42,7 @@ fn with_every_kind() -> BrowserTab {
 test "a row is found by each word that it shows, and by all of them together" {
   set_time_limit(120s)
   tab = with_every_kind()
-  addresses = tab.texts(css(".entry-rows .link"))
+  addresses = entry_addresses(tab)
   rows = table_rows(tab, ".entry-rows").map(row => row.replace("|", ""))
   for i, row in rows {
     expect found(tab, row) == [addresses[i]]

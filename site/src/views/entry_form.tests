@@ -1,10 +1,8 @@
 import test_tabs { BrowserTab, css }
 import ../driving { enter, open_sheet }
-import ../reading { headline, plotted, tally }
+import ../reading { headline, plotted, record, tally, untouched }
 
 with test_tabs
-
-const untouched = "5,070 9,122 4,630 4,322 274 34 0"
 
 test "a home's first sale gives it a worth, and makes no pair" {
   tab = open_sheet("8 Weaver Row")
@@ -77,13 +75,13 @@ const refused: List<(Text, Text, Text, Text)> = [
 
 test "a refusal says why, keeps what was typed, and changes nothing" {
   tab = open_sheet("20 Spindle Way")
-  record = tab.texts(css(".record li"))
+  before = record(tab)
   for (kind, month, price, reason) in refused {
     enter(tab, kind, month, price: price)
     expect tab.texts(css(".entry-form [role=alert]")) == [reason]
     expect tab.value("Entry") == kind.lower_ascii() and tab.value("Year") == month[4..]
     expect kind == "Renovation" or tab.value("Price") == price
-    expect tab.texts(css(".record li")) == record and tally(tab) == untouched
+    expect record(tab) == before and tally(tab) == untouched
   }
 
   // The price that's still in its field is no part of a renovation.

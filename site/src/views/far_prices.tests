@@ -1,7 +1,7 @@
 // The drawings and the headline, with the highest and lowest prices that can be entered.
 import test_tabs { BoundingBox, BrowserTab, css, open_tab }
 import ../driving { open_file, open_home }
-import ../reading { shapes, style_percent }
+import ../reading { overflowing, shapes, style_percent }
 
 with test_tabs
 
@@ -89,7 +89,7 @@ test "whatever the prices, every label is on the screen and clear of the others"
   for width in [320, 390, 1008, 1280] {
     tab.resize(width, 800)
     parts = ["html", ".panel", ".headline", ".figures > *"]
-    expect parts.filter(part => tab.overflows_horizontally(css(part))) == []
+    expect overflowing(tab, parts) == []
     expect are_apart(tab.bounding_boxes(css(".overview .gridline span")), width)
     expect are_apart(tab.bounding_boxes(css(".histograms .axis span")), width)
   }
@@ -97,7 +97,7 @@ test "whatever the prices, every label is on the screen and clear of the others"
   open_home(tab, address)
   tab.resize(320, 800)
   expect are_apart(tab.bounding_boxes(css(".home-chart .level")), 320)
-  expect not tab.overflows_horizontally(css(".home"))
+  expect overflowing(tab, [".home"]) == []
   expect ["NaN", "inf", "Infinity"].all(word => not tab.has_text(css("body"), word))
 }
 

@@ -1,10 +1,8 @@
-import test_tabs { BrowserTab, css, open_tab }
+import test_tabs { css, open_tab }
 import ../driving { choose_period }
-import ../reading { headline }
+import ../reading { figures, headline }
 
 with test_tabs
-
-fn figures(tab: BrowserTab) -> List<Text> { tab.texts(css(".figures dd")) }
 
 test "the page opens on the last year, when only the mix moved the median" {
   tab = open_tab("/")

@@ -1,6 +1,6 @@
 import test_tabs { css, open_tab, role }
 import ../driving { open_sheet, type_address }
-import ../reading { style_percent }
+import ../reading { record, style_percent }
 import ../rules/samples { home_with }
 
 with test_tabs
@@ -11,7 +11,7 @@ test "a home's last price is carried forward, and its record shows which pair wa
   expect tab.texts(css(".worth dd"))
     == ["$416,000", "Sep 2024", "$455k", "95% range $420k to $493k"]
   expect tab.has_text(css(".neighbors"), "Millside, which rose 8.4% from 2025 Q4 to 2026 Q4.")
-  expect tab.texts(css(".record li")) == [
+  expect record(tab) == [
     "Feb 2019 Sold for $282,000",
     "Nov 2021 Renovated",
     "Oct 2022 Sold for $415,000 +47.2% since Feb 2019. Excluded for renovation.",

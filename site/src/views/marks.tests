@@ -1,27 +1,23 @@
-import test_tabs { BrowserTab, css, open_tab, role }
+import test_tabs { css, open_tab, role }
 import ../driving { enter, open_home, open_sheet }
-import ../reading { headline, table_rows }
+import ../reading { headline, includes, record, table_rows }
 
 with test_tabs
 
-fn includes(tab: BrowserTab, place: Str) -> List<Text> { tab.texts(css("{place} .includes")) }
-
-fn record(tab: BrowserTab) -> List<Text> { tab.texts(css(".record li > div")) }
-
 test "the headline counts the selected homes' entries, and a sheet its neighborhood's" {
   tab = open_tab("/")
-  expect includes(tab, ".headline") == []
+  expect includes(tab) == []
   open_home(tab, "8 Weaver Row")
   enter(tab, "Sale", "Mar 2021", price: "$268,000")
-  expect record(tab) == ["Sold for $268,000 Entered"]
-  expect includes(tab, ".headline") == ["Includes 1 of your entries."]
+  expect record(tab) == ["Mar 2021 Sold for $268,000 Entered"]
+  expect includes(tab) == ["Includes 1 of your entries."]
 
   tab.click("Close")
   tab.click(role(:button, "The Heights"))
-  expect includes(tab, ".headline") == []
+  expect includes(tab) == []
   for (address, wanted) in [("20 Spindle Way", 1), ("1 Spindle Way", 1), ("5 Ridge Road", 0)] {
     open_home(tab, address)
-    expect includes(tab, ".home") == List.filled(wanted, Text("Includes 1 of your entries."))
+    expect includes(tab, place: ".home") == List.filled(wanted, Text("Includes 1 of your entries."))
   }
 }
 
@@ -29,14 +25,14 @@ test "a dropped zero is marked, and still counts" {
   tab = open_sheet("19 Weaver Row", query: "homes=millside")
   enter(tab, "Correction", "Dec 2026", price: "$34,450")
   expect record(tab).last()
-    == "Sold for $34,450 Corrected from $344,500 Check this price −89.6% since Dec 2025"
+    == "Dec 2026 Sold for $34,450 Corrected from $344,500 Check this price −89.6% since Dec 2025"
   expect headline(tab).ends_with("The same homes fell 2.9%.")
-  expect includes(tab, ".headline") == ["Includes 1 of your entries. 1 price needs checking."]
+  expect includes(tab) == ["Includes 1 of your entries. 1 price needs checking."]
 
   open_home(tab, "20 Spindle Way")
   expect tab.texts(css(".worth .index b")) == ["$429k"]
   expect tab.is_visible("Too close to its last price to call.")
-  expect includes(tab, ".home") == includes(tab, ".headline")
+  expect includes(tab, place: ".home") == includes(tab)
 }
 
 test "a price of exactly half or double isn't marked, and one a dollar beyond is" {
@@ -50,17 +46,17 @@ test "a mark follows the sales next to it, and is never put on the town's own re
   tab = open_sheet("20 Spindle Way")
   enter(tab, "Sale", "Jun 2026", price: "450000")
   enter(tab, "Renovation", "Sep 2024")
-  expect includes(tab, ".headline") == ["Includes 2 of your entries."]
+  expect includes(tab) == ["Includes 2 of your entries."]
   enter(tab, "Sale", "Jun 2025", price: "$10,000,000")
-  expect includes(tab, ".headline") == ["Includes 3 of your entries. 2 prices need checking."]
+  expect includes(tab) == ["Includes 3 of your entries. 2 prices need checking."]
   expect record(tab) == [
-    "Sold for $282,000",
-    "Renovated",
-    "Sold for $415,000 +47.2% since Feb 2019. Excluded for renovation.",
-    "Renovated Entered",
-    "Sold for $416,000 +0.2% since Oct 2022. Excluded for renovation.",
-    "Sold for $10,000,000 Entered Check this price +2303.8% since Sep 2024. Excluded for renovation.",
-    "Sold for $450,000 Entered Check this price −95.5% since Jun 2025",
+    "Feb 2019 Sold for $282,000",
+    "Nov 2021 Renovated",
+    "Oct 2022 Sold for $415,000 +47.2% since Feb 2019. Excluded for renovation.",
+    "Sep 2024 Renovated Entered",
+    "Sep 2024 Sold for $416,000 +0.2% since Oct 2022. Excluded for renovation.",
+    "Jun 2025 Sold for $10,000,000 Entered Check this price +2303.8% since Sep 2024. Excluded for renovation.",
+    "Jun 2026 Sold for $450,000 Entered Check this price −95.5% since Jun 2025",
   ]
 }
 

@@ -1,12 +1,12 @@
 import test_tabs { css, open_tab, role }
 import ../driving { choose_period }
 import ../reading { shapes, style_percent, table_rows }
-import ../rules/calendar { Quarter, all_quarters }
+import ../rules/calendar { Quarter }
 import ../rules/homes { Home }
 import ../rules/market { Market }
 import ../rules/mix { Segment, segments }
 import ../rules/period { Period }
-import ../rules/samples { home_with }
+import ../rules/samples { all_periods, home_with }
 import ../rules/selection { Selection }
 import ../town/town { make_homes }
 
@@ -109,12 +109,11 @@ test "every summary names the biggest gain and loss, unless no share moved by tw
   set_time_limit(120s)
   homes = make_homes()
   groups = Facet.all.flat_map(facet => facet.groups())
-  periods = all_quarters.flat_map(to => all_quarters[..to].map(from => Period { from, to }))
   for selection in [Selection {}] + groups.map(group => Selection { groups: [group] }) {
     market = Market(homes, selection, 0)
     for facet in Facet.all {
       split = segments(market, homes, facet)
-      expect periods.filter(period => not is_summary_true(market, split, period)) == []
+      expect all_periods.filter(period => not is_summary_true(market, split, period)) == []
     }
   }
 }

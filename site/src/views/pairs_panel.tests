@@ -1,10 +1,9 @@
 import test_tabs { BrowserTab, css, open_tab, role }
 import ../driving { choose_period }
 import ../reading { table_rows }
-import ../rules/calendar { all_quarters }
 import ../rules/homes { HomeSize, Neighborhood }
 import ../rules/market { Market }
-import ../rules/period { Period }
+import ../rules/samples { all_periods }
 import ../rules/selection { Group, Selection }
 import ../town/town { make_homes }
 
@@ -90,13 +89,12 @@ test "with no estimate, the period's pairs are all unusable" {
 test "a list is said to carry weight just when some would be printed, in every period of thin markets" {
   set_time_limit(120s)
   homes = make_homes()
-  periods = all_quarters.flat_map(to => all_quarters[..to].map(from => Period { from, to }))
   var seen = Set<Bool>()
   for neighborhood in Neighborhood.all {
     for size in HomeSize.all {
       groups: List<Group> = [:neighborhood(neighborhood), :size(size), :home_type(:condo)]
       market = Market(homes, Selection { groups }, 0)
-      for period in periods {
+      for period in all_periods {
         for shelf in [Shelf.inside, Shelf.outside] {
           found = exhibits(shelf, market, period)
           if found.is_empty() { continue }

@@ -3,11 +3,9 @@ import random
 import test_tabs { BrowserTab, css, open_tab }
 import ../driving { enter, open_home }
 import ../model/writing { quarter_name }
-import ../reading { headline }
+import ../reading { headline, period }
 
 with test_tabs
-
-fn period(tab: BrowserTab) -> Text { tab.texts(css(".scope"))[0].cut_text(" · ").0 }
 
 // Types a key at a time in the select that has the focus, with its list closed.
 fn type_keys(tab: BrowserTab, keys: Str) {

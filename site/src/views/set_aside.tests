@@ -1,13 +1,9 @@
 // What the page shows of a sale that's set aside.
 import test_tabs { BrowserTab, css, open_tab }
 import ../driving { enter, open_sheet }
-import ../reading { headline, table_rows, tally }
+import ../reading { figures, headline, includes, overflowing, record, table_rows, tally }
 
 with test_tabs
-
-fn record(tab: BrowserTab) -> List<Text> { tab.texts(css(".record li")) }
-
-fn includes(tab: BrowserTab) -> List<Text> { tab.texts(css(".headline .includes")) }
 
 const remove_set_aside = "Remove the set-aside of 19 Weaver Row in Dec 2026"
 
@@ -23,19 +19,19 @@ test "it stays on the record but not in the figures, and is listed, kept and rem
   expect tally(tab) == "5,070 9,121 4,629 4,321 274 34 0"
 
   tab.visit("/?homes=millside")
-  expect tab.texts(css(".figures dd"))[0] == "$339,000 → $360,750"
+  expect figures(tab)[0] == "$339,000 → $360,750"
   expect headline(tab).ends_with("The same homes rose 8.7%.")
   expect includes(tab) == ["Includes 1 of your entries."]
   expect table_rows(tab, ".entry-rows") == ["19 Weaver Row Millside | Set aside in Dec 2026 |  | "]
 
   tab.click(remove_set_aside)
-  expect tab.texts(css(".figures dd"))[0] == "$339,000 → $360,000"
+  expect figures(tab)[0] == "$339,000 → $360,000"
   expect headline(tab).ends_with("The same homes rose 8.4%.")
   expect tab.screen() == open_tab("/?homes=millside", browser: "friend").screen()
 }
 
 // All that the page shows but for the entries themselves, and the shapes of its drawings.
-fn figures(tab: BrowserTab) -> List<Text> {
+fn all_but_entries(tab: BrowserTab) -> List<Text> {
   parts = ".tally, .headline h2, .figures, .chart, .divergences, .mix, .pairs, .answer, .worth"
   tab.texts(css(parts))
     + [".overview .line.median", ".overview .line.index", ".home-chart .line.index"].map(
@@ -51,7 +47,7 @@ test "a correction to it changes no figure and isn't marked, until the set-aside
 
   uncorrected = open_sheet("19 Weaver Row", query: "homes=millside", browser: "friend")
   enter(uncorrected, "Set aside", "Dec 2026")
-  expect figures(tab) == figures(uncorrected)
+  expect all_but_entries(tab) == all_but_entries(uncorrected)
   expect record(tab).last() == "Dec 2026 Sold for $34,450 Set aside Corrected from $344,500"
   expect includes(tab) == ["Includes 2 of your entries."]
   expect not tab.has_text(css("body"), "Check this price")
@@ -67,7 +63,7 @@ test "its two entries fit a phone, and a double click removes just one of them" 
   enter(tab, "Set aside", "Dec 2026")
   enter(tab, "Correction", "Dec 2026", price: "$10,000,000")
   tab.resize(320, 1600)
-  expect [".home", ".record", ".fields"].filter(it => tab.overflows_horizontally(css(it))) == []
+  expect overflowing(tab, [".home", ".record", ".fields"]) == []
   tab.resize(1280, 1600)
   tab.double_click(css(".record [aria-label='{remove_set_aside}']"))
   expect includes(tab) == ["Includes 1 of your entries. 1 price needs checking."]

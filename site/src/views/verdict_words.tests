@@ -1,17 +1,13 @@
 // Reads each verdict's sentence against the figures beside it, rounded as the page prints them.
 import ../model/figures { View }
 import ../rules/bookmark { Bookmark, Parameters }
-import ../rules/calendar { all_quarters }
 import ../rules/comparison { Comparison, Verdict, compare }
 import ../rules/market { Market }
-import ../rules/period { Period }
+import ../rules/samples { all_periods }
 import ../rules/selection { Facet, Selection }
 import ../town/town { make_homes }
 import ./headline { explain, verdict_words }
 import ./wording { percent_change }
-
-const periods: List<Period> =
-  all_quarters.flat_map(to => all_quarters[..to].map(from => Period { from, to }))
 
 fn printed(growth: F64) -> F64 {
   percent_change(growth).replace("−", "-").replace("%", "").to_float() else panic("not a number")
@@ -47,7 +43,7 @@ test "every period's verdict fits its figures, for the town, each group and a th
   for selection in [Selection {}, thin] + groups.map(group => Selection { groups: [group] }) {
     for start in [0, 14] {
       market = Market(homes, selection, start)
-      comparisons = periods.map(period => compare(market, period))
+      comparisons = all_periods.map(period => compare(market, period))
       expect comparisons.filter(it => not are_words_true(it)) == []
       for comparison in comparisons { seen.add(comparison.verdict()) }
     }
@@ -70,7 +66,7 @@ test "every period's verdict names renovation just as the plain model does" {
   )
   selection = Bookmark.read(Parameters { homes, from: "", to: "", start: "" }).selection
   (market, model) = (Market(make_homes(), selection, 0), View("homes={homes}"))
-  for period in periods {
+  for period in all_periods {
     expect verdict_words(market, period)
       == "{explain(compare(market, period).verdict())}{model.renovation(period.from, period.to)}"
   }
