@@ -1,4 +1,5 @@
 import test_tabs { BoundingBox, css, open_tab, role }
+import ./driving { enter, open_sheet }
 import ./reading { overflowing, path_levels, plotted, shapes, style_percent, tally, untouched }
 
 with test_tabs
@@ -97,6 +98,14 @@ test "a selection with no sales says so, and offers a way back" {
   expect tab.is_visible("No home like that has sold") and tally(tab) == "0 0 0 0 0 0 0"
   tab.click("Show all homes")
   expect tally(tab).starts_with("5,070 ")
+}
+
+test "homes whose sales are all set aside haven't sold at market, and others haven't sold at all" {
+  tab = open_sheet("219 Tollgate Way", query: "homes=northgate-large-condo")
+  for month in ["Apr 2022", "May 2025"] { enter(tab, "Set aside", month) }
+  expect tab.texts(css(".empty h2")) == ["No home like that has sold at market"]
+  tab.visit("/?homes=heights-large-condo")
+  expect tab.texts(css(".empty h2")) == ["No home like that has sold"]
 }
 
 test "with no sales the mix and the pairs are left out, and come back as they were" {

@@ -1,7 +1,7 @@
 import json
 import test_tabs { css, open_tab }
 import ./driving { enter, open_file, open_home, open_sheet }
-import ./reading { figures, tally }
+import ./reading { key_figures, tally }
 
 with test_tabs
 
@@ -96,7 +96,7 @@ test "entries that an earlier version saved or downloaded give the same figures"
   }
 
   expect tally(tab) == "1,100 1,973 1,018 936 75 7 0"
-  expect figures(tab)
+  expect key_figures(tab)
     == ["$339,000 → $360,000", "138.6 → 134.6", "−6.4% to +0.8%", "+9.1 points"]
   expect tab.texts(css(".includes")) == ["Includes 3 of your entries. 1 price needs checking."]
 }

@@ -15,10 +15,15 @@ pub fn selected_ends(tab: BrowserTab) -> Text { "{tab.value("From")}-{tab.value(
 
 pub fn headline(tab: BrowserTab) -> Text { tab.texts(css(".headline h2 span")).join(" ") }
 
-pub fn figures(tab: BrowserTab) -> List<Text> { tab.texts(css(".figures dd")) }
+pub fn verdict(tab: BrowserTab) -> Text { tab.texts(css(".verdict")).join(" ") }
+
+// The medians, the index, its range and the gap, which are under the headline.
+pub fn key_figures(tab: BrowserTab) -> List<Text> { tab.texts(css(".figures dd")) }
 
 // What the headline, or a sheet (".home"), says of the entries behind its figures.
-pub fn includes(tab: BrowserTab, place: Str = ".headline") -> List<Text> { tab.texts(css("{place} .includes")) }
+pub fn includes(tab: BrowserTab, place: Str = ".headline") -> List<Text> {
+  tab.texts(css("{place} .includes"))
+}
 
 // The lines of the record on the sheet that's open.
 pub fn record(tab: BrowserTab) -> List<Text> { tab.texts(css(".record li")) }

@@ -2,7 +2,7 @@
 import random
 import test_tabs { css, open_tab, role }
 import ../driving { choose_period, open_file, open_home, open_sheet, point }
-import ../reading { path_levels, plotted, record, shapes, table_rows }
+import ../reading { key_figures, path_levels, plotted, record, shapes, table_rows }
 import ../town/town { make_homes }
 import ./entering { Note, file_of, is_taken, recorded_notes }
 import ./figures { Lookup, View }
@@ -35,7 +35,7 @@ test "the tally, the headline and the chart are the model's" {
   (tab, model) = (open_tab("/?{query}"), View(query))
   expect tab.texts(css(".tally dd")) == model.tally()
   expect tab.texts(css(".headline h2 span")) == model.headline()
-  expect tab.texts(css(".figures dd")) == model.figures()
+  expect key_figures(tab) == model.figures()
   expect tab.texts(css(".divergences button")) == model.divergences()
   expect tab.texts(css(".gaps > *")) == model.gaps()
   expect tab.texts(css(".gridline.base span")) == model.base_line()
@@ -140,7 +140,7 @@ test "with entries, up to the most that there can be, the page is the model's" {
   expect tab.texts(css(".tally dd")) == model.tally()
   expect tab.texts(css(".headline h2 span")) == model.headline()
   expect tab.texts(css(".includes")) == model.includes()
-  expect tab.texts(css(".figures dd")) == model.figures()
+  expect key_figures(tab) == model.figures()
   expect tab.texts(css(".divergences button")) == model.divergences()
   expect tab.texts(css(".gaps > *")) == model.gaps()
   tab.click(css(".mix [role=tab]:nth-child(3)"))
@@ -166,7 +166,7 @@ test "with thousands of sales set aside, alone or among other entries, the page 
   (tab, model) = (open_tab("/"), View("", notes: notes))
   expect open_file(tab, file_of(notes)) == ["Added 5,000 entries. Skipped 0."]
   expect tab.texts(css(".tally dd")) == model.tally()
-  expect tab.texts(css(".figures dd")) == model.figures()
+  expect key_figures(tab) == model.figures()
   expect tab.texts(css(".includes")) == model.includes()
   expect table_rows(tab, ".shifts") == model.mix_rows(0)
   expect table_rows(tab, ".pair-rows") == model.pair_rows(0)

@@ -1,6 +1,6 @@
 import test_tabs { css, open_tab, role }
 import ../driving { enter, open_file, open_home }
-import ../reading { figures, headline, overflowing, table_rows, tally, untouched }
+import ../reading { headline, key_figures, overflowing, table_rows, tally, untouched }
 
 with test_tabs
 
@@ -29,7 +29,7 @@ test "a file's entries are added once, downloaded in order, and can all be remov
   tab = open_tab("/")
   expect open_file(tab, good) == ["Added 4 entries. Skipped 1."]
   expect tally(tab) == "5,070 9,124 4,631 4,322 275 34 0"
-  expect figures(tab)[0] == "$446,250 → $523,750"
+  expect key_figures(tab)[0] == "$446,250 → $523,750"
   expect headline(tab).ends_with("The same homes rose 0.7%.")
   tab.click(role(:button, "Millside"))
   expect headline(tab).ends_with("The same homes rose 8.9%.")
@@ -49,7 +49,7 @@ test "a file's entries are added once, downloaded in order, and can all be remov
 
   tab.click("Remove all")
   tab.click("Remove them all")
-  expect tally(tab) == untouched and figures(tab)[0] == "$446,250 → $524,000"
+  expect tally(tab) == untouched and key_figures(tab)[0] == "$446,250 → $524,000"
   expect tab.count(css(".outcome p")) == 0 and tab.is_disabled("Download")
 }
 

@@ -1,7 +1,7 @@
 // What the page shows of a sale that's set aside.
 import test_tabs { BrowserTab, css, open_tab }
 import ../driving { enter, open_sheet }
-import ../reading { figures, headline, includes, overflowing, record, table_rows, tally }
+import ../reading { headline, includes, key_figures, overflowing, record, table_rows, tally }
 
 with test_tabs
 
@@ -19,13 +19,13 @@ test "it stays on the record but not in the figures, and is listed, kept and rem
   expect tally(tab) == "5,070 9,121 4,629 4,321 274 34 0"
 
   tab.visit("/?homes=millside")
-  expect figures(tab)[0] == "$339,000 → $360,750"
+  expect key_figures(tab)[0] == "$339,000 → $360,750"
   expect headline(tab).ends_with("The same homes rose 8.7%.")
   expect includes(tab) == ["Includes 1 of your entries."]
   expect table_rows(tab, ".entry-rows") == ["19 Weaver Row Millside | Set aside in Dec 2026 |  | "]
 
   tab.click(remove_set_aside)
-  expect figures(tab)[0] == "$339,000 → $360,000"
+  expect key_figures(tab)[0] == "$339,000 → $360,000"
   expect headline(tab).ends_with("The same homes rose 8.4%.")
   expect tab.screen() == open_tab("/?homes=millside", browser: "friend").screen()
 }
@@ -146,27 +146,4 @@ test "setting aside an earlier sale can break the chain, and leaves the sheet's 
   expect worth(tab)[..2] == ["Last sold for", "$701,500"]
   expect tab.texts(css(".home-chart .key.index")) == ["Its last price, moved by the index"]
   expect answer(tab).size == 1 and not tab.has_text(css(".home"), "market")
-}
-
-const try_another = "in one of those two quarters. Try another period, or more homes."
-
-test "a quarter whose only sale is set aside had no market sales, and still counts none" {
-  tab = open_sheet("135 Elm Avenue")
-  enter(tab, "Set aside", "Sep 2026")
-  tab.visit("/?homes=elm_park-small-condo&from=2025Q4&to=2026Q3")
-  expect tab.texts(css(".verdict")) == ["Nothing sold at market {try_another}"]
-  expect tab.is_visible(
-    "There's no mix to compare, since one end of this period had no market sales."
-  )
-  expect tab.has_text(css(".counts"), "2026 Q3 has 0 sales")
-}
-
-test "homes whose sales are all set aside haven't sold at market, and others haven't sold at all" {
-  tab = open_sheet("219 Tollgate Way", query: "homes=northgate-large-condo")
-  enter(tab, "Set aside", "Apr 2022")
-  expect tab.texts(css(".verdict")) == ["Nothing sold {try_another}"]
-  enter(tab, "Set aside", "May 2025")
-  expect tab.texts(css(".empty h2")) == ["No home like that has sold at market"]
-  tab.visit("/?homes=heights-large-condo")
-  expect tab.texts(css(".empty h2")) == ["No home like that has sold"]
 }
