@@ -1,3 +1,5 @@
+// Keeping entries through a reload, in several tabs, when storage is full, and from an earlier
+// version. unreadable.tests has those that can't be read.
 import json
 import test_tabs { css, open_tab }
 import ./driving { enter, open_file, open_home, open_sheet }
@@ -29,8 +31,8 @@ test "two tabs with the same sheet open keep each other's entries, and can't bot
   for tab in tabs { expect tally(tab).starts_with("5,070 9,124 4,631 ") }
 }
 
-// 8 Weaver Row has the id 456.
-fn saved_sale(
+// The saved text of one entry. By default, that's a sale of 8 Weaver Row in Mar 2021.
+pub fn saved_sale(
   home_id: Int = 456,
   kind: Str = "sale",
   month: Int = 26,
@@ -58,28 +60,6 @@ test "an entry that can't be saved still counts, and the page says so until one 
   expect not tab.has_text(css(".home"), unsaved)
   tab.reload()
   expect tally(tab).starts_with("5,070 9,124 ")
-}
-
-test "saved entries that break the rules aren't counted, and the page says so" {
-  tab = open_tab("/")
-  tab.store(:unsent, "entries", saved_sale())
-  expect tally(tab).starts_with("5,070 9,123 ")
-  for broken in [
-    Text("not JSON"),
-    saved_sale(home_id: 5070),
-    saved_sale(month: 96),
-    saved_sale(price: 9999),
-    saved_sale(price: none),
-    saved_sale(kind: "renovation"),
-    saved_sale(kind: "correction"),
-    saved_sale(kind: "set_aside", price: none),
-    saved_sale(home_id: 511, kind: "set_aside", month: 95),
-  ] {
-    tab.store(:unsent, "entries", broken)
-    tab.reload()
-    open_home(tab, "8 Weaver Row")
-    expect tally(tab).starts_with("5,070 9,122 ") and tab.has_text(css(".home"), "couldn't be read")
-  }
 }
 
 // The page wrote these, and showed the figures below, before a sale could be set aside.

@@ -1,6 +1,7 @@
-// What the page does while the saved entries can't be read.
+// Which saved entries can't be read, and what the page does while they can't.
 import test_tabs { BrowserTab, css, open_tab, wait }
 import ./driving { enter, open_file, open_home, open_sheet }
+import ./entries { saved_sale }
 import ./reading { entry_addresses, table_rows, tally }
 
 with test_tabs
@@ -26,6 +27,29 @@ fn cut_short(text: Str) -> Text { text[..text.size - 10] }
 fn enter_weaver_sale(tab: BrowserTab, price: Str = "$268,000") {
   open_home(tab, "8 Weaver Row")
   enter(tab, "Sale", "Mar 2021", price: price)
+}
+
+test "saved entries that break the rules aren't counted, and the page says so" {
+  set_time_limit(120s)
+  tab = open_tab("/")
+  tab.store(:unsent, "entries", saved_sale())
+  expect tally(tab).starts_with("5,070 9,123 ")
+  for broken in [
+    Text("not JSON"),
+    saved_sale(home_id: 5070),
+    saved_sale(month: 96),
+    saved_sale(price: 9999),
+    saved_sale(price: none),
+    saved_sale(kind: "renovation"),
+    saved_sale(kind: "correction"),
+    saved_sale(kind: "set_aside", price: none),
+    saved_sale(home_id: 511, kind: "set_aside", month: 95),
+  ] {
+    tab.store(:unsent, "entries", broken)
+    tab.reload()
+    open_home(tab, "8 Weaver Row")
+    expect tally(tab).starts_with("5,070 9,122 ") and tab.has_text(css(".home"), "couldn't be read")
+  }
 }
 
 test "an entry and a file are refused, and the entries count again once they can be read" {

@@ -69,14 +69,6 @@ test "a drag is abandoned if the selection changes under it" {
   expect selected_ends(tab) == "27-31"
 }
 
-test "an end that's set past the other pushes it along" {
-  tab = open_tab("/")
-  tab.type("To", "2020 Q1")
-  expect selected_ends(tab) == "3-4"
-  tab.type("From", "2026 Q3")
-  expect selected_ends(tab) == "30-31"
-}
-
 test "pointing at a quarter shows its figures" {
   tab = open_tab("/")
   point(tab, 16)
@@ -183,18 +175,4 @@ test "the list of pairs goes by the chosen period until a drag ends" {
   expect selected_ends(tab) == "20-24" and tab.has_text(css(".pairs"), no_estimate)
   tab.pointer_up()
   expect not tab.has_text(css(".pairs"), no_estimate) and tab.count(css(".pair-rows")) == 1
-}
-
-// The first of these periods has the longest verdict that there is, and the second a short one.
-test "the chart stays where it is when the verdict grows, at any width" {
-  set_time_limit(120s)
-  tabs = ["from=2023Q3&to=2024Q3", "from=2024Q3&to=2024Q4"].map(
-    it => open_tab("/?homes=elm_park-condo&{it}")
-  )
-  expect tabs[0].has_text(css(".verdict"), "which way values went. Renovated homes are part")
-  expect tabs[1].has_text(css(".verdict"), "There are too few pairs here")
-  for width in [320, 360, 390, 480, 600, 704, 900, 1008, 1120, 1280, 1920] {
-    for tab in tabs { tab.resize(width, 800) }
-    expect tabs[0].bounding_box(css(".plot")).y == tabs[1].bounding_box(css(".plot")).y
-  }
 }

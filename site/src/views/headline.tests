@@ -37,3 +37,17 @@ test "the widest divergences are one click away" {
   expect headline(tab) == "The median fell 28.6%. The same homes rose 0.6%."
   expect tab.texts(css(".divergences [aria-pressed=true]")) == ["2022 Q1 to 2023 Q1 −29.1"]
 }
+
+// The first of these periods has the longest verdict that there is, and the second a short one.
+test "the chart stays where it is when the verdict grows, at any width" {
+  set_time_limit(120s)
+  tabs = ["from=2023Q3&to=2024Q3", "from=2024Q3&to=2024Q4"].map(
+    it => open_tab("/?homes=elm_park-condo&{it}")
+  )
+  expect tabs[0].has_text(css(".verdict"), "which way values went. Renovated homes are part")
+  expect tabs[1].has_text(css(".verdict"), "There are too few pairs here")
+  for width in [320, 360, 390, 480, 600, 704, 900, 1008, 1120, 1280, 1920] {
+    for tab in tabs { tab.resize(width, 800) }
+    expect tabs[0].bounding_box(css(".plot")).y == tabs[1].bounding_box(css(".plot")).y
+  }
+}

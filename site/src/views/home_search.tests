@@ -1,4 +1,4 @@
-import test_tabs { css, open_tab }
+import test_tabs { css, open_tab, role }
 import ../driving { type_address }
 
 with test_tabs
@@ -29,4 +29,12 @@ test "an address in the wrong neighborhood finds nothing" {
 
 test "a word that begins a street isn't taken for a neighborhood" {
   expect listed("5 Mill") == [5, 50, 51, 52, 53, 54, 55, 56].map(it => "{it} Mill Lane Millside")
+}
+
+test "an unknown address opens nothing" {
+  tab = open_tab("/")
+  type_address(tab, "9999 Nowhere")
+  expect tab.is_visible("No home has that address.")
+  tab.press("enter")
+  expect tab.count(role(:dialog)) == 0
 }

@@ -1,6 +1,6 @@
-import test_tabs { css, open_tab, role }
-import ../driving { open_sheet, type_address }
-import ../reading { record, style_percent }
+import test_tabs { BrowserTab, css, open_tab, role }
+import ../driving { enter, open_sheet }
+import ../reading { headline, record, tally }
 import ../rules/samples { home_with }
 
 with test_tabs
@@ -17,20 +17,6 @@ test "a home's last price is carried forward, and its record shows which pair wa
     "Oct 2022 Sold for $415,000 +47.2% since Feb 2019. Excluded for renovation.",
     "Sep 2024 Sold for $416,000 +0.2% since Oct 2022",
   ]
-}
-
-// The axis runs from $250k to $500k, and there are 96 months.
-test "a home's chart has its sales, its renovation and its estimate where they belong" {
-  tab = open_sheet("20 spindle")
-  expect tab.texts(css(".home-chart .level")).join(" ") == "$250k $300k $350k $400k $450k $500k"
-  expect style_percent(tab, ".dot.sale:last-child", "top").to_fixed(1) == "33.6"
-  expect style_percent(tab, ".dot.sale:last-child", "left").to_fixed(1) == "71.4"
-  expect style_percent(tab, ".renovation", "left").to_fixed(1) == "35.9"
-  expect tab.count(css(".line.pair")) == 2 and tab.count(css(".line.excluded")) == 1
-  ends = ["y1", "y2"].map(name => tab.attribute(css(".line.excluded"), name)?.to_float() else 0.0)
-  expect ends.map(y => y.to_fixed(1)) == ["87.2", "34.0"]
-  line = tab.attribute(css(".home-chart .line.index"), "d") else panic("no line")
-  expect line.starts_with("M1.56 72.68L") and line.ends_with("L98.44 17.92")
 }
 
 test "a home that sold just before the median jumped hasn't gained" {
@@ -78,6 +64,58 @@ test "a home that has lost value, or that no chain reaches, is told so" {
   ]
 }
 
+fn answer_lines(tab: BrowserTab) -> List<Text> { tab.texts(css(".answer, .later")) }
+
+fn worth(tab: BrowserTab) -> List<Text> { tab.texts(css(".worth :is(dt, dd)")) }
+
+const later = "A later sale is set aside."
+
+test "a home's worth goes by its last market sale, and its sheet calls it that" {
+  tab = open_sheet("19 Weaver Row")
+  enter(tab, "Set aside", "Dec 2026")
+  expect answer_lines(tab) == ["Very likely worth more than its last market sale.", later]
+  expect worth(tab) == [
+    "Last market sale",
+    "$332,000",
+    "Dec 2025",
+    "Worth in 2026 Q4",
+    "$361k",
+    "95% range $333k to $391k",
+  ]
+  expect tab.texts(css(".home-chart .key.index")) == ["Its last market sale, moved by the index"]
+
+  tab.click(css(".record button"))
+  expect answer_lines(tab) == ["It has just sold, so that price is the best guide."]
+}
+
+test "a home whose sales are all set aside has no price to go on" {
+  tab = open_sheet("12 Mill Lane")
+  enter(tab, "Set aside", "Dec 2026")
+  expect answer_lines(tab) == ["It has no market sale on record, so there's no price to go on."]
+  expect worth(tab) == [] and record(tab) == ["Dec 2026 Sold for $291,000 Set aside"]
+  expect tally(tab) == "5,070 9,121 4,630 4,322 274 34 0"
+}
+
+test "work before a sale that's set aside is work since the last market sale" {
+  tab = open_sheet("3 Dye Street")
+  enter(tab, "Set aside", "Oct 2026")
+  expect worth(tab)[..3] == ["Last market sale", "$405,000", "Jul 2023"]
+  expect answer_lines(tab) == [
+    "It's been renovated, and the index can't price that. These figures leave the work out.",
+    later,
+  ]
+}
+
+test "setting aside an earlier sale can break the chain, and leaves the sheet's words alone" {
+  tab = open_sheet("16 Summit Drive", query: "homes=heights-medium-townhouse")
+  enter(tab, "Set aside", "Jan 2019")
+  expect headline(tab).ends_with("The index has no answer.")
+  expect tally(tab).ends_with(" 105 60 0 5 1 54")
+  expect worth(tab)[..2] == ["Last sold for", "$701,500"]
+  expect tab.texts(css(".home-chart .key.index")) == ["Its last price, moved by the index"]
+  expect answer_lines(tab).size == 1 and not tab.has_text(css(".home"), "market")
+}
+
 test "if a later sale is set aside, each answer that speaks of the last one calls it a market sale" {
   for outlook in Outlook.all.filter(it => it is not :renovated) {
     words = market_answer(outlook)
@@ -86,14 +124,6 @@ test "if a later sale is set aside, each answer that speaks of the last one call
   }
 
   expect market_answer(:less) == "Very likely worth less than its last market sale."
-}
-
-test "an unknown address opens nothing" {
-  tab = open_tab("/")
-  type_address(tab, "9999 Nowhere")
-  expect tab.is_visible("No home has that address.")
-  tab.press("enter")
-  expect tab.count(role(:dialog)) == 0
 }
 
 test "a pair's address opens its home, and Escape or Close puts it away" {

@@ -60,6 +60,15 @@ test "a mark follows the sales next to it, and is never put on the town's own re
   ]
 }
 
+// $160,750 is under half of the $332,000 that's set aside, but not of the $321,000 before that.
+test "a price next to a sale that's set aside is checked against the sale beyond that" {
+  (price, count) = each(("160,750", 0), ("160,499", 1))
+  tab = open_sheet("19 Weaver Row")
+  enter(tab, "Set aside", "Dec 2025")
+  enter(tab, "Correction", "Dec 2026", price: price)
+  expect tab.count(css(".record .badge", text: "Check this price")) == count
+}
+
 test "the lists of pairs mark entered and corrected prices, and no others" {
   tab = open_sheet("19 Weaver Row")
   enter(tab, "Correction", "Dec 2026", price: "$34,450")

@@ -3,13 +3,21 @@ import random
 import test_tabs { BrowserTab, css, open_tab }
 import ../driving { enter, open_home }
 import ../model/writing { quarter_name }
-import ../reading { headline, period }
+import ../reading { headline, period, selected_ends }
 
 with test_tabs
 
 // Types a key at a time in the select that has the focus, with its list closed.
 fn type_keys(tab: BrowserTab, keys: Str) {
   for key in keys.chars { tab.press("{key}") }
+}
+
+test "an end that's set past the other pushes it along" {
+  tab = open_tab("/")
+  tab.type("To", "2020 Q1")
+  expect selected_ends(tab) == "3-4"
+  tab.type("From", "2026 Q3")
+  expect selected_ends(tab) == "30-31"
 }
 
 test "a year that's typed in To keeps the one that was typed in From" {

@@ -1,4 +1,4 @@
-// What the page shows of a sale that's set aside.
+// A sale that's set aside stays on its home's record, and is left out of the figures.
 import test_tabs { BrowserTab, css, open_tab }
 import ../driving { enter, open_sheet }
 import ../reading { headline, includes, key_figures, overflowing, record, table_rows, tally }
@@ -85,65 +85,4 @@ test "the sales on either side of it make no pair" {
     "Jun 2026 Sold for $340,000 Entered No pair, as the sale before it is set aside.",
     "Dec 2026 Sold for $344,500 +1.3% since Jun 2026",
   ]
-}
-
-// $160,750 is under half of the $332,000 that's set aside, but not of the $321,000 before that.
-test "a price next to it is checked against the sale beyond it" {
-  (price, count) = each(("160,750", 0), ("160,499", 1))
-  tab = open_sheet("19 Weaver Row")
-  enter(tab, "Set aside", "Dec 2025")
-  enter(tab, "Correction", "Dec 2026", price: price)
-  expect tab.count(css(".record .badge", text: "Check this price")) == count
-}
-
-fn answer(tab: BrowserTab) -> List<Text> { tab.texts(css(".answer, .later")) }
-
-fn worth(tab: BrowserTab) -> List<Text> { tab.texts(css(".worth :is(dt, dd)")) }
-
-const later = "A later sale is set aside."
-
-test "a home's worth goes by its last market sale, and its sheet calls it that" {
-  tab = open_sheet("19 Weaver Row")
-  enter(tab, "Set aside", "Dec 2026")
-  expect answer(tab) == ["Very likely worth more than its last market sale.", later]
-  expect worth(tab) == [
-    "Last market sale",
-    "$332,000",
-    "Dec 2025",
-    "Worth in 2026 Q4",
-    "$361k",
-    "95% range $333k to $391k",
-  ]
-  expect tab.texts(css(".home-chart .key.index")) == ["Its last market sale, moved by the index"]
-
-  tab.click(css(".record button"))
-  expect answer(tab) == ["It has just sold, so that price is the best guide."]
-}
-
-test "a home whose sales are all set aside has no price to go on" {
-  tab = open_sheet("12 Mill Lane")
-  enter(tab, "Set aside", "Dec 2026")
-  expect answer(tab) == ["It has no market sale on record, so there's no price to go on."]
-  expect worth(tab) == [] and record(tab) == ["Dec 2026 Sold for $291,000 Set aside"]
-  expect tally(tab) == "5,070 9,121 4,630 4,322 274 34 0"
-}
-
-test "work before a sale that's set aside is work since the last market sale" {
-  tab = open_sheet("3 Dye Street")
-  enter(tab, "Set aside", "Oct 2026")
-  expect worth(tab)[..3] == ["Last market sale", "$405,000", "Jul 2023"]
-  expect answer(tab) == [
-    "It's been renovated, and the index can't price that. These figures leave the work out.",
-    later,
-  ]
-}
-
-test "setting aside an earlier sale can break the chain, and leaves the sheet's words alone" {
-  tab = open_sheet("16 Summit Drive", query: "homes=heights-medium-townhouse")
-  enter(tab, "Set aside", "Jan 2019")
-  expect headline(tab).ends_with("The index has no answer.")
-  expect tally(tab).ends_with(" 105 60 0 5 1 54")
-  expect worth(tab)[..2] == ["Last sold for", "$701,500"]
-  expect tab.texts(css(".home-chart .key.index")) == ["Its last price, moved by the index"]
-  expect answer(tab).size == 1 and not tab.has_text(css(".home"), "market")
 }
