@@ -34,6 +34,13 @@ pub fn open_file(tab: BrowserTab, contents: [u8]) -> List<Text> {
   tab.texts(css(".outcome :is(p, li)"))
 }
 
+// Clicks "Download", and returns the file's lines after its header.
+pub fn download(tab: BrowserTab) -> List<Text> {
+  tab.click("Download")
+  file = tab.downloads().last() else panic("nothing was downloaded")
+  file.text().lines()[1..].map(line => Text(line))
+}
+
 pub fn choose_period(tab: BrowserTab, from: Str, to: Str) {
   tab.type("From", from)
   tab.type("To", to)

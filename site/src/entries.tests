@@ -2,12 +2,12 @@
 // version. unreadable.tests has those that can't be read.
 import json
 import test_tabs { css, open_tab }
-import ./driving { enter, open_file, open_home, open_sheet }
-import ./reading { key_figures, tally }
+import ./driving { download, enter, open_file, open_home, open_sheet }
+import ./reading { entry_addresses, key_figures, tally }
 
 with test_tabs
 
-const unsaved = "Your entries couldn't be saved in this browser"
+pub const unsaved = "Your entries couldn't be saved in this browser, so your latest changes will be lost when this page closes or reloads."
 
 test "entries outlast a reload and reach other tabs, but not another browser" {
   (tab, other) = (open_tab("/"), open_tab("/"))
@@ -59,6 +59,24 @@ test "an entry that can't be saved still counts, and the page says so until one 
   enter(tab, "Sale", "Nov 2026", price: "371000")
   expect not tab.has_text(css(".home"), unsaved)
   tab.reload()
+  expect tally(tab).starts_with("5,070 9,124 ")
+}
+
+test "a tab that failed to save can't once another has, but a download rescues its entries" {
+  (tab, other) = (open_sheet("8 Weaver Row"), open_sheet("5 Ridge Road"))
+  tab.set_storage_full(true)
+  enter(tab, "Sale", "Mar 2021", price: "$268,000")
+  tab.set_storage_full(false)
+  enter(other, "Renovation", "Jan 2021")
+  enter(tab, "Sale", "Nov 2026", price: "$371,000")
+  expect tab.has_text(css(".home"), unsaved)
+  tab.click("Close")
+  expect download(tab) == ["8 Weaver Row,sale,2021,3,268000", "8 Weaver Row,sale,2026,11,371000"]
+
+  rescued = tab.downloads()[0].body
+  tab.reload()
+  expect entry_addresses(tab) == ["5 Ridge Road"]
+  expect open_file(tab, rescued) == ["Added 2 entries. Skipped 0."]
   expect tally(tab).starts_with("5,070 9,124 ")
 }
 

@@ -1,7 +1,7 @@
 // Which saved entries can't be read, and what the page does while they can't.
 import test_tabs { BrowserTab, css, open_tab, wait }
-import ./driving { enter, open_file, open_home, open_sheet }
-import ./entries { saved_sale }
+import ./driving { download, enter, open_file, open_home, open_sheet }
+import ./entries { saved_sale, unsaved }
 import ./reading { entry_addresses, table_rows, tally }
 
 with test_tabs
@@ -111,6 +111,23 @@ test "an entry is taken if they've become readable, even before this tab has hea
   enter_weaver_sale(tab)
   tab.reload()
   expect entry_addresses(tab) == ["8 Weaver Row", "5 Ridge Road", "20 Spindle Way"]
+}
+
+test "if they go bad after a failed save, the tab's own entries still count and can be downloaded" {
+  tab = open_sheet("20 Spindle Way")
+  enter(tab, "Sale", "Jun 2025", price: "$440,000")
+  tab.set_storage_full(true)
+  enter_weaver_sale(tab)
+  tab.set_storage_full(false)
+  damaged = cut_short(saved_text(tab) else panic("nothing was saved"))
+  tab.store(:unsent, "entries", damaged)
+  enter(tab, "Renovation", "Jan 2022")
+  expect tab.texts(css(".home [role=alert]"))
+    == [unsaved, "The entries saved in this browser couldn't be read.", refusal]
+  expect tally(tab).starts_with("5,070 9,124 ")
+  tab.click("Close")
+  expect download(tab) == ["20 Spindle Way,sale,2025,6,440000", "8 Weaver Row,sale,2021,3,268000"]
+  expect saved_text(tab) == damaged
 }
 
 test "Remove all asks again if they go bad, or come back, while it's asking" {

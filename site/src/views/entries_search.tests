@@ -31,6 +31,23 @@ test "an entry is found by its neighborhood and its old price, and with a comma 
   expect found(tab, "Northgate") == [] and tab.has_text(css(".entries"), "No results")
 }
 
+test "a correction is only found as a price to check while its sale isn't set aside" {
+  tab = open_tab("/")
+  _ = open_file(
+    tab,
+    "address,entry,year,month,price\n19 Weaver Row,correction,2026,12,34450\n19 Weaver Row,set aside,2026,12,",
+  )
+  expect found(tab, "check") == []
+  tab.type("Search your entries", "set aside")
+  expect table_rows(tab, ".entry-rows") == ["19 Weaver Row Millside | Set aside in Dec 2026 |  | "]
+
+  tab.click("Remove the set-aside of 19 Weaver Row in Dec 2026")
+  tab.type("Search your entries", "check")
+  expect table_rows(tab, ".entry-rows") == [
+    "19 Weaver Row Millside | Correction in Dec 2026 | $34,450 was $344,500 Check this price | ",
+  ]
+}
+
 // There's an entry of each kind, and a price to check, each for a home of its own.
 fn with_every_kind() -> BrowserTab {
   tab = open_tab("/")

@@ -1,6 +1,6 @@
 import test_tabs { BrowserTab, css, open_tab, role }
 import ../driving { enter, open_sheet }
-import ../reading { headline, record, tally }
+import ../reading { headline, key_figures, record, tally, verdict }
 import ../rules/samples { home_with }
 
 with test_tabs
@@ -104,6 +104,30 @@ test "work before a sale that's set aside is work since the last market sale" {
     "It's been renovated, and the index can't price that. These figures leave the work out.",
     later,
   ]
+}
+
+test "a sale that's entered before one that's set aside is the last market sale" {
+  tab = open_sheet("135 Elm Avenue", query: "homes=elm_park-small-condo&from=2025Q4&to=2026Q3")
+  enter(tab, "Set aside", "Sep 2026")
+  enter(tab, "Sale", "Aug 2026", price: "$400,000")
+  expect answer_lines(tab) == ["Too close to its last market sale to call.", later]
+  expect worth(tab)[4..] == ["$398k", "95% range $365k to $433k"]
+  expect key_figures(tab)[0] == "$403,000 → $400,000"
+  expect verdict(tab) == "There are too few pairs here to check the median by. Try more homes."
+}
+
+test "a last market sale may have just been made, or be in the month of a renovation" {
+  tab = open_sheet("19 Weaver Row")
+  enter(tab, "Set aside", "Dec 2026")
+  enter(tab, "Sale", "Oct 2026", price: "$340,000")
+  expect answer_lines(tab)
+    == ["It has just sold, so its last market sale is the best guide.", later]
+  enter(tab, "Renovation", "Oct 2026")
+  expect answer_lines(tab) == [
+    "It was renovated in the month of its last market sale, so these figures may or may not include the work.",
+    later,
+  ]
+  expect tally(tab) == "5,070 9,122 4,630 4,321 275 34 0"
 }
 
 test "setting aside an earlier sale can break the chain, and leaves the sheet's words alone" {

@@ -60,6 +60,15 @@ test "a mark follows the sales next to it, and is never put on the town's own re
   ]
 }
 
+test "a slip in a home's only price isn't marked, until there's a second to compare it with" {
+  tab = open_sheet("12 Mill Lane")
+  enter(tab, "Correction", "Dec 2026", price: "$29,100")
+  expect not tab.has_text(css("body"), "Check this price")
+  enter(tab, "Sale", "Mar 2021", price: "$230,000")
+  expect record(tab).map(line => line.contains("Check this price")) == [true, true]
+  expect includes(tab, place: ".home") == ["Includes 2 of your entries. 2 prices need checking."]
+}
+
 // $160,750 is under half of the $332,000 that's set aside, but not of the $321,000 before that.
 test "a price next to a sale that's set aside is checked against the sale beyond that" {
   (price, count) = each(("160,750", 0), ("160,499", 1))

@@ -1,7 +1,7 @@
 // Choosing the period with "From" and "To".
 import random
 import test_tabs { BrowserTab, css, open_tab }
-import ../driving { enter, open_home }
+import ../driving { drag, enter, open_home }
 import ../model/writing { quarter_name }
 import ../reading { headline, period, selected_ends }
 
@@ -75,6 +75,15 @@ test "a period that's chosen another way starts afresh, though the select keeps 
   expect period(tab) == "2022 Q1 to 2023 Q1" and tab.is_focused("To")
   tab.type("To", "2026 Q2")
   expect period(tab) == "2022 Q1 to 2026 Q2"
+}
+
+test "a drag between two choices in To keeps the From that it gave" {
+  tab = open_tab("/")
+  tab.type("To", "2020 Q1")
+  drag(tab, 12, 16)
+  tab.type("To", "2026 Q2")
+  expect period(tab) == "2022 Q1 to 2026 Q2"
+  expect headline(tab) == "The median rose 4.6%. The same homes rose 8.0%."
 }
 
 // The only sales of these homes are 219 Tollgate Way's, so setting both aside takes the chart away.

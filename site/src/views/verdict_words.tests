@@ -1,6 +1,6 @@
 // The verdict's words: first in chosen views of the page, and then in every period.
 import test_tabs { css, open_tab }
-import ../driving { choose_period, enter, open_sheet }
+import ../driving { choose_period, enter, open_home, open_sheet, point }
 import ../model/figures { View }
 import ../reading { headline, key_figures, verdict }
 import ../rules/bookmark { Bookmark, Parameters }
@@ -99,6 +99,18 @@ test "a sale that's set aside in another quarter doesn't change the words for no
   tab = open_sheet("219 Tollgate Way", query: "homes=northgate-large-condo")
   enter(tab, "Set aside", "Apr 2022")
   expect verdict(tab) == "Nothing sold {try_another}"
+}
+
+test "nothing sold at market if one end's sale is set aside, and the other end never had one" {
+  tab = open_tab("/?homes=northgate-large-condo&from=2022Q2&to=2026Q4")
+  expect verdict(tab) == "Nothing sold {try_another}"
+  open_home(tab, "219 Tollgate Way")
+  enter(tab, "Set aside", "Apr 2022")
+  tab.click("Close")
+  expect verdict(tab) == "Nothing sold at market {try_another}"
+  expect tab.has_text(css(".mix"), "had no market sales.")
+  point(tab, 13)
+  expect tab.texts(css(".readout > *")) == ["2022 Q2", "No sales", "No index value"]
 }
 
 fn printed(growth: F64) -> F64 {
