@@ -17,7 +17,7 @@ const config = site.Config { base: "./" }
 claim never uses Storage.set except [entries.change, entries.remove_all]
 
 claim before Storage.set {
-  entries.can_read_saved() returned true or dialog.confirm returned true
+  entries.refuse_if_unreadable() returned _ or dialog.confirm returned true
 }
 
 claim before entries.remove_all() { dialog.confirm returned true }

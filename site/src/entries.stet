@@ -4,13 +4,15 @@ import storage
 import ./rules/entry_file { read_lines }
 import ./rules/homes { Home }
 import ./rules/intake { Taken, take_lines }
-import ./rules/ledger { Entry, Ledger, Spot }
+import ./rules/ledger { Entry, Ledger, Refusal, Spot }
+import ./rules/typed_price { BadPrice, read_price }
 import ./town/town
 
 const saved_key = "entries"
 
-// A change was refused, since it would have replaced saved entries that can't be read.
-pub data Unreadable {}
+// Why a change was refused. It's `unreadable` if it would have replaced saved entries that can't be
+// read. A file whose lines are at fault fails with a RefusedFile instead.
+pub type Problem = unreadable | not_text | bad_price(BadPrice) | refused(Refusal)
 
 pub var records = town.make_homes()
 
@@ -22,12 +24,18 @@ live saved = storage.slot(
   shows_notice: false,
 )
 
-// While it has a change that's unsaved, the slot no longer follows what's saved. This does.
-var is_unreadable_behind_slot = false
-
 pub live ledger = @saved.value
 pub live is_unsaved = @saved.has_failed
-pub live is_unreadable = if @is_unsaved { @is_unreadable_behind_slot } else { @saved.is_unreadable }
+
+// The slot stops reading storage while it has a change that's unsaved. This is the text that it
+// would have read at the last `reread`.
+var text_passed_over: Text? = none
+
+pub live is_unreadable = if @is_unsaved {
+  @text_passed_over is some(text) and read_saved(text, @records) is none
+} else {
+  @saved.is_unreadable
+}
 
 // What's saved may have been changed by hand, so it's held to the rules again.
 fn read_saved(text: Str, homes: [Home]) -> Ledger? {
@@ -35,40 +43,56 @@ fn read_saved(text: Str, homes: [Home]) -> Ledger? {
   if found.fits(homes) { found } else { none }
 }
 
-// This looks afresh, since the tab may not have heard of another's write.
-pub fn can_read_saved() -> Bool {
+// Catches up with what's saved, since the tab may not have heard of another's write.
+pub fn reread() {
   @saved.read_again()
-  @is_unreadable_behind_slot = @is_unsaved
-    and Storage.get(:unsent, saved_key) is some(text)
-    and read_saved(text, @records) is none
-  not @is_unreadable
+  @text_passed_over = if @is_unsaved { Storage.get(:unsent, saved_key) } else { none }
 }
 
-// The slot would make a change to an empty ledger, and save that over what it couldn't read.
-fn change<R: Owned, E>(make_change: pure fn(edit Ledger) -> R fails E) -> R fails E | Unreadable {
-  if not can_read_saved() { fail Unreadable {} }
+fn refuse_if_unreadable() {
+  reread()
+  if @is_unreadable { fail Problem.unreadable }
+}
+
+// Left to itself, the slot would change an empty ledger, and save that over what it couldn't read.
+// Any other fault is found inside `make_change`, and so comes second, as mending it wouldn't help.
+fn change<R: Owned, E>(make_change: pure fn(edit Ledger) -> R fails E) -> R fails E | Problem {
+  refuse_if_unreadable()
   @saved.change(make_change)
 }
 
-pub fn add(entry: Entry) {
+// `typed_price` is passed over if that kind of entry has no price.
+pub fn add(spot: Spot, typed_price: Str) {
   homes = @records
-  change(it => it.add(homes, entry))
+  change(it => {
+    price = if spot.kind.has_price { read_price(typed_price) } else { none }
+    it.add(homes, Entry { spot, price })
+  }) catch failure {
+    fail match failure {
+      BadPrice(it) => Problem.bad_price(it)
+      Refusal(it) => Problem.refused(it)
+      Problem(it) => it
+    }
+  }
+}
+
+// `text` is none if the file couldn't be read as text.
+pub fn add_file(text: Text?) -> Taken {
+  homes = @records
+  lines = text.map(it => read_lines(it, homes))
+  change(it => take_lines(edit it, homes, lines else fail Problem.not_text))
 }
 
 // If this is refused, the page's warning says why.
 pub fn remove(spot: Spot) {
-  change(it => it.remove(spot)) catch Unreadable(_) {}
+  change(it => it.remove(spot)) catch Problem(_) {}
 }
 
 pub fn remove_all() {
   // The slot would keep a copy of text that it can't read.
   if @is_unreadable { _ = Storage.set(:unsent, saved_key, none) }
   @saved.set(Ledger())
-  _ = can_read_saved()
-}
 
-pub fn add_file(text: Str) -> Taken {
-  homes = @records
-  lines = read_lines(text, homes)
-  change(it => take_lines(edit it, homes, lines))
+  // If that couldn't be saved, the warning has to go by what's in storage now.
+  reread()
 }

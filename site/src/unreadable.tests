@@ -64,7 +64,8 @@ test "an entry and a file are refused, and the entries count again once they can
   expect open_file(tab, weaver_file) == [refusal]
   expect tally(tab).starts_with("5,070 9,122 ")
   tab.reload()
-  expect tab.is_visible(warning) and saved_text(tab) == cut_short(whole)
+  expect tab.is_visible(warning) and tab.count(css(".storage-notice")) == 1
+  expect saved_text(tab) == cut_short(whole)
 
   tab.store(:unsent, "entries", whole)
   tab.reload()
@@ -160,7 +161,7 @@ test "a yes leaves no copy of them, and lets each tab start again, even after a 
   expect tab.stored_keys(:unsent) == ["entries"]
   enter_weaver_sale(other)
   for it in [tab, other] {
-    expect entry_addresses(it) == ["8 Weaver Row"] and it.count(css(".unsaved")) == 0
+    expect entry_addresses(it) == ["8 Weaver Row"] and it.count(css(".storage-notice")) == 0
   }
 }
 

@@ -18,13 +18,13 @@ import ./wording { dollars }
 action ask_to_remove_all() {
   skip if running
 
-  // A yes only counts for what was asked, and another tab may change that while the question is up.
+  entries.reread()
   loop {
-    could_read = entries.can_read_saved()
-    effect = if could_read {
-      "Every figure goes back to the town's records."
-    } else {
+    was_unreadable = entries.is_unreadable
+    effect = if was_unreadable {
       "The unreadable entries will be discarded."
+    } else {
+      "Every figure goes back to the town's records."
     }
 
     is_sure = await dialog.confirm(
@@ -34,7 +34,10 @@ action ask_to_remove_all() {
       is_destructive: true,
     )
     if not is_sure { return }
-    if entries.can_read_saved() == could_read { break }
+
+    // A yes only counts for what was asked, and another tab may have changed that meanwhile.
+    entries.reread()
+    if entries.is_unreadable == was_unreadable { break }
   }
 
   entries.remove_all()

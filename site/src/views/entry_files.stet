@@ -1,14 +1,14 @@
 // Downloads the entries, and opens a file of them.
 import browser
 import uploads
-import ../entries { Unreadable }
+import ../entries { Problem }
 import ../rules/entry_file { write_file }
 import ../rules/intake { RefusedFile, RefusedLine, Taken }
-import ./refusals { explain_fault, unreadable_refusal }
+import ./refusals { explain_fault, explain_problem }
 
 const most_listed = 10
 
-type Outcome = taken(Taken) | refused(List<RefusedLine>) | not_text | unreadable
+type Outcome = taken(Taken) | refused(Problem) | refused_lines(List<RefusedLine>)
 
 var outcome: Outcome? = none
 
@@ -18,15 +18,11 @@ action open_file(file: File) {
   queue if running
 
   @outcome = none
-  text = await Files.read_text(file) else {
-    @outcome = if entries.can_read_saved() { :not_text } else { :unreadable }
-    return
-  }
-
+  text = await Files.read_text(file)
   @outcome = Outcome.taken(entries.add_file(text)) catch problem {
     match problem {
-      RefusedFile(it) => Outcome.refused(it.lines)
-      Unreadable(_) => Outcome.unreadable
+      RefusedFile(it) => Outcome.refused_lines(it.lines)
+      Problem(it) => Outcome.refused(it)
     }
   }
 }
@@ -57,12 +53,9 @@ pub view FileOutcome() {
       some(:taken(taken)) => <p class="alert success">
         "Added {taken.added.with_noun("entry", "entries")}. Skipped {taken.skipped.with_commas()}."
       </p>
-      some(:refused(lines)) => <RefusedLines lines={lines}/>
-      some(:not_text) => <p class="alert danger">
-        "Nothing was taken, since that file couldn't be read as text. Save it as CSV in UTF-8."
-      </p>
-      some(:unreadable) => if entries.is_unreadable {
-        <p class="alert danger">{unreadable_refusal}</p>
+      some(:refused_lines(lines)) => <RefusedLines lines={lines}/>
+      some(:refused(problem)) => if explain_problem(problem) is some(reason) {
+        <p class="alert danger">{reason}</p>
       }
     }
   </div>

@@ -1,11 +1,10 @@
 // Takes a sale, a renovation or a correction for one home, or sets one of its sales aside.
-import ../entries { Unreadable }
+import ../entries { Problem }
 import ../rules/calendar { Month, first_year, last_year, month_name, month_names, month_of }
-import ../rules/ledger { Entry, Kind, Refusal, Spot }
-import ../rules/typed_price { BadPrice, read_price }
-import ./refusals { explain_price, explain_refusal, unreadable_refusal }
+import ../rules/ledger { Kind, Spot }
+import ./refusals { explain_problem }
 
-type Answer = taken(Spot) | refused(Text) | unreadable
+type Answer = taken(Spot) | refused(Problem)
 
 pub view EntryForm(home_id: Size) {
   var kind = Kind.sale
@@ -15,31 +14,22 @@ pub view EntryForm(home_id: Size) {
   var answer: Answer? = none
 
   fn enter() {
-    // This comes before any fault in the price, since mending that wouldn't help.
-    if not entries.can_read_saved() { fail Unreadable {} }
     chosen = month_of(@year, @month) else panic("the selects have only the calendar's months")
     spot = Spot { home_id, kind: @kind, month: chosen }
-    entries.add(Entry { spot, price: if @kind.has_price { read_price(@price) } else { none } })
+    entries.add(spot, @price) catch problem {
+      @answer = :refused(problem)
+      return
+    }
+
     @price = ""
     @answer = :taken(spot)
   }
 
-  fn submit() {
-    enter() catch problem {
-      @answer = match problem {
-        BadPrice(it) => Answer.refused(explain_price(it))
-        Refusal(it) => Answer.refused(explain_refusal(it))
-        Unreadable(_) => Answer.unreadable
-      }
-    }
-  }
-
-  <form class="entry-form" aria-label="Add to its record" on.submit={submit()}>
+  <form class="entry-form" aria-label="Add to its record" on.submit={enter()}>
     <h3>"Add to its record"</h3>
     // The answer goes above the fields, since the button is at the very end of the sheet.
-    if @answer is some(:refused(reason)) { <p class="danger" role="alert">{reason}</p> }
-    if @answer is some(:unreadable) and entries.is_unreadable {
-      <p class="danger" role="alert">{unreadable_refusal}</p>
+    if @answer is some(:refused(problem)) and explain_problem(problem) is some(reason) {
+      <p class="danger" role="alert">{reason}</p>
     }
     <p class="muted" role="status">
       if @answer is some(:taken(spot)) and entries.ledger.has(spot) {

@@ -1,13 +1,24 @@
 // Why an entry or a line of a file is refused, in words.
+import ../entries { Problem }
 import ../rules/calendar { first_year, last_year, month_name }
 import ../rules/entry_file { Fault, header }
 import ../rules/ledger { Refusal, highest_price, lowest_price, most_entries }
 import ../rules/typed_price { BadPrice }
 import ./wording { dollars }
 
-pub const unreadable_refusal = `Nothing can be added while the entries saved in this browser can't be read. "Remove all", under "Your entries", lets you start again.`
+// A refusal for unreadable entries is only shown for as long as they can't be read.
+pub fn explain_problem(problem: Problem) -> Text? {
+  match problem {
+    :unreadable if not entries.is_unreadable => none
+    :unreadable => `Nothing can be added while the entries saved in this browser can't be read. "Remove all", under "Your entries", lets you start again.`
+    :not_text =>
+      "Nothing was taken, since that file couldn't be read as text. Save it as CSV in UTF-8."
+    :bad_price(it) => explain_price(it)
+    :refused(it) => explain_refusal(it)
+  }
+}
 
-pub fn explain_refusal(refusal: Refusal) -> Text {
+fn explain_refusal(refusal: Refusal) -> Text {
   match refusal {
     :second(spot) if spot.kind is :set_aside =>
       "This home's sale in {month_name(spot.month)} is already set aside."
@@ -20,7 +31,7 @@ pub fn explain_refusal(refusal: Refusal) -> Text {
   }
 }
 
-pub fn explain_price(problem: BadPrice) -> Text {
+fn explain_price(problem: BadPrice) -> Text {
   match problem {
     :missing => "It needs a price."
     :not_dollars => "A price has to be in whole dollars, such as $431,000."

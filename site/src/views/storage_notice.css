@@ -1,1 +1,1 @@
-.unsaved { margin-block: 0.5rem; }
+.storage-notice { margin-block: 0.5rem; }
