@@ -5,6 +5,7 @@ import ../rules/pairs { pairs_of }
 import ../rules/valuation { Valuation }
 import ./chart { ScaleNote, Years }
 import ./plot { Scale, band_between, line_through }
+import ./sale_words { words_for_last_sale }
 
 // Each list has an item for each quarter, in dollars.
 data Track { worths: List<F64?>, ranges: List<(F64, F64)?>, scale: Scale }
@@ -44,7 +45,7 @@ pub view HomeChart(home: Home, valuation: Valuation) {
 
   scale = @track.scale
   with_labels = labeled(home.history.renovations)
-  basis = if valuation.is_later_set_aside { "last market sale" } else { "last price" }
+  words = words_for_last_sale(valuation)
 
   <figure class="chart home-chart">
     <div class="plot" role="img" aria-label="This home's sales, and its neighborhood's index">
@@ -83,7 +84,7 @@ pub view HomeChart(home: Home, valuation: Valuation) {
     <Years/>
     <figcaption class="legend">
       <span class="key sale">"Its sales"</span>
-      <span class="key index">"Its {basis}, moved by the index"</span>
+      <span class="key index">"Its {words.last_price}, moved by the index"</span>
       <ScaleNote scale={scale} ranges={@track.ranges}/>
     </figcaption>
   </figure>

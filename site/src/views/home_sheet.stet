@@ -14,29 +14,19 @@ import ../rules/valuation { Outlook, Valuation, value }
 import ./entry_form { EntryForm }
 import ./home_chart { HomeChart }
 import ./marks { Includes, Marks, RemoveButton }
+import ./sale_words { LastSaleWords, words_for_home, words_for_last_sale }
 import ./storage_notice { StorageNotice }
 import ./tones { tone_of }
 import ./wording { dollars, movement, percent_change, thousands }
 
-table answer(outlook: Outlook) -> Str {
-  :more              => "Very likely worth more than it last sold for."
-  :less              => "Very likely worth less than it last sold for."
-  :too_close         => "Too close to its last price to call."
-  :just_sold         => "It has just sold, so that price is the best guide."
-  :renovated         => "It's been renovated, and the index can't price that. These figures leave the work out."
-  :renovated_at_sale => "It was renovated in the month of its last sale, so these figures may or may not include the work."
-  :no_index          => "No chain of pairs connects its last sale to today."
-}
-
-// The sale that these go by wasn't the home's last, so they mustn't call it that.
-table market_answer(outlook: Outlook) -> Str {
-  :more              => "Very likely worth more than its last market sale."
-  :less              => "Very likely worth less than its last market sale."
-  :too_close         => "Too close to its last market sale to call."
-  :just_sold         => "It has just sold, so its last market sale is the best guide."
-  :renovated         => answer(:renovated)
-  :renovated_at_sale => "It was renovated in the month of its last market sale, so these figures may or may not include the work."
-  :no_index          => "No chain of pairs connects its last market sale to today."
+table answer(outlook: Outlook, words: LastSaleWords) -> Text {
+  :more              | _ => "Very likely worth more than {words.it_last_sold_for}."
+  :less              | _ => "Very likely worth less than {words.it_last_sold_for}."
+  :too_close         | _ => "Too close to its {words.last_price} to call."
+  :just_sold         | _ => "It has just sold, so {words.that_price} is the best guide."
+  :renovated         | _ => "It's been renovated, and the index can't price that. These figures leave the work out."
+  :renovated_at_sale | _ => "It was renovated in the month of its {words.last_sale}, so these figures may or may not include the work."
+  :no_index          | _ => "No chain of pairs connects its {words.last_sale} to today."
 }
 
 pub view HomeSheet(home: Home) {
@@ -60,17 +50,14 @@ pub view HomeSheet(home: Home) {
       </button>
     </header>
     <div>
-      <p class="answer">
-        match @found {
-          some(valuation) if valuation.is_later_set_aside => "{market_answer(valuation.outlook())}"
-          some(valuation) => "{answer(valuation.outlook())}"
-          none
-            if home.history.set_aside.is_empty() => "It has no sale on record, so there's no price to go on."
-          none => "It has no market sale on record, so there's no price to go on."
-        }
-      </p>
-      if @found is some(valuation) and valuation.is_later_set_aside {
-        <p class="later">"A later sale is set aside."</p>
+      if @found is some(valuation) {
+        words = words_for_last_sale(valuation)
+        <p class="answer">{answer(valuation.outlook(), words)}</p>
+        if words.note is some(note) { <p class="later">{note}</p> }
+      } else {
+        <p class="answer">
+          "It has no {words_for_home(home).sale} on record, so there's no price to go on."
+        </p>
       }
       <Includes found={@included}/>
     </div>
@@ -88,9 +75,7 @@ pub view HomeSheet(home: Home) {
 view Worth(valuation: Valuation) {
   <dl class="worth">
     <div>
-      <dt>
-        if valuation.is_later_set_aside { "Last market sale" } else { "Last sold for" }
-      </dt>
+      <dt>{words_for_last_sale(valuation).heading}</dt>
       <dd><b>{dollars(valuation.sale.price)}</b></dd>
       <dd>{month_name(valuation.sale.month)}</dd>
     </div>

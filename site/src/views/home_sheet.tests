@@ -2,6 +2,7 @@ import test_tabs { BrowserTab, css, open_tab, role }
 import ../driving { enter, open_sheet }
 import ../reading { headline, key_figures, record, tally, verdict }
 import ../rules/samples { home_with }
+import ./sale_words { last_market_sale }
 
 with test_tabs
 
@@ -55,7 +56,7 @@ test "a home that has lost value, or that no chain reaches, is told so" {
   street = [99, 100, 101].map(first => home_with([(0, u32(first)), (95, 80)]))
   answers = [1, 40].map(month => {
     valuation = value(home_with([(month, 500)]), street) else panic("no valuation")
-    Text(answer(valuation.outlook()))
+    answer(valuation.outlook(), words_for_last_sale(valuation))
   })
 
   expect answers == [
@@ -142,12 +143,12 @@ test "setting aside an earlier sale can break the chain, and leaves the sheet's 
 
 test "if a later sale is set aside, each answer that speaks of the last one calls it a market sale" {
   for outlook in Outlook.all.filter(it => it is not :renovated) {
-    words = market_answer(outlook)
+    words = answer(outlook, last_market_sale)
     expect words.contains("last market sale")
       and not words.replace("last market", "").contains("last")
   }
 
-  expect market_answer(:less) == "Very likely worth less than its last market sale."
+  expect answer(:less, last_market_sale) == "Very likely worth less than its last market sale."
 }
 
 test "a pair's address opens its home, and Escape or Close puts it away" {

@@ -7,6 +7,7 @@ import ../rules/calendar { quarter_name }
 import ../rules/mix { Shift, shifts }
 import ../rules/selection { Facet }
 import ./histograms { Histograms }
+import ./sale_words { words_for_period }
 import ./tones { tone_of }
 import ./wording { percent, percent_change, thousands }
 
@@ -29,10 +30,9 @@ pub view MixPanel() {
     </header>
     <tabs.Panel id="facets">
       if @found.is_empty() {
-        is_set_aside = dashboard.market.has_set_aside_end(dashboard.period)
-        sales = if is_set_aside { "market sales" } else { "sales" }
+        words = words_for_period(dashboard.market, dashboard.period)
         <p class="muted">
-          "There's no mix to compare, since one end of this period had no {sales}."
+          "There's no mix to compare, since one end of this period had no {words.sale}s."
         </p>
       } else {
         <p class="summary">{summarize(@found)}</p>

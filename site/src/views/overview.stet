@@ -7,6 +7,7 @@ import ./chart { Chart }
 import ./headline { Headline }
 import ./marks { Includes }
 import ./quarter_select { QuarterSelect }
+import ./sale_words { words_for_selection }
 import ./wording { signed }
 
 pub view Overview() {
@@ -34,10 +35,7 @@ pub view Overview() {
       <Counts/>
     } else {
       <div class="empty">
-        <h2>
-          "No home like that has sold"
-          if not dashboard.market.set_aside.is_empty() { " at market" }
-        </h2>
+        <h2>"No home like that has {words_for_selection(dashboard.market).sold}"</h2>
         <p>"Choose more neighborhoods, sizes or property types."</p>
         <Includes found={dashboard.included}/>
         <button on.click={dashboard.clear_selection()}>"Show all homes"</button>

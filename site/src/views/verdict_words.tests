@@ -119,7 +119,7 @@ fn printed(growth: F64) -> F64 {
 
 // Reads the verdict's sentence against the figures beside it, rounded as the page prints them.
 fn are_words_true(comparison: Comparison) -> Bool {
-  words = explain(comparison.verdict())
+  words = explain(comparison.verdict(), :plain)
   median = printed(comparison.median else return words.starts_with("Nothing sold"))
   estimate = comparison.index else return words.starts_with("No chain of pairs")
   range = estimate.range else return words.starts_with("There are too few pairs")
@@ -173,6 +173,6 @@ test "every period's verdict names renovation just as the plain model does" {
   (market, model) = (Market(make_homes(), selection, 0), View("homes={homes}"))
   for period in all_periods {
     expect verdict_words(market, period)
-      == "{explain(compare(market, period).verdict())}{model.renovation(period.from, period.to)}"
+      == "{explain(compare(market, period).verdict(), :plain)}{model.renovation(period.from, period.to)}"
   }
 }
