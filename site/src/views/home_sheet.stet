@@ -1,23 +1,21 @@
-// One home's record, and what the index says it's worth now.
+// One home's sheet, which has what the index says it's worth now, its record and the entry form.
 import icons { Icon }
 import widgets/dialog
 import ../dashboard
 import ../entries
-import ../rules/amendment { set_aside_sales }
-import ../rules/calendar { Month, last_quarter, month_name, quarter_name }
+import ../rules/calendar { last_quarter, month_name, quarter_name }
 import ../rules/checking { included_in }
-import ../rules/homes { Home, Sale }
-import ../rules/ledger { Kind, Spot }
-import ../rules/pairs { Pair, pairs_of }
+import ../rules/homes { Home }
 import ../rules/selection { Selection }
 import ../rules/valuation { Outlook, Valuation, value }
 import ./entry_form { EntryForm }
 import ./home_chart { HomeChart }
-import ./marks { Includes, Marks, RemoveButton }
+import ./home_record { HomeRecord }
+import ./marks { Includes }
 import ./sale_words { LastSaleWords, words_for_home, words_for_last_sale }
 import ./storage_notice { StorageNotice }
 import ./tones { tone_of }
-import ./wording { dollars, movement, percent_change, thousands }
+import ./wording { dollars, movement, thousands }
 
 table answer(outlook: Outlook, words: LastSaleWords) -> Text {
   :more              | _ => "Very likely worth more than {words.it_last_sold_for}."
@@ -66,7 +64,7 @@ pub view HomeSheet(home: Home) {
       <HomeChart home={home} valuation={valuation}/>
       <Neighbors home={home} valuation={valuation}/>
     }
-    <Record home={home}/>
+    <HomeRecord home={home}/>
     <StorageNotice/>
     <EntryForm home_id={home.id}/>
   </dialog.Sheet>
@@ -103,66 +101,4 @@ view Neighbors(home: Home, valuation: Valuation) {
     }
     "."
   </p>
-}
-
-// `spots` has its entries, and is empty if it's as the town's records have it.
-data Event { month: Month, text: Text, note: Text = "", spots: List<Spot> }
-
-// The home's sales and renovations, oldest first.
-fn events(home: Home) -> List<Event> {
-  pairs = pairs_of(home)
-  var found = home.history.renovations.map(month => {
-    Event { month, text: "Renovated", spots: entries_in(month, home, [:renovation]) }
-  })
-
-  for i, sale in home.history.sales {
-    note = match pairs.first_where(pair => pair.sold == sale) {
-      some(pair) => describe(pair)
-      none if i == 0 => ""
-      none => "No pair, as the sale before it is set aside."
-    }
-
-    found.push(Event { ..sale_event(sale, home), note })
-  }
-
-  found += set_aside_sales(entries.records[home.id], entries.ledger)
-    .map(sale => sale_event(sale, home))
-  found.sorted_by(event => event.month)
-}
-
-fn sale_event(sale: Sale, home: Home) -> Event {
-  spots = entries_in(sale.month, home, [:sale, :set_aside, :correction])
-  Event { month: sale.month, text: "Sold for {dollars(sale.price)}", spots }
-}
-
-fn entries_in(month: Month, home: Home, kinds: [Kind]) -> List<Spot> {
-  kinds.map(kind => Spot { home_id: home.id, kind, month }).filter(spot => entries.ledger.has(spot))
-}
-
-fn describe(pair: Pair) -> Text {
-  change = "{percent_change(pair.growth())} since {month_name(pair.bought.month)}"
-  if pair.is_renovated { return "{change}. Excluded for renovation." }
-  if pair.from() == pair.to() { "{change}. Unused, as it's within one quarter." } else { change }
-}
-
-view Record(home: Home) {
-  <ol class="record" tabindex="-1">
-    for event in events(home) key (event.month, event.text) {
-      <li>
-        <time>{month_name(event.month)}</time>
-        " "
-        <div>
-          <strong>{event.text}</strong>
-          if event.spots.first() is some(spot) { " " <Marks spot={spot}/> }
-          " "
-          <small>{event.note}</small>
-        </div>
-        // A second mark gets a line of its own, so that it's plain which button removes which.
-        for i, spot in event.spots key spot.kind {
-          if i > 0 { " " <div class="second"><Marks spot={spot}/></div> }
-          <RemoveButton spot={spot}/>
-        }
-      </li>
-    }
-  </ol>
 }

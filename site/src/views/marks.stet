@@ -7,10 +7,14 @@ import ../rules/checking { Included, needs_checking }
 import ../rules/ledger { Kind, Spot }
 import ./wording { dollars }
 
-// The entry that gave a sale its price, if one did.
-pub fn entry_for_sale(home_id: Size, month: Month) -> Spot? {
-  spots = [Kind.sale, Kind.correction].map(kind => Spot { home_id, kind, month })
-  spots.first_where(spot => entries.ledger.has(spot))
+// The home's entries of those kinds in that month, in the order of `kinds`.
+pub fn entries_in(home_id: Size, month: Month, kinds: [Kind]) -> List<Spot> {
+  kinds.map(kind => Spot { home_id, kind, month }).filter(spot => entries.ledger.has(spot))
+}
+
+// Only a sale that's set aside can have two, and no pair has one of those.
+pub fn entries_for_sale(home_id: Size, month: Month) -> List<Spot> {
+  entries_in(home_id, month, [:sale, :set_aside, :correction])
 }
 
 pub fn recorded_price(correction: Spot) -> Text {

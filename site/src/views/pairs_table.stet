@@ -5,7 +5,7 @@ import ../dashboard
 import ../rules/calendar { Month, month_name }
 import ../rules/evidence { Exhibit }
 import ../rules/price_index { Role }
-import ./marks { Marks, entry_for_sale }
+import ./marks { Marks, entries_for_sale }
 import ./table_search { TableSearch }
 import ./tones { tone_of }
 import ./wording { dollars, percent_change }
@@ -124,5 +124,5 @@ view Cell(row: PairRow, field: Str) {
 
 view Sale(home_id: Size, month: Month, price: Int) {
   <span class="sale">{dollars(price)} " " <small>{month_name(month)}</small></span>
-  if entry_for_sale(home_id, month) is some(spot) { <div class="marked"><Marks spot={spot}/></div> }
+  if entries_for_sale(home_id, month).first() is some(spot) { <div class="marked"><Marks spot={spot}/></div> }
 }
