@@ -2,7 +2,7 @@
 // in which an entry looks like any other record, and a sale that's set aside has no price.
 import ./calendar { Month, all_months }
 import ./homes { History, Home, Sale }
-import ./ledger { Kind, Ledger, Spot }
+import ./ledger { EnteredPrice, Kind, Ledger, Spot }
 import ./pairs { pairs_of }
 
 part amendment_spec, amendment_proofs
@@ -14,21 +14,33 @@ pub fn amend(records: [Home], ledger: Ledger) -> List<Home> {
       and is_amended(home.history, records[place], ledger)
   }
 
+  // `set_aside_prices_dont_matter` needs this, to compare two calls a home at a time.
   claim every place, home in result {
-    if has_entries(home.id, ledger) {
-      home.history == history_of(records[place], ledger)
+    if has_any_entry(home.id, ledger) {
+      history_of(records[place], ledger) returns _
+        and home.history == history_of(records[place], ledger)
     } else {
       home == records[place]
     }
   }
 
   changed = Set.of(ledger.entries().map(entry => entry.spot.home_id))
-  prove every id: Size { changed.has(id) == has_entries(id, ledger) }
+  prove every id: Size { changed.has(id) == has_any_entry(id, ledger) }
   records.map(home => {
     if changed.has(home.id) { Home { ..home, history: history_of(home, ledger) } } else { home }
   })
 }
 
+// `home` is as the town's records have it. These prices are only for its sheet's record to show.
+pub fn set_aside_sales(home: Home, ledger: Ledger) -> List<Sale> {
+  claim every sale: Sale {
+    result.has(sale) == (is_recorded(sale, home, ledger) and is_set_aside(sale.month, home, ledger))
+  }
+
+  corrected_sales(home, ledger).filter(sale => ledger.has(spot_of(home, :set_aside, sale.month)))
+}
+
+// Its claim is proved from those of the helpers below, each of which gives a piece of it.
 fn history_of(home: Home, ledger: Ledger) -> History {
   claim is_amended(result, home, ledger)
 
@@ -50,10 +62,8 @@ fn market_sales(home: Home, ledger: Ledger) -> List<Sale> {
       == if is_set_aside(month, home, ledger) { 0 } else { sales_in(month, home.history.sales) }
   }
 
-  claim result == market_among(home.history.sales, home, ledger)
-
   corrected_sales(home, ledger)
-    .filter(sale => not ledger.has(Spot { home_id: home.id, kind: :set_aside, month: sale.month }))
+    .filter(sale => not ledger.has(spot_of(home, :set_aside, sale.month)))
 }
 
 fn set_aside_months(home: Home, ledger: Ledger) -> List<Month> {
@@ -62,21 +72,8 @@ fn set_aside_months(home: Home, ledger: Ledger) -> List<Month> {
       == (is_set_aside(month, home, ledger) and sales_in(month, home.history.sales) > 0)
   }
 
-  claim result
-    == home.history.sales.map(sale => sale.month).filter(month => is_set_aside(month, home, ledger))
-
   months = home.history.sales.map(sale => sale.month)
-  months.filter(month => ledger.has(Spot { home_id: home.id, kind: :set_aside, month }))
-}
-
-// `home` is as the town's records have it. These prices are only for its sheet's record to show.
-pub fn set_aside_sales(home: Home, ledger: Ledger) -> List<Sale> {
-  claim every sale: Sale {
-    result.has(sale) == (is_recorded(sale, home, ledger) and is_set_aside(sale.month, home, ledger))
-  }
-
-  corrected_sales(home, ledger)
-    .filter(sale => ledger.has(Spot { home_id: home.id, kind: :set_aside, month: sale.month }))
+  months.filter(month => ledger.has(spot_of(home, :set_aside, month)))
 }
 
 fn corrected_sales(home: Home, ledger: Ledger) -> List<Sale> {
@@ -86,19 +83,19 @@ fn corrected_sales(home: Home, ledger: Ledger) -> List<Sale> {
   }
 
   home.history.sales.map(sale => {
-    spot = Spot { home_id: home.id, kind: :correction, month: sale.month }
-    Sale { month: sale.month, price: ledger.price_at(spot) else sale.price }
+    corrected = ledger.price_at(spot_of(home, :correction, sale.month))
+    Sale { month: sale.month, price: corrected else sale.price }
   })
 }
 
 fn entered_sales(home: Home, ledger: Ledger) -> List<Sale> {
   claim every sale: Sale { result.has(sale) == is_entered(sale, home, ledger) }
   claim every month: Month {
-    sales_in(month, result) == Int(ledger.has(Spot { home_id: home.id, kind: :sale, month }))
+    sales_in(month, result) == Int(has_entry(:sale, month, home, ledger))
   }
 
   months_with(:sale, home, ledger).map(month => {
-    price = ledger.price_at(Spot { home_id: home.id, kind: :sale, month })
+    price = ledger.price_at(spot_of(home, :sale, month))
     Sale { month, price: price else panic("a sale has a price") }
   })
 }
@@ -106,11 +103,11 @@ fn entered_sales(home: Home, ledger: Ledger) -> List<Sale> {
 // It goes through the calendar and not the ledger, so the order of the entries can't matter.
 fn months_with(kind: Kind, home: Home, ledger: Ledger) -> List<Month> {
   claim every month: Month {
-    result.count_of(month) == Int(ledger.has(Spot { home_id: home.id, kind, month }))
+    result.count_of(month) == Int(has_entry(kind, month, home, ledger))
   }
 
-  claim result == all_months.filter(month => ledger.has(Spot { home_id: home.id, kind, month }))
-
   prove every month: Month { all_months.count_of(month) == 1 }
-  all_months.filter(month => ledger.has(Spot { home_id: home.id, kind, month }))
+  all_months.filter(month => ledger.has(spot_of(home, kind, month)))
 }
+
+fn spot_of(home: Home, kind: Kind, month: Month) -> Spot { Spot { home_id: home.id, kind, month } }

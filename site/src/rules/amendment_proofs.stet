@@ -8,7 +8,7 @@ pub proof fn no_month_has_two_sales(records: [Home], ledger: Ledger, id: Size, m
   claim if amend(records, ledger) returns homes { sales_in(month, homes[id].history.sales) <= 1 }
 
   // This step spares the prover a long search.
-  prove not ledger.has(Spot { home_id: id, kind: :sale, month })
+  prove not has_entry(:sale, month, records[id], ledger)
     or sales_in(month, records[id].history.sales) == 0
 }
 
@@ -69,11 +69,11 @@ pub proof fn set_aside_prices_dont_matter(
   spec homes = amend(records, one)
   spec others = amend(repriced, other)
   prove every place in 0..records.size { homes[place] == others[place] } by {
-    prove has_entries(records[place].id, one) == has_entries(records[place].id, other)
-    if has_entries(records[place].id, one) {
+    prove has_any_entry(records[place].id, one) == has_any_entry(records[place].id, other)
+    if has_any_entry(records[place].id, one) {
       prove homes[place].history == history_of(records[place], one)
       prove others[place].history == history_of(repriced[place], other)
-      histories_agree(records[place], repriced[place], one, other)
+      repricing_keeps_history(records[place], repriced[place], one, other)
       prove homes[place].history == others[place].history
     }
   }
@@ -100,33 +100,67 @@ spec fn is_repriced(home: Home, repriced: Home, ledger: Ledger) -> Bool {
     }
 }
 
-proof fn histories_agree(home: Home, repriced: Home, one: Ledger, other: Ledger) {
+// This is `set_aside_prices_dont_matter` for one home.
+proof fn repricing_keeps_history(home: Home, repriced: Home, one: Ledger, other: Ledger) {
   require differ_in_set_aside_prices(one, other) and is_repriced(home, repriced, one)
   claim history_of(home, one) == history_of(repriced, other)
 
-  market_sales_agree(home, repriced, one, other, home.history.sales.size)
+  helpers_keep_order(home, one)
+  helpers_keep_order(repriced, other)
+  repricing_keeps_market_sales(home, repriced, one, other, home.history.sales.size)
   prove months_with(:sale, home, one) == months_with(:sale, repriced, other)
   prove months_with(:renovation, home, one) == months_with(:renovation, repriced, other)
   prove home.history.sales.map(sale => sale.month) == repriced.history.sales.map(sale => sale.month)
   prove entered_sales(home, one) == entered_sales(repriced, other)
 }
 
-proof fn market_sales_agree(home: Home, repriced: Home, one: Ledger, other: Ledger, count: Int) {
+// The helpers' own claims say which items their lists have, which is all that `is_amended` needs.
+// For two histories to be equal their order matters too, so this gives each list exactly.
+proof fn helpers_keep_order(home: Home, ledger: Ledger) {
+  claim market_sales(home, ledger) == kept_at_corrected_prices(home.history.sales, home, ledger)
+  claim set_aside_months(home, ledger)
+    == home.history.sales.map(sale => sale.month).filter(month => is_set_aside(month, home, ledger))
+  claim every kind: Kind {
+    months_with(kind, home, ledger)
+      == all_months.filter(month => has_entry(kind, month, home, ledger))
+  }
+
+  unfold market_sales
+  unfold corrected_sales
+  unfold set_aside_months
+  unfold months_with
+  prove corrected_sales(home, ledger) == at_corrected_prices(home.history.sales, home, ledger)
+}
+
+// Those of `sales` that aren't set aside, in the same order and at their corrected prices.
+spec fn kept_at_corrected_prices(sales: [Sale], home: Home, ledger: Ledger) -> [Sale] {
+  at_corrected_prices(sales, home, ledger)
+    .filter(sale => not is_set_aside(sale.month, home, ledger))
+}
+
+spec fn at_corrected_prices(sales: [Sale], home: Home, ledger: Ledger) -> [Sale] {
+  sales.map(sale => Sale {
+    month: sale.month,
+    price: entered_price(:correction, sale.month, home, ledger) else sale.price,
+  })
+}
+
+// The sales whose prices differ are just those that are dropped. This shows it a sale at a time,
+// for the first `count`.
+proof fn repricing_keeps_market_sales(
+  home: Home,
+  repriced: Home,
+  one: Ledger,
+  other: Ledger,
+  count: Int,
+) {
   require differ_in_set_aside_prices(one, other) and is_repriced(home, repriced, one)
   require 0 <= count <= home.history.sales.size
   decreases count
-  claim market_among(home.history.sales[..count], home, one)
-    == market_among(repriced.history.sales[..count], repriced, other)
+  claim kept_at_corrected_prices(home.history.sales[..count], home, one)
+    == kept_at_corrected_prices(repriced.history.sales[..count], repriced, other)
 
-  if count > 0 { market_sales_agree(home, repriced, one, other, count - 1) }
-}
-
-spec fn market_among(sales: [Sale], home: Home, ledger: Ledger) -> [Sale] {
-  sales
-    .map(sale => Sale {
-      month: sale.month,
-      price: ledger.price_at(Spot { home_id: home.id, kind: :correction, month: sale.month })
-        else sale.price,
-    })
-    .filter(sale => not is_set_aside(sale.month, home, ledger))
+  if count > 0 {
+    repricing_keeps_market_sales(home, repriced, one, other, count - 1)
+  }
 }

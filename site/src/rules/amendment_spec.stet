@@ -2,7 +2,7 @@
 // call none of that file's code, so that one slip can't change both.
 part of amendment
 
-spec fn has_entries(home_id: Size, ledger: Ledger) -> Bool {
+spec fn has_any_entry(home_id: Size, ledger: Ledger) -> Bool {
   any spot: Spot { spot.home_id == home_id and ledger.has(spot) }
 }
 
@@ -18,7 +18,7 @@ spec fn is_amended(history: History, home: Home, ledger: Ledger) -> Bool {
     and (every month: Month {
       sales_in(month, history.sales)
         == (if is_set_aside(month, home, ledger) { 0 } else { sales_in(month, home.history.sales) })
-          + Int(ledger.has(Spot { home_id: home.id, kind: :sale, month }))
+          + Int(has_entry(:sale, month, home, ledger))
     })
     and (every month: Month {
       history.set_aside.has(month)
@@ -27,24 +27,31 @@ spec fn is_amended(history: History, home: Home, ledger: Ledger) -> Bool {
     })
     and every month: Month {
       history.renovations.has(month)
-        == (home.history.renovations.has(month)
-          or ledger.has(Spot { home_id: home.id, kind: :renovation, month }))
+        == (home.history.renovations.has(month) or has_entry(:renovation, month, home, ledger))
     }
 }
 
 spec fn sales_in(month: Month, sales: [Sale]) -> Int { sales.count(sale => sale.month == month) }
 
 spec fn is_recorded(sale: Sale, home: Home, ledger: Ledger) -> Bool {
-  corrected = ledger.price_at(Spot { home_id: home.id, kind: :correction, month: sale.month })
+  corrected = entered_price(:correction, sale.month, home, ledger)
   any recorded in home.history.sales {
     recorded.month == sale.month and sale.price == (corrected else recorded.price)
   }
 }
 
 spec fn is_set_aside(month: Month, home: Home, ledger: Ledger) -> Bool {
-  ledger.has(Spot { home_id: home.id, kind: :set_aside, month })
+  has_entry(:set_aside, month, home, ledger)
 }
 
 spec fn is_entered(sale: Sale, home: Home, ledger: Ledger) -> Bool {
-  ledger.price_at(Spot { home_id: home.id, kind: :sale, month: sale.month }) == sale.price
+  entered_price(:sale, sale.month, home, ledger) == sale.price
+}
+
+spec fn has_entry(kind: Kind, month: Month, home: Home, ledger: Ledger) -> Bool {
+  ledger.has(Spot { home_id: home.id, kind, month })
+}
+
+spec fn entered_price(kind: Kind, month: Month, home: Home, ledger: Ledger) -> EnteredPrice? {
+  ledger.price_at(Spot { home_id: home.id, kind, month })
 }

@@ -124,5 +124,7 @@ view Cell(row: PairRow, field: Str) {
 
 view Sale(home_id: Size, month: Month, price: Int) {
   <span class="sale">{dollars(price)} " " <small>{month_name(month)}</small></span>
-  if entries_for_sale(home_id, month).first() is some(spot) { <div class="marked"><Marks spot={spot}/></div> }
+  if entries_for_sale(home_id, month).first() is some(spot) {
+    <div class="marked"><Marks spot={spot}/></div>
+  }
 }
