@@ -34,6 +34,7 @@ pub proof fn no_pair_skips_a_sale(records: [Home], ledger: Ledger, id: Size) {
   prove every sale in records[id].history.sales {
     history.set_aside.has(sale.month) or any kept in history.sales { kept.month == sale.month }
   } by {
+    // This step spares the prover a long search.
     prove sales_in(sale.month, records[id].history.sales) > 0
   }
 
@@ -71,10 +72,7 @@ pub proof fn set_aside_prices_dont_matter(
   prove every place in 0..records.size { homes[place] == others[place] } by {
     prove has_any_entry(records[place].id, one) == has_any_entry(records[place].id, other)
     if has_any_entry(records[place].id, one) {
-      prove homes[place].history == history_of(records[place], one)
-      prove others[place].history == history_of(repriced[place], other)
       repricing_keeps_history(records[place], repriced[place], one, other)
-      prove homes[place].history == others[place].history
     }
   }
 }
