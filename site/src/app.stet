@@ -23,7 +23,7 @@ claim before Storage.set {
 claim before entries.remove_all() { dialog.confirm returned true }
 
 view Page() {
-  <div class="page" on.keydown.escape={dashboard.cancel_brush()}>
+  <div class="page" on.keydown.escape={dashboard.cancel_drag()}>
     <header class="masthead">
       <hgroup>
         <h1>"Same Houses, " <em>"New Prices"</em></h1>

@@ -8,7 +8,8 @@ import ./rules/checking { included_in }
 import ./rules/comparison { compare }
 import ./rules/market { Market }
 import ./rules/mix
-import ./rules/period { Brush, End, Period }
+import ./rules/period { Period }
+import ./rules/period_picker { End, PeriodPicker }
 import ./rules/selection { Facet, Group, Selection }
 
 pub var selection = bookmark_in_address().selection
@@ -16,7 +17,7 @@ pub var start = bookmark_in_address().start
 
 // This is none until someone picks a way to split the sales.
 var chosen_facet: Facet? = none
-pub var brush = Brush(bookmark_in_address().period)
+pub var picker = PeriodPicker(bookmark_in_address().period)
 pub var open_home_id: Size? = none
 
 pub live homes = amend(entries.records, entries.ledger)
@@ -24,10 +25,10 @@ pub live market = Market(@homes, @selection, @start)
 pub live included = included_in(@selection, @homes, entries.ledger)
 pub live facet = @chosen_facet else @selection.open_facet()
 pub live segments = mix.segments(@market, @homes, @facet)
-pub live period = @brush.shown()
+pub live period = @picker.shown()
 pub live comparison = compare(@market, @period)
 
-live bookmark = Bookmark { selection: @selection, period: @brush.chosen, start: @start }
+live bookmark = Bookmark { selection: @selection, period: @picker.chosen, start: @start }
 
 fn bookmark_in_address() -> Bookmark {
   Bookmark.read(Parameters {
@@ -48,7 +49,7 @@ task keep_address {
 
 // The new selection may have no chart, and then a drag would never hear of its end.
 pub fn toggle(group: Group) {
-  @brush.cancel()
+  @picker.cancel()
   @selection.toggle(group)
 }
 
@@ -58,23 +59,23 @@ pub fn start_at(quarter: Quarter) { @start = quarter }
 
 pub fn split_by(chosen: Facet) { @chosen_facet = chosen }
 
-pub fn choose_period(chosen: Period) { @brush = Brush(chosen) }
+pub fn choose_period(chosen: Period) { @picker = PeriodPicker(chosen) }
 
-pub fn pick_end(end: End, quarter: Quarter) { @brush.pick(end, quarter) }
+pub fn pick_end(end: End, quarter: Quarter) { @picker.pick(end, quarter) }
 
-pub fn finish_picking() { @brush.finish_picking() }
+pub fn finish_picking() { @picker.finish_picking() }
 
-pub fn begin_brush(pointer: Int, button: Int, quarter: Quarter) {
-  claim if button != 0 { identical(@brush, old @brush) }
+pub fn begin_drag(pointer: Int, button: Int, quarter: Quarter) {
+  claim if button != 0 { identical(@picker, old @picker) }
 
-  @brush.press(pointer, button, quarter)
+  @picker.press(pointer, button, quarter)
 }
 
-pub fn move_brush(pointer: Int, quarter: Quarter) { @brush.move_to(pointer, quarter) }
+pub fn move_drag(pointer: Int, quarter: Quarter) { @picker.move_to(pointer, quarter) }
 
-pub fn end_brush(pointer: Int) { @brush.release(pointer) }
+pub fn end_drag(pointer: Int) { @picker.release(pointer) }
 
-pub fn cancel_brush() { @brush.cancel() }
+pub fn cancel_drag() { @picker.cancel() }
 
 pub fn open_home(id: Size) { @open_home_id = id }
 

@@ -9,23 +9,23 @@ pub view BrushLayer() {
 
   fn press(event: PointerEvent) {
     // No page test can hold another button down, so this is what keeps one from beginning a drag.
-    claim before dashboard.begin_brush(pointer, button, _) {
+    claim before dashboard.begin_drag(pointer, button, _) {
       pointer == event.id and button == event.button
     }
 
-    dashboard.begin_brush(event.id, event.button, quarter_at(event.x / event.width))
+    dashboard.begin_drag(event.id, event.button, quarter_at(event.x / event.width))
   }
 
   fn move(event: PointerEvent) {
     quarter = quarter_at(event.x / event.width)
     @hovered = if event.touch { none } else { quarter }
-    dashboard.move_brush(event.id, quarter)
+    dashboard.move_drag(event.id, quarter)
   }
 
   // The browser's menu can swallow the release of the main button, and the drag would then never
   // end. A finger that rests for a moment asks for that menu too, but goes on with its drag.
   fn open_menu(event: PointerEvent) {
-    if not event.touch { dashboard.cancel_brush() }
+    if not event.touch { dashboard.cancel_drag() }
   }
 
   period = dashboard.period
@@ -35,8 +35,8 @@ pub view BrushLayer() {
     class.on-edge={@hovered == period.from or @hovered == period.to}
     on.pointerdown={press(event)}
     on.pointermove={move(event)}
-    on.pointerup={dashboard.end_brush(event.id)}
-    on.pointercancel={if dashboard.brush.is_held_by(event.id) { dashboard.cancel_brush() }}
+    on.pointerup={dashboard.end_drag(event.id)}
+    on.pointercancel={if dashboard.picker.is_held_by(event.id) { dashboard.cancel_drag() }}
     on.contextmenu={open_menu(event)}
     on.pointerleave={@hovered = none}
   >
@@ -45,7 +45,7 @@ pub view BrushLayer() {
       style.left="{x_of(period.from)}%"
       style.width="{x_of(period.to) - x_of(period.from)}%"
     ></div>
-    if @hovered is some(quarter) and not dashboard.brush.is_dragging() {
+    if @hovered is some(quarter) and not dashboard.picker.is_dragging() {
       <Readout quarter={quarter}/>
     }
   </div>

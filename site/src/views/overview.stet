@@ -2,7 +2,7 @@
 import ../dashboard
 import ../rules/calendar { Quarter, all_quarters, last_quarter, quarter_name }
 import ../rules/comparison { divergences }
-import ../rules/period { End }
+import ../rules/period_picker { End }
 import ./chart { Chart }
 import ./headline { Headline }
 import ./marks { Includes }

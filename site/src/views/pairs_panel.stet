@@ -9,7 +9,7 @@ pub view PairsPanel() {
   var shelf = Shelf.inside
 
   // The list is long, so it waits for a drag to end.
-  live period = dashboard.brush.chosen
+  live period = dashboard.picker.chosen
   live has_estimate = dashboard.market.index.change(@period.from, @period.to) is not none
   live counts = Shelf.all.map(it => pairs_on(it, dashboard.market, @period).size)
   live found = exhibits(@shelf, dashboard.market, @period)
