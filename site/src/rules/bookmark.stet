@@ -8,7 +8,8 @@ pub data Bookmark { selection: Selection, period: Period, start: Quarter }
 // The query's parameters, each of which is "" if it's missing.
 pub data Parameters { homes: Text, from: Text, to: Text, start: Text }
 
-const last_year = Period { from: last_quarter - 4, to: last_quarter }
+// A first visit shows the last year's change.
+const opening_period = Period { from: last_quarter - 4, to: last_quarter }
 
 pub fn Bookmark.write(self) -> Parameters {
   Parameters {
@@ -30,7 +31,7 @@ pub fn Bookmark.read(parameters: Parameters) -> Bookmark {
 
   Bookmark {
     selection,
-    period: read_period(parameters) else last_year,
+    period: read_period(parameters) else opening_period,
     start: read_quarter(parameters.start) else 0,
   }
 }

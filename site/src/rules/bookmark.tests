@@ -17,7 +17,7 @@ test "what can't be read is passed over" {
 
   expect Bookmark.read(parameters) == Bookmark {
     selection: Selection { groups: [:home_type(:condo)] },
-    period: last_year,
+    period: opening_period,
     start: 0,
   }
 }

@@ -22,39 +22,40 @@ pub spec fn is_chained(pairs: [Pair], start: Quarter, quarter: Quarter) -> Bool 
   any length: Length { is_within(pairs, start, quarter, length.links) }
 }
 
-pub type Marks = [Bool; quarter_count]
+// It's true for each quarter that's in the set.
+pub type QuarterSet = [Bool; quarter_count]
 
-pub fn chained_quarters(pairs: [Pair], start: Quarter) -> Marks {
+pub fn chained_quarters(pairs: [Pair], start: Quarter) -> QuarterSet {
   claim every quarter: Quarter { result[quarter] == is_chained(pairs, start, quarter) }
 
-  var marks = [false; quarter_count]
-  marks[start] = true
+  var reached = [false; quarter_count]
+  reached[start] = true
   loop {
-    // A quarter is only marked once a chain has reached it.
+    // A quarter is only added once a chain leads to it.
     invariant every quarter: Quarter {
-      if marks[quarter] { is_chained(pairs, start, quarter) }
+      if reached[quarter] { is_chained(pairs, start, quarter) }
     }
 
-    pair = pairs.first_where(pair => leads_out(pair, marks)) else break
+    pair = pairs.first_where(pair => leads_out(pair, reached)) else break
     proof chain_grows(pairs, start, pair)
-    marks[pair.from()] = true
-    marks[pair.to()] = true
+    reached[pair.from()] = true
+    reached[pair.to()] = true
   }
 
   prove every quarter: Quarter {
     every length: Length {
-      if is_within(pairs, start, quarter, length.links) { marks[quarter] }
+      if is_within(pairs, start, quarter, length.links) { reached[quarter] }
     }
   } by {
-    none_is_missed(pairs, start, marks, quarter, length.links)
+    none_is_missed(pairs, start, reached, quarter, length.links)
   }
 
-  marks
+  reached
 }
 
-// Whether the pair links a marked quarter to one that isn't marked yet.
-fn leads_out(pair: Pair, marks: Marks) -> Bool {
-  not pair.is_renovated and marks[pair.from()] != marks[pair.to()]
+// Whether the pair links a quarter that's been reached to one that hasn't.
+fn leads_out(pair: Pair, reached: QuarterSet) -> Bool {
+  not pair.is_renovated and reached[pair.from()] != reached[pair.to()]
 }
 
 // A chain that reaches either end of a pair can go on to the other.
@@ -75,17 +76,23 @@ proof fn chain_grows(pairs: [Pair], start: Quarter, pair: Pair) {
   }
 }
 
-// Once no pair leads out of the marked quarters, no chain of any length does.
-proof fn none_is_missed(pairs: [Pair], start: Quarter, marks: Marks, quarter: Quarter, links: Int) {
-  require marks[start] and every pair in pairs { not leads_out(pair, marks) }
+// Once no pair leads out of the quarters reached, no chain of any length does.
+proof fn none_is_missed(
+  pairs: [Pair],
+  start: Quarter,
+  reached: QuarterSet,
+  quarter: Quarter,
+  links: Int,
+) {
+  require reached[start] and every pair in pairs { not leads_out(pair, reached) }
   decreases links
-  claim if is_within(pairs, start, quarter, links) { marks[quarter] }
+  claim if is_within(pairs, start, quarter, links) { reached[quarter] }
 
   if links > 0 {
     prove every other: Quarter {
-      if is_within(pairs, start, other, links - 1) { marks[other] }
+      if is_within(pairs, start, other, links - 1) { reached[other] }
     } by {
-      none_is_missed(pairs, start, marks, other, links - 1)
+      none_is_missed(pairs, start, reached, other, links - 1)
     }
   }
 }

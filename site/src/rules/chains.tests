@@ -1,8 +1,8 @@
 import ./samples { renovated, resale }
 
 fn chained(pairs: [Pair], start: Quarter) -> List<Int> {
-  marks = chained_quarters(pairs, start)
-  List.filled_by(quarter_count, quarter => Int(quarter)).filter(quarter => marks[quarter])
+  reached = chained_quarters(pairs, start)
+  List.filled_by(quarter_count, quarter => Int(quarter)).filter(quarter => reached[quarter])
 }
 
 test "with no pairs there's only the starting quarter" { expect chained([], 3) == [3] }

@@ -212,7 +212,7 @@ pub fn Market.better_start(self) -> Quarter? {
   var best: Quarter? = none, most = all_quarters.count(quarter => @index.covers(quarter))
   for start in all_quarters {
     if @index.covers(start) { continue }
-    count = chained_quarters(@pairs, start).count(is_marked => is_marked)
+    count = chained_quarters(@pairs, start).count(is_reached => is_reached)
     if count > most { (best, most) = (some(start), count) }
   }
 

@@ -1,6 +1,6 @@
 // The quarterly index, and which pairs it may be fitted from.
 import ./calendar { Quarter }
-import ./chains { Marks, chained_quarters, is_chained }
+import ./chains { QuarterSet, chained_quarters, is_chained }
 import ./pairs { Pair }
 import ./regression { Estimate, Regression }
 
@@ -8,7 +8,7 @@ import ./regression { Estimate, Regression }
 pub type Role = used | renovated | same_quarter | unchained
 
 // The regression is private, so a number for a quarter can only come from the methods here.
-pub type PriceIndex { pub readonly start: Quarter, chained: Marks, regression: Regression }
+pub type PriceIndex { pub readonly start: Quarter, chained: QuarterSet, regression: Regression }
 
 // Whether an index of these pairs has to be fitted to this one.
 pub spec fn is_usable(pair: Pair, pairs: [Pair], start: Quarter) -> Bool {
@@ -46,7 +46,7 @@ pub fn PriceIndex.role_of(self, pair: Pair) -> Role {
   role_among(@chained, pair)
 }
 
-fn role_among(chained: Marks, pair: Pair) -> Role {
+fn role_among(chained: QuarterSet, pair: Pair) -> Role {
   if pair.is_renovated { return :renovated }
   if pair.from() == pair.to() { return :same_quarter }
   if chained[pair.from()] { :used } else { :unchained }

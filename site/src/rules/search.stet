@@ -17,19 +17,6 @@ fn words_of(typed: Str) -> List<Text> {
   plain.words().list().map(word => Text(spelled_out(word)))
 }
 
-// For a table's search. A comma counts as a space, unless it's between the digits of a number.
-pub fn without_commas(typed: Str) -> Text {
-  parts = typed.split(',').list()
-  var plain = Text(parts[0])
-  for i in 1..parts.size {
-    ends = (parts[i - 1].bytes.last(), parts[i].bytes.first())
-    plain.add(if ends is (some('0'..='9'), some('0'..='9')) { "," } else { " " })
-    plain.add(parts[i])
-  }
-
-  plain
-}
-
 // Returns the ids of the first few homes whose addresses account for the most of the typed words.
 // So "5 Mill" finds Mill Lane, and not the rest of Millside.
 pub fn find_homes(homes: [Home], typed: Str) -> List<Size> {

@@ -120,10 +120,3 @@ test "the directory never guesses from part of an address, or from one in anothe
     }
   }
 }
-
-test without_commas {
-  ""                     => ""
-  ","                    => " "
-  "8 Weaver Row,268,000" => "8 Weaver Row 268,000"
-  ",2021,,3,é,"          => " 2021  3 é "
-}

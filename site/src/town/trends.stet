@@ -23,12 +23,14 @@ table lead_of(neighborhood: Neighborhood) -> (F64, F64) {
   :heights   => (0.09, -0.05)
 }
 
-const boom = path([(0, 0.0), (5, 0.0), (13, 1.0), (31, 1.0)])
-const last_year = path([(0, 0.0), (27, 0.0), (31, 1.0)])
+// How much of each of those two leads has built up by a quarter, from 0 to 1.
+const boom_progress = path([(0, 0.0), (5, 0.0), (13, 1.0), (31, 1.0)])
+const late_progress = path([(0, 0.0), (27, 0.0), (31, 1.0)])
 
 pub fn true_level(neighborhood: Neighborhood, quarter: Quarter) -> F64 {
   (in_boom, lately) = lead_of(neighborhood)
-  prices[quarter] * (1.0 + in_boom * boom[quarter]) * (1.0 + lately * last_year[quarter])
+  prices[quarter] * (1.0 + in_boom * boom_progress[quarter])
+    * (1.0 + lately * late_progress[quarter])
 }
 
 // The chance that a home sells in a quarter. `standing` is its worth over a typical home's.

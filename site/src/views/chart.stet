@@ -1,7 +1,8 @@
 // The main chart, which has the median and the index on one scale.
 import ../dashboard
-import ../rules/calendar { Quarter, all_quarters, quarter_name, year_of }
+import ../rules/calendar { Quarter, all_quarters, quarter_name }
 import ../rules/market { Market }
+import ./axes { ScaleNote, Years }
 import ./brush { BrushLayer }
 import ./plot { Scale, band_between, column_width, line_through, x_of }
 import ./ribbon { Ribbon }
@@ -91,20 +92,4 @@ view Dots(name: Literal, values: [F64?], scale: Scale) {
       style.top="{scale.y_of(value)}%"
     ></i>
   }
-}
-
-pub view ScaleNote(scale: Scale, ranges: [(F64, F64)?] = []) {
-  if not scale.is_log { return }
-  <span class="scale-note muted">
-    "The figures are far apart, so this is a log scale."
-    if ranges.filter_map(it => it).any(((low, high)) => not scale.has(low) or not scale.has(high)) {
-      " The range goes off the chart."
-    }
-  </span>
-}
-
-pub view Years() {
-  <div class="years" aria-hidden="true">
-    for quarter in all_quarters if quarter % 4 == 0 { <span>{year_of(quarter)}</span> }
-  </div>
 }

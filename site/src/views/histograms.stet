@@ -1,8 +1,8 @@
 // Every sale at each end of the period, by price, with the median that they add up to.
 import ../dashboard
 import ../rules/calendar { Quarter, quarter_name }
+import ./axes { ScaleNote }
 import ./bricks { Bins }
-import ./chart { ScaleNote }
 import ./tones { tone_of }
 import ./wording { thousands }
 

@@ -3,7 +3,7 @@ import ../rules/calendar { Month, all_quarters, month_count }
 import ../rules/homes { Home }
 import ../rules/pairs { pairs_of }
 import ../rules/valuation { Valuation }
-import ./chart { ScaleNote, Years }
+import ./axes { ScaleNote, Years }
 import ./plot { Scale, band_between, line_through }
 import ./sale_words { words_for_last_sale }
 

@@ -1,7 +1,7 @@
 // A table's search box. Unlike the table's own, it keeps commas on show and searches without them.
 import fields
 import extra/data_table
-import ../rules/search { without_commas }
+import ../rules/commas { without_commas }
 
 pub view TableSearch<T: fields.Fields + Owned + Copy>(table: data_table.table<T>, label: Str) {
   var typed = ""
