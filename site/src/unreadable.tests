@@ -7,7 +7,7 @@ import ./reading { entry_addresses, table_rows, tally }
 with test_tabs
 
 const warning = "The entries saved in this browser couldn't be read, so none of them is counted."
-const refusal = "Nothing can be added while the entries saved in this browser can't be read. \"Remove all\", under \"Your entries\", lets you start again."
+const cant_add = "Nothing can be added while the entries saved in this browser can't be read. \"Remove all\", under \"Your entries\", lets you start again."
 const weaver_file = "address,entry,year,month,price\n8 Weaver Row,sale,2021,3,268000\n"
 
 fn saved_text(tab: BrowserTab) -> Text? { tab.stored(:unsent, "entries") }
@@ -58,10 +58,10 @@ test "an entry and a file are refused, and the entries count again once they can
   tab.reload()
   enter_weaver_sale(tab)
   expect saved_text(tab) == cut_short(whole)
-  expect tab.texts(css(".entry-form [role=alert]")) == [refusal]
+  expect tab.texts(css(".entry-form [role=alert]")) == [cant_add]
     and tab.value("Price") == "$268,000"
   tab.click("Close")
-  expect open_file(tab, weaver_file) == [refusal]
+  expect open_file(tab, weaver_file) == [cant_add]
   expect tally(tab).starts_with("5,070 9,122 ")
   tab.reload()
   expect tab.is_visible(warning) and tab.count(css(".storage-notice")) == 1
@@ -96,13 +96,13 @@ test "a bad price or a bad file gets the same refusal, which goes once they can 
   (tab, whole) = with_two_entries()
   tab.store(:unsent, "entries", cut_short(whole))
   for file in [concat(["not a header"]), concat([""]), [u8(0xff), 0xfe, 0xfd]] {
-    expect open_file(tab, file) == [refusal]
+    expect open_file(tab, file) == [cant_add]
   }
 
   enter_weaver_sale(tab, price: "12")
-  expect tab.texts(css(".entry-form [role=alert]")) == [refusal]
+  expect tab.texts(css(".entry-form [role=alert]")) == [cant_add]
   tab.store(:unsent, "entries", whole)
-  expect not tab.has_text(css("body"), refusal) and tally(tab).starts_with("5,070 9,123 ")
+  expect not tab.has_text(css("body"), cant_add) and tally(tab).starts_with("5,070 9,123 ")
 }
 
 test "an entry is taken if they've become readable, even before this tab has heard of it" {
@@ -124,7 +124,7 @@ test "if they go bad after a failed save, the tab's own entries still count and 
   tab.store(:unsent, "entries", damaged)
   enter(tab, "Renovation", "Jan 2022")
   expect tab.texts(css(".home [role=alert]"))
-    == [unsaved, "The entries saved in this browser couldn't be read.", refusal]
+    == [unsaved, "The entries saved in this browser couldn't be read.", cant_add]
   expect tally(tab).starts_with("5,070 9,124 ")
   tab.click("Close")
   expect download(tab) == ["20 Spindle Way,sale,2025,6,440000", "8 Weaver Row,sale,2021,3,268000"]
